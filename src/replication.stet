@@ -1,0 +1,81 @@
+// How a shard's writes reach the matching shard of each other region, over links that lose, repeat
+// and reorder messages.
+import ./versions { Region, Time, Version }
+
+// Keeps each message small when a long outage has left a backlog.
+pub const max_batch_size = 500
+
+// All of the sender's writes that are later than `after`, up to and including `through`. A batch
+// with no updates is a heartbeat: it says that there were none.
+pub data Batch { after: Time, through: Time, updates: List<Version> }
+
+// Whether the batch tells the truth about a shard that has made these writes.
+pub spec fn is_complete(batch: Batch, writes: [Version]) -> Bool {
+  every update in batch.updates { writes.has(update) } and every write in writes {
+    if batch.after < write.time <= batch.through { batch.updates.has(write) }
+  }
+}
+
+// A shard's own writes, which it sends again and again until every other region has them.
+pub type Outbox {
+  pub readonly written: ProofOnly<List<Version>> = proof_only([]),
+  pub readonly latest: Time = 0,  // the time of the last write
+  pub readonly pending: List<Version> = [],
+  pub readonly acknowledged: Map<Region, Time>,
+}
+  claim every write in @written { write.time <= @latest }
+  claim every _, time in @acknowledged { time >= 0 }
+  claim every write in @pending { @written.has(write) }
+  claim every i in 0..@pending.size {
+    every j in 0..i { @pending[j].time < @pending[i].time }
+  }
+  // A write is forgotten only when every other region has acknowledged it.
+  claim every write in @written {
+    @pending.has(write) or every _, time in @acknowledged { write.time <= time }
+  }
+
+pub fn Outbox.new(other_regions: [Region]) -> Outbox {
+  Outbox { acknowledged: Map.of(other_regions, region => (region, 0)) }
+}
+
+pub fn Outbox.add(edit self, write: Version) {
+  proved require write.time > @latest
+  claim @written == old @written + [write] and @latest == write.time
+
+  @pending.push(write)
+  @latest = write.time
+  @written = proof_only(@written + [write])
+}
+
+// Whatever the region hasn't acknowledged, given that the shard's next write will be after `clock`.
+pub fn Outbox.batch_for(self, region: Region, clock: Time) -> Batch {
+  proved require @latest <= clock
+  claim is_complete(result, @written) and result.through <= clock
+  claim every update in result.updates { update.time <= result.through }
+
+  after = @acknowledged[region]
+  start = @pending.partition_point(write => write.time <= after)
+  end = min(start + max_batch_size, @pending.size)
+  through = if end < @pending.size { @pending[end - 1].time } else { clock }
+  Batch { after, through, updates: copy @pending[start..end] }
+}
+
+pub fn Outbox.acknowledge(edit self, region: Region, through: Time) {
+  claim @written == old @written and @latest == old @latest
+
+  @acknowledged[region] = max(@acknowledged[region], through)
+  @pending.retain(write => @acknowledged.any((_, time) => time < write.time))
+}
+
+// How far a shard has heard from each region. It has every write up to that time, with no gaps.
+pub type Inbox { pub readonly heard: List<Time> }
+
+pub fn Inbox.new(regions: Size) -> Inbox { Inbox { heard: List.filled(regions, 0) } }
+
+// Returns the updates that are new. A batch that would leave a gap is ignored, and will be resent.
+pub fn Inbox.accept(edit self, from: Region, batch: Batch) -> List<Version> {
+  before = @heard[from]
+  if batch.after > before or batch.through <= before { return [] }
+  @heard[from] = batch.through
+  batch.updates.filter(update => update.time > before)
+}

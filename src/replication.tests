@@ -1,0 +1,56 @@
+fn written_at(time: Time) -> Version {
+  Version { key: 0, value: "x", region: 0, time, needs_line: 0 }
+}
+
+fn outbox_with(times: [Time]) -> Outbox {
+  var outbox = Outbox.new([1, 2])
+  for time in times { outbox.add(written_at(time)) }
+  outbox
+}
+
+fn times_of(updates: [Version]) -> List<Time> { updates.map(update => update.time) }
+
+test "an idle shard's heartbeat moves the receiver up to its clock" {
+  var inbox = Inbox.new(3)
+  heartbeat = outbox_with([]).batch_for(1, 40)
+  expect heartbeat == Batch { after: 0, through: 40, updates: [] }
+  expect inbox.accept(0, heartbeat).is_empty()
+  expect inbox.heard == [40, 0, 0]
+}
+
+test "a write is resent to each region until that region acknowledges it" {
+  var outbox = outbox_with([10, 20])
+  outbox.acknowledge(1, 15)
+  outbox.acknowledge(1, 5)  // An older acknowledgment arrives late.
+  expect times_of(outbox.batch_for(1, 40).updates) == [20]
+  expect times_of(outbox.batch_for(2, 40).updates) == [10, 20]
+
+  outbox.acknowledge(2, 20)
+  expect times_of(outbox.pending) == [20]
+}
+
+test "repeated and reordered batches deliver each write once" {
+  early = outbox_with([10]).batch_for(1, 15)
+  late = outbox_with([10, 20]).batch_for(1, 25)
+  var inbox = Inbox.new(3)
+  expect times_of(inbox.accept(0, early)) == [10]
+  expect times_of(inbox.accept(0, late)) == [20]
+  expect inbox.accept(0, late).is_empty() and inbox.accept(0, early).is_empty()
+  expect inbox.heard[0] == 25
+}
+
+test "a batch that would leave a gap is ignored" {
+  var inbox = Inbox.new(3)
+  expect inbox.accept(0, Batch { after: 10, through: 30, updates: [written_at(20)] }).is_empty()
+  expect inbox.heard[0] == 0
+}
+
+test "a backlog goes in several batches, and each vouches only for what it holds" {
+  var outbox = outbox_with(List.filled_by(max_batch_size + 1, i => i + 1))
+  first = outbox.batch_for(1, 9000)
+  expect first.updates.size == max_batch_size and first.through == max_batch_size
+
+  outbox.acknowledge(1, first.through)
+  second = outbox.batch_for(1, 9000)
+  expect times_of(second.updates) == [max_batch_size + 1] and second.through == 9000
+}
