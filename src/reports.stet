@@ -1,0 +1,60 @@
+// What the shards of one region tell each other, and the two minimums that each works out from it:
+// the stable line, and the floor for garbage collection.
+import ./versions { Region, Snapshot, Time }
+
+// A shard has every remote write up to `heard`. It has heard least from the region `slowest`.
+pub data Progress { heard: Time, slowest: Region }
+
+// `floor` is included in every read that the shard has open, or will ever open.
+pub data Report { progress: Progress, floor: Snapshot }
+
+// The shard that has heard least, and so sets the line.
+pub data Laggard { shard: Size, progress: Progress }
+
+// How far a shard in `region` has heard from all the others. With no others, it's up to its clock.
+pub fn progress_of(heard: [Time], region: Region, clock: Time) -> Progress {
+  claim every other, time in heard { other == region or result.heard <= time }
+
+  var progress = Progress { heard: clock, slowest: region }
+  for other, time in heard {
+    if other != region and time <= progress.heard {
+      progress = Progress { heard: time, slowest: other }
+    }
+  }
+
+  progress
+}
+
+// The best that each shard of the region has reported. One that hasn't yet counts as having heard
+// nothing, so it holds both minimums back.
+pub type Reports { pub readonly by_shard: List<Report> } where by_shard.size > 0
+
+pub fn Reports.new(shards: Size) -> Reports {
+  require shards > 0
+
+  silent = Report { progress: Progress { heard: 0, slowest: 0 }, floor: Snapshot {} }
+  Reports { by_shard: List.filled(shards, silent) }
+}
+
+// Reports may arrive out of order, so an earlier one never replaces a later one.
+pub fn Reports.record(edit self, shard: Size, report: Report) {
+  edit best = @by_shard[shard]
+  if report.progress.heard > best.progress.heard { best.progress = report.progress }
+  best.floor = best.floor.union(report.floor)
+}
+
+pub fn Reports.laggard(self) -> Laggard {
+  claim @by_shard.get(result.shard)?.progress == result.progress
+  claim every report in @by_shard { result.progress.heard <= report.progress.heard }
+
+  shard = @by_shard.find_min_by(report => report.progress.heard) else panic("there are no shards")
+  Laggard { shard, progress: @by_shard[shard].progress }
+}
+
+pub fn Reports.floor(self) -> Snapshot {
+  claim every report in @by_shard { report.floor.includes(result) }
+
+  var floor = @by_shard[0].floor
+  for report in @by_shard { floor = floor.intersection(report.floor) }
+  floor
+}
