@@ -1,0 +1,28 @@
+// Everything that nodes send each other. Any of it may be lost, repeated or delayed for any time.
+import ./layout { Place }
+import ./replication { Batch }
+import ./reports { Report }
+import ./versions { Key, Snapshot, Time, Version }
+
+pub type ClientId = Size
+
+pub type Envelope =
+  | message(from: Place, to: Place, Message)
+  | request(to: Place, Request)
+  | reply(to: ClientId, Reply)
+
+// From one shard to another.
+pub type Message =
+  | batch(Batch)                 // to the matching shard of another region
+  | acknowledged(through: Time)  // the answer to a batch
+  | report(Report)               // to each other shard of the same region
+
+pub type Operation = write(Key, Text)
+
+// A client numbers its operations, and sends the same request until it's answered. `seen` shows
+// every write that the client has made or read.
+pub data Request { client: ClientId, serial: Int, seen: Snapshot, operation: Operation }
+
+pub data Reply { serial: Int, outcome: Outcome }
+
+pub type Outcome = written(Version)

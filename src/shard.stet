@@ -1,0 +1,138 @@
+// The rules that one shard follows. It uses no network and no clock of its own: each call is given
+// what happened, and returns the messages to send.
+import ./layout { Layout, Place }
+import ./messages { ClientId, Envelope, Message, Reply, Request }
+import ./replication { Batch, Inbox, Outbox }
+import ./reports { Report, Reports, progress_of }
+import ./store { Store }
+import ./versions { Key, Snapshot, Time, Version }
+
+pub type Shard {
+  pub readonly layout: Layout,
+  pub readonly place: Place,
+
+  // These are on disk. A call's changes to them are saved before its messages are sent.
+  pub readonly clock: Time = 0,
+  pub readonly line: Time = 0,
+  pub readonly store: Store,
+  pub readonly outbox: Outbox,
+  pub readonly inbox: Inbox,
+  last_writes: Map<ClientId, Reply> = Map(),
+
+  // These are lost in a crash.
+  pub readonly reports: Reports,
+}
+  claim 0 <= @line <= @clock and @outbox.latest <= @clock
+  claim every method { @line >= old @line and @clock >= old @clock }
+
+pub fn Shard.new(layout: Layout, place: Place) -> Shard {
+  require layout.has(place)
+
+  Shard {
+    layout,
+    place,
+    store: Store.new(place.region),
+    outbox: Outbox.new(layout.regions_other_than(place.region)),
+    inbox: Inbox.new(layout.regions),
+    reports: Reports.new(layout.shards),
+  }
+}
+
+pub fn Shard.restart(edit self) { @reports = Reports.new(@layout.shards) }
+
+// Called every so often, with the time on this shard's own clock.
+pub fn Shard.tick(edit self, now: Time) -> List<Envelope> {
+  @clock = max(@clock, now)
+  report = @report()
+  @reports.record(@place.shard, report)
+
+  line = @reports.laggard().progress.heard
+  @catch_up(Snapshot { local: line, line })
+  @store.collect_garbage(@reports.floor())
+
+  @batches() + @share(report)
+}
+
+pub fn Shard.on_message(edit self, from: Place, message: Message) -> List<Envelope> {
+  match message {
+    :batch(batch) => @on_batch(from, batch)
+    :acknowledged(through) => {
+      @outbox.acknowledge(from.region, through)
+      []
+    }
+    :report(report) => {
+      @reports.record(from.shard, report)
+      @clock = max(@clock, report.floor.local)
+      []
+    }
+  }
+}
+
+pub fn Shard.on_request(edit self, request: Request, now: Time) -> List<Envelope> {
+  @clock = max(@clock, now)
+  @catch_up(request.seen)
+  match request.operation {
+    :write(key, value) => @on_write(request, key, value)
+  }
+}
+
+// The newest view that's safe to read here.
+pub fn Shard.snapshot(self) -> Snapshot { Snapshot { local: @clock, line: @line } }
+
+// A line that any shard of the region has reached is safe for all of them.
+fn Shard.catch_up(edit self, snapshot: Snapshot) {
+  @clock = max(@clock, snapshot.local)
+  @line = max(@line, snapshot.line)
+}
+
+fn Shard.on_write(edit self, request: Request, key: Key, value: Str) -> List<Envelope> {
+  // Writing a repeated request again would give it a new time, and so undo later writes.
+  if @last_writes.get(request.client) is some(last) and last.serial >= request.serial {
+    return [:reply(request.client, last)]
+  }
+
+  @clock += 1
+  version = Version {
+    key,
+    value,
+    region: @place.region,
+    time: @clock,
+    needs_line: request.seen.line,
+  }
+
+  @store.add(version)
+  @outbox.add(version)
+
+  reply = Reply { serial: request.serial, outcome: :written(version) }
+  @last_writes[request.client] = reply
+  [:reply(request.client, reply)]
+}
+
+fn Shard.on_batch(edit self, from: Place, batch: Batch) -> List<Envelope> {
+  for update in @inbox.accept(from.region, batch) { @store.add(update) }
+
+  // Following the fastest clock keeps a slow one from holding the other regions' lines back.
+  @clock = max(@clock, batch.through)
+  [:message(@place, from, :acknowledged(@inbox.heard[from.region]))]
+}
+
+fn Shard.report(self) -> Report {
+  Report { progress: progress_of(@inbox.heard, @place.region, @clock), floor: @snapshot() }
+}
+
+fn Shard.batches(self) -> List<Envelope> {
+  @layout.regions_other_than(@place.region).map(region => {
+    Envelope.message(@place, Place { ..@place, region }, :batch(@outbox.batch_for(region, @clock)))
+  })
+}
+
+fn Shard.share(self, report: Report) -> List<Envelope> {
+  var envelopes = List<Envelope>()
+  for shard in 0..@layout.shards {
+    if shard != @place.shard {
+      envelopes.push(:message(@place, Place { ..@place, shard }, :report(report)))
+    }
+  }
+
+  envelopes
+}
