@@ -2,6 +2,7 @@
 import ./layout { Place }
 import ./replication { Batch }
 import ./reports { Report }
+import ./store { Record }
 import ./versions { Key, Snapshot, Time, Version }
 
 pub type ClientId = Size
@@ -16,8 +17,13 @@ pub type Message =
   | batch(Batch)                 // to the matching shard of another region
   | acknowledged(through: Time)  // the answer to a batch
   | report(Report)               // to each other shard of the same region
+  | fetch(Fetch)                 // from the shard that runs a read to the one that holds a key
+  | fetched(Fetch, Record)       // the answer to a fetch
 
-pub type Operation = write(Key, Text)
+pub data Fetch { client: ClientId, snapshot: Snapshot, key: Key }
+
+pub type Operation = write(Key, Text) | read(Keys)
+pub type Keys = List<Key> where it.size > 0
 
 // A client numbers its operations, and sends the same request until it's answered. `seen` shows
 // every write that the client has made or read.
@@ -25,4 +31,7 @@ pub data Request { client: ClientId, serial: Int, seen: Snapshot, operation: Ope
 
 pub data Reply { serial: Int, outcome: Outcome }
 
-pub type Outcome = written(Version)
+pub type Outcome = written(Version) | read(Reading)
+
+// One record for each key that was asked for, all at the same snapshot, in no set order.
+pub data Reading { snapshot: Snapshot, records: List<Record> }

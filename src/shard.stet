@@ -1,10 +1,11 @@
 // The rules that one shard follows. It uses no network and no clock of its own: each call is given
 // what happened, and returns the messages to send.
 import ./layout { Layout, Place }
-import ./messages { ClientId, Envelope, Message, Reply, Request }
+import ./messages { ClientId, Envelope, Fetch, Message, Reply, Request }
+import ./open_reads { OpenReads }
 import ./replication { Batch, Inbox, Outbox }
 import ./reports { Report, Reports, progress_of }
-import ./store { Store }
+import ./store { Record, Store }
 import ./versions { Key, Snapshot, Time, Version }
 
 pub type Shard {
@@ -21,6 +22,7 @@ pub type Shard {
 
   // These are lost in a crash.
   pub readonly reports: Reports,
+  pub readonly reads: OpenReads = OpenReads.new(),
 }
   claim 0 <= @line <= @clock and @outbox.latest <= @clock
   claim every method { @line >= old @line and @clock >= old @clock }
@@ -38,7 +40,10 @@ pub fn Shard.new(layout: Layout, place: Place) -> Shard {
   }
 }
 
-pub fn Shard.restart(edit self) { @reports = Reports.new(@layout.shards) }
+pub fn Shard.restart(edit self) {
+  @reports = Reports.new(@layout.shards)
+  @reads = OpenReads.new()
+}
 
 // Called every so often, with the time on this shard's own clock.
 pub fn Shard.tick(edit self, now: Time) -> List<Envelope> {
@@ -50,7 +55,7 @@ pub fn Shard.tick(edit self, now: Time) -> List<Envelope> {
   @catch_up(Snapshot { local: line, line })
   @store.collect_garbage(@reports.floor())
 
-  @batches() + @share(report)
+  @batches() + @share(report) + @send_fetches(@reads.all_fetches())
 }
 
 pub fn Shard.on_message(edit self, from: Place, message: Message) -> List<Envelope> {
@@ -65,6 +70,8 @@ pub fn Shard.on_message(edit self, from: Place, message: Message) -> List<Envelo
       @clock = max(@clock, report.floor.local)
       []
     }
+    :fetch(fetch) => @on_fetch(from, fetch)
+    :fetched(fetch, record) => @on_fetched(fetch, record)
   }
 }
 
@@ -73,6 +80,7 @@ pub fn Shard.on_request(edit self, request: Request, now: Time) -> List<Envelope
   @catch_up(request.seen)
   match request.operation {
     :write(key, value) => @on_write(request, key, value)
+    :read(keys) => @on_read(request, keys)
   }
 }
 
@@ -108,6 +116,24 @@ fn Shard.on_write(edit self, request: Request, key: Key, value: Str) -> List<Env
   [:reply(request.client, reply)]
 }
 
+fn Shard.on_read(edit self, request: Request, keys: [Key]) -> List<Envelope> {
+  @send_fetches(@reads.open(request.client, request.serial, @snapshot(), keys))
+}
+
+fn Shard.on_fetch(edit self, from: Place, fetch: Fetch) -> List<Envelope> {
+  // Only a read that has since been closed can be behind the horizon, so nobody is waiting.
+  record = @store.read(fetch.key, fetch.snapshot) else return []
+
+  // Later writes must be stamped above the snapshot, or it would change after it was read.
+  @clock = max(@clock, fetch.snapshot.local)
+  [:message(@place, from, :fetched(fetch, record))]
+}
+
+fn Shard.on_fetched(edit self, fetch: Fetch, record: Record) -> List<Envelope> {
+  reply = @reads.fill(fetch.client, fetch.snapshot, record) else return []
+  [:reply(fetch.client, reply)]
+}
+
 fn Shard.on_batch(edit self, from: Place, batch: Batch) -> List<Envelope> {
   for update in @inbox.accept(from.region, batch) { @store.add(update) }
 
@@ -117,7 +143,10 @@ fn Shard.on_batch(edit self, from: Place, batch: Batch) -> List<Envelope> {
 }
 
 fn Shard.report(self) -> Report {
-  Report { progress: progress_of(@inbox.heard, @place.region, @clock), floor: @snapshot() }
+  Report {
+    progress: progress_of(@inbox.heard, @place.region, @clock),
+    floor: @reads.floor(@snapshot()),
+  }
 }
 
 fn Shard.batches(self) -> List<Envelope> {
@@ -135,4 +164,10 @@ fn Shard.share(self, report: Report) -> List<Envelope> {
   }
 
   envelopes
+}
+
+fn Shard.send_fetches(self, fetches: [Fetch]) -> List<Envelope> {
+  fetches.map(
+    fetch => Envelope.message(@place, @layout.home_of(fetch.key, @place.region), :fetch(fetch))
+  )
 }

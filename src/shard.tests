@@ -75,3 +75,49 @@ test "a restart with a clock that jumped back moves neither the line nor the tim
   _ = shard.tick(5)
   expect shard.line == 30 and shard.write(1, now: 6).time == 51
 }
+
+fn Shard.start_read(edit self, now: Time) -> Fetch {
+  request = Request { client: 1, serial: 1, seen: Snapshot {}, operation: :read([0]) }
+  [:message(_, _, :fetch(fetch))] = @on_request(request, now) else panic("nothing was fetched")
+  fetch
+}
+
+fn Shard.answer(edit self, fetch: Fetch) -> Record? {
+  [:message(_, _, :fetched(_, record))] = @on_message(a0, :fetch(fetch)) else return none
+  record
+}
+
+test "a remote write that has arrived stays hidden until the line reaches it" {
+  var shard = new_shard()
+  remote = Version { key: 0, value: "far", region: 1, time: 25, needs_line: 0 }
+  _ = shard.on_message(b0, :batch(Batch { after: 0, through: 30, updates: [remote] }))
+  shard.hear_report(24)
+  _ = shard.tick(50)
+  expect shard.answer(shard.start_read(now: 50)) == Record { key: 0, version: none }
+
+  shard.restart()
+  shard.hear_report(25)
+  _ = shard.tick(60)
+  expect shard.answer(shard.start_read(now: 60)) == Record { key: 0, version: remote }
+}
+
+test "a write that comes after a fetch isn't in that fetch's snapshot" {
+  var shard = new_shard()
+  _ = shard.answer(Fetch { client: 1, snapshot: Snapshot { local: 900 }, key: 0 })
+  expect shard.write(1, now: 10).time == 901
+}
+
+test "an old version is kept while a read is open, and dropped once it closes" {
+  var shard = new_shard()
+  first = shard.write(1, now: 10)
+  fetch = shard.start_read(now: 20)
+  _ = shard.write(2, now: 30)
+  shard.hear_report(0, floor: Snapshot { local: 100 })
+  _ = shard.tick(100)
+  record = shard.answer(fetch) else panic("the version was dropped")
+  expect record.version == first and shard.store.version_count() == 2
+
+  _ = shard.on_message(a0, :fetched(fetch, record))
+  _ = shard.tick(110)
+  expect shard.store.version_count() == 1 and shard.answer(fetch) is none
+}
