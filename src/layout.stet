@@ -10,6 +10,15 @@ pub data Place { region: Region, shard: Size }
 
 pub fn Layout.has(self, place: Place) -> Bool { place.region < @regions and place.shard < @shards }
 
+pub fn Layout.places(self) -> List<Place> {
+  var places = List<Place>()
+  for region in 0..@regions {
+    for shard in 0..@shards { places.push(Place { region, shard }) }
+  }
+
+  places
+}
+
 // The shard that holds the key in that region.
 pub fn Layout.home_of(self, key: Key, region: Region) -> Place {
   claim result.region == region and result.shard < @shards

@@ -1,0 +1,50 @@
+// The rules that one client follows. It stays in one region, and does one operation at a time.
+import ./layout { Layout }
+import ./messages { ClientId, Envelope, Operation, Outcome, Reply, Request }
+import ./versions { Region, Snapshot }
+
+pub type Client {
+  pub readonly id: ClientId,
+  pub readonly layout: Layout,
+  pub readonly region: Region,
+  pub readonly seen: Snapshot = Snapshot {},
+  pub readonly serial: Size = 0,
+  pub readonly pending: Operation? = none,
+}
+
+pub fn Client.new(id: ClientId, layout: Layout, region: Region) -> Client {
+  Client { id, layout, region }
+}
+
+pub fn Client.start(edit self, operation: Operation) {
+  require @pending is none
+
+  @serial += 1
+  @pending = operation
+}
+
+// The request for the pending operation, if any. It's safe to send any number of times.
+pub fn Client.request(self) -> Envelope? {
+  operation = try @pending
+
+  // A read is run by the shard of its first key, so it relies on no shard that it doesn't need.
+  key = match operation {
+    :write(key, _) => key
+    :read(keys) => keys[0]
+  }
+
+  request = Request { client: @id, serial: @serial, seen: @seen, operation }
+  :request(@layout.home_of(key, @region), request)
+}
+
+// Returns the outcome of the pending operation, or none if this is a late or repeated reply.
+pub fn Client.on_reply(edit self, reply: Reply) -> Outcome? {
+  if @pending is none or reply.serial != @serial { return none }
+  @pending = none
+  @seen = @seen.union(match reply.outcome {
+    :written(version) => Snapshot { local: version.time, line: version.needs_line }
+    :read(reading) => reading.snapshot
+  })
+
+  reply.outcome
+}

@@ -1,0 +1,35 @@
+import ./layout { Place }
+import ./messages { Reading }
+import ./versions { Version }
+
+fn new_client() -> Client { Client.new(5, Layout { regions: 2, shards: 4 }, 1) }
+
+fn read_reply(serial: Int, local: Int, line: Int) -> Reply {
+  Reply { serial, outcome: :read(Reading { snapshot: Snapshot { local, line }, records: [] }) }
+}
+
+test "a request carries all that the client has read and written" {
+  var client = new_client()
+  client.start(:read([0]))
+  _ = client.on_reply(read_reply(1, local: 30, line: 20))
+  client.start(:write(1, "x"))
+  version = Version { key: 1, value: "x", region: 1, time: 45, needs_line: 20 }
+  _ = client.on_reply(Reply { serial: 2, outcome: :written(version) })
+
+  client.start(:read([6, 1]))
+  seen = Snapshot { local: 45, line: 20 }
+  request = Request { client: 5, serial: 3, seen, operation: :read([6, 1]) }
+  expect client.request() == :request(Place { region: 1, shard: 2 }, request)
+}
+
+test "a late or repeated reply is ignored" {
+  var client = new_client()
+  client.start(:read([0]))
+  expect client.on_reply(read_reply(1, local: 30, line: 20)) is not none
+  expect client.on_reply(read_reply(1, local: 40, line: 20)) is none
+  expect client.request() is none
+
+  client.start(:read([0]))
+  expect client.on_reply(read_reply(1, local: 40, line: 20)) is none
+  expect client.seen == Snapshot { local: 30, line: 20 }
+}

@@ -1,0 +1,79 @@
+// Every shard and client, and the messages in flight between them. The caller decides what happens
+// next and what each clock says, so it can lose, repeat and delay any message, and crash any shard.
+import ./client { Client }
+import ./layout { Layout, Place }
+import ./messages { ClientId, Envelope, Operation, Outcome }
+import ./shard { Shard }
+import ./versions { Region, Time }
+
+// Envelopes are numbered from 0 as they're sent.
+pub type EnvelopeId = Int
+
+pub data Finished { client: ClientId, outcome: Outcome }
+
+pub type Cluster {
+  pub readonly layout: Layout,
+  pub readonly shards: Map<Place, Shard>,
+  pub readonly clients: List<Client> = [],
+  pub readonly in_flight: Map<EnvelopeId, Envelope> = Map(),
+  pub readonly sent_count: Int = 0,
+}
+
+pub fn Cluster.new(layout: Layout) -> Cluster {
+  var shards = Map<Place, Shard>()
+  for place in layout.places() { shards[place] = Shard.new(layout, place) }
+  Cluster { layout, shards }
+}
+
+pub fn Cluster.add_client(edit self, region: Region) -> ClientId {
+  require region < @layout.regions
+
+  id = @clients.size
+  @clients.push(Client.new(id, @layout, region))
+  id
+}
+
+// The client must be idle.
+pub fn Cluster.start(edit self, client: ClientId, operation: Operation) {
+  @clients[client].start(operation)
+  @send_request(client)
+}
+
+// Sends the client's request again, if it's still waiting.
+pub fn Cluster.send_request(edit self, client: ClientId) {
+  if @clients[client].request() is some(envelope) { @post([envelope]) }
+}
+
+pub fn Cluster.tick(edit self, place: Place, now: Time) {
+  sent = @shards[place].tick(now)
+  @post(sent)
+}
+
+// Wipes what the shard holds in memory. While it's down, the caller just leaves it alone.
+pub fn Cluster.crash(edit self, place: Place) { @shards[place].restart() }
+
+// `now` is the time on the receiver's clock. The envelope stays in flight until it's discarded, so
+// it can be delivered again.
+pub fn Cluster.deliver(edit self, id: EnvelopeId, now: Time) -> Finished? {
+  envelope = @in_flight[id]
+  sent = match envelope {
+    :message(from, to, message) => @shards[to].on_message(from, message)
+    :request(to, request) => @shards[to].on_request(request, now)
+    :reply(client, reply) => return Finished {
+      client,
+      outcome: try @clients[client].on_reply(reply),
+    }
+  }
+
+  @post(sent)
+  none
+}
+
+pub fn Cluster.discard(edit self, id: EnvelopeId) { _ = @in_flight.swap_remove(id) }
+
+fn Cluster.post(edit self, take envelopes: List<Envelope>) {
+  for envelope in take envelopes {
+    @in_flight[@sent_count] = envelope
+    @sent_count += 1
+  }
+}

@@ -1,0 +1,82 @@
+import ./versions { Key }
+
+// The classic case: someone locks an album and then adds a photo, which is on another shard.
+const album = 0
+const photo = 1
+
+// Delivers all that's in flight, and all that follows from it, but loses what `is_lost` picks.
+fn Cluster.flush(edit self, now: Time, is_lost: fn(Envelope) -> Bool) -> List<Finished> {
+  var finished = List<Finished>()
+  while @in_flight.keys().min() is some(id) {
+    if not is_lost(@in_flight[id]) and @deliver(id, now) is some(done) { finished.push(done) }
+    @discard(id)
+  }
+
+  finished
+}
+
+// Three rounds are enough for a heartbeat, a report of it, and the line that follows.
+fn Cluster.gossip(edit self, now: Time, is_lost: fn(Envelope) -> Bool) {
+  for round in 0..3 {
+    for place in @layout.places() { @tick(place, now + round) }
+    _ = @flush(now + round, is_lost)
+  }
+}
+
+fn Cluster.write(edit self, client: ClientId, key: Key, value: Str) {
+  @start(client, :write(key, value))
+  expect @flush(0, _ => false).size == 1
+}
+
+fn Cluster.read_both(edit self, client: ClientId) -> Text {
+  @start(client, :read([album, photo]))
+  [Finished { outcome: :read(reading), .. }] = @flush(0, _ => false) else panic("no answer")
+  reading.records
+    .sorted_by(record => record.key)
+    .map(record => record.version?.value else "-")
+    .join(" ")
+}
+
+test "a photo stays hidden until the album's lock has arrived at its own shard" {
+  var cluster = Cluster.new(Layout { regions: 2, shards: 2 })
+  writer = cluster.add_client(0)
+  reader = cluster.add_client(1)
+  cluster.write(writer, album, "locked")
+  cluster.write(writer, photo, "party")
+  expect cluster.read_both(writer) == "locked party"
+
+  cluster.gossip(100, envelope => envelope is :message(_, to, :batch(_)) and to.shard == 0)
+  expect cluster.shards[Place { region: 1, shard: 1 }].store.version_count() == 1
+  expect cluster.read_both(reader) == "- -"
+
+  cluster.gossip(200, _ => false)
+  expect cluster.read_both(reader) == "locked party"
+}
+
+test "an effect from one region waits for its cause from another" {
+  var cluster = Cluster.new(Layout { regions: 3, shards: 2 })
+  clients = [cluster.add_client(0), cluster.add_client(1), cluster.add_client(2)]
+  cluster.write(clients[0], album, "locked")
+  cluster.gossip(100, is_from_first_to_last)
+  expect cluster.read_both(clients[1]) == "locked -"
+
+  cluster.write(clients[1], photo, "party")
+  cluster.gossip(200, is_from_first_to_last)
+  expect cluster.read_both(clients[2]) == "- -"
+
+  cluster.gossip(300, _ => false)
+  expect cluster.read_both(clients[2]) == "locked party"
+}
+
+fn is_from_first_to_last(envelope: Envelope) -> Bool {
+  envelope is :message(from, to, _) and from.region == 0 and to.region == 2
+}
+
+test "two writes to one record at the same time end the same way in both regions" {
+  var cluster = Cluster.new(Layout { regions: 2, shards: 2 })
+  clients = [cluster.add_client(0), cluster.add_client(1)]
+  cluster.write(clients[0], album, "first")
+  cluster.write(clients[1], album, "second")
+  cluster.gossip(100, _ => false)
+  for client in clients { expect cluster.read_both(client) == "second -" }
+}
