@@ -1,0 +1,113 @@
+// Checks what clients see, knowing only what they asked and were told. It follows dependencies
+// itself, with vector clocks, so it relies on neither the snapshots nor the line.
+import /src/messages { ClientId, Operation, Outcome }
+import /src/store { Record }
+import /src/versions { Key, Version }
+import ./violation { Violation }
+
+// For each client, how many of its writes come before something.
+type Past = List<Size>
+
+data WriteId { client: ClientId, number: Size }
+
+// The version is known once any client has been told of it.
+data Write { key: Key, past: Past, version: Version? = none }
+
+data Session { past: Past, writes: List<Write> = [], operation: Operation? = none }
+
+pub type History {
+  sessions: List<Session>,
+  by_value: Map<Text, WriteId> = Map(),
+  numbers_by_key: Map<Key, Map<ClientId, List<Size>>> = Map(),
+}
+
+pub fn History.new(clients: Size) -> History {
+  History { sessions: List.filled(clients, Session { past: List.filled(clients, 0) }) }
+}
+
+// No two writes may have the same value, since that's how a read's records are traced.
+pub fn History.on_start(edit self, client: ClientId, operation: Operation) {
+  edit session = @sessions[client]
+  session.operation = operation
+  :write(key, value) = operation else return
+  if @by_value.has(value) { panic("two writes have the same value") }
+
+  number = session.writes.size
+  session.writes.push(Write { key, past: session.past })
+  @by_value[value] = WriteId { client, number }
+  @numbers_by_key.get_or_insert(key, Map()).get_or_insert(client, []).push(number)
+}
+
+pub fn History.on_finish(edit self, client: ClientId, outcome: Outcome) {
+  match (@sessions[client].operation.take(), outcome) {
+    (some(:write(_, value)), :written(version)) if version.value == value => @learn(client, version)
+    (some(:read(keys)), :read(reading)) => @check_read(client, keys, reading.records)
+    else => fail Violation.wrong_records
+  }
+}
+
+// Whether one of the records depends on a write that another of them doesn't reflect.
+pub fn History.misses_a_cause(self, records: [Record]) -> Bool {
+  records.filter_map(record => record.version).any(effect => {
+    id = @identify(effect)
+    not @all_reflect(records, @sessions[id.client].writes[id.number].past)
+  })
+}
+
+fn History.check_read(edit self, client: ClientId, keys: [Key], records: [Record]) {
+  if records.map(record => record.key).sorted() != Set.of(keys).keys().sorted() {
+    fail Violation.wrong_records
+  }
+
+  for record in records {
+    version = record.version else continue
+    if version.key != record.key { fail Violation.wrong_records }
+    @learn(client, version)
+  }
+
+  if @misses_a_cause(records) { fail Violation.missed_cause }
+  if not @all_reflect(records, @sessions[client].past) { fail Violation.went_back }
+}
+
+// Adds the version, and all that it depended on, to the client's past.
+fn History.learn(edit self, client: ClientId, version: Version) {
+  id = @identify(version)
+  write = @sessions[id.client].writes[id.number]
+  if write.version is some(known) and known != version { fail Violation.applied_twice }
+  for writer, count in write.past {
+    if count > 0 and not version.is_newer_than(@version_of(writer, count - 1)) {
+      fail Violation.stamped_before_cause
+    }
+  }
+
+  for writer, edit count in @sessions[client].past {
+    count = max(count, if writer == id.client { id.number + 1 } else { write.past[writer] })
+  }
+
+  @sessions[id.client].writes[id.number].version = version
+}
+
+fn History.identify(self, version: Version) -> WriteId {
+  id = @by_value.get(version.value) else fail Violation.invented_write
+  if @sessions[id.client].writes[id.number].key != version.key { fail Violation.invented_write }
+  id
+}
+
+fn History.all_reflect(self, records: [Record], past: [Size]) -> Bool {
+  records.all(record => @reflects(record, past))
+}
+
+// Each client's writes are stamped in order, so only its last one to the key needs checking.
+fn History.reflects(self, record: Record, past: [Size]) -> Bool {
+  writers = @numbers_by_key.get(record.key) else return true
+  writers.all((writer, numbers) => {
+    count = numbers.partition_point(number => number < past[writer])
+    if count == 0 { return true }
+    record.version is some(found)
+      and not @version_of(writer, numbers[count - 1]).is_newer_than(found)
+  })
+}
+
+fn History.version_of(self, client: ClientId, number: Size) -> read Version {
+  @sessions[client].writes[number].version else panic("a write is in a past, but nobody saw it")
+}

@@ -1,0 +1,77 @@
+import /src/messages { Reading }
+import /src/versions { Snapshot }
+
+fn version(key: Key, time: Int) -> Version {
+  Version { key, value: "v{time}", region: 0, time, needs_line: 0 }
+}
+
+fn History.write(edit self, client: ClientId, written: Version) {
+  @on_start(client, :write(written.key, written.value))
+  @on_finish(client, :written(written))
+}
+
+// Reads keys 0 and 1.
+fn History.read(edit self, client: ClientId, first: Version?, second: Version?) {
+  records: List<Record> = [Record { key: 0, version: first }, Record { key: 1, version: second }]
+  @on_start(client, :read([0, 1]))
+  @on_finish(client, :read(Reading { snapshot: Snapshot {}, records }))
+}
+
+// Client 0 writes key 0 twice. Client 1 reads the second of those, and then writes key 1.
+fn chain_of_writes() -> History {
+  var history = History.new(4)
+  history.write(0, version(0, 10))
+  history.write(0, version(0, 20))
+  history.read(1, version(0, 20), none)
+  history.write(1, version(1, 30))
+  history
+}
+
+test "a read may be stale, or show a write that replaced the cause" {
+  var history = chain_of_writes()
+  history.write(3, version(0, 25))
+  history.read(2, version(0, 10), none)
+  history.read(2, version(0, 20), version(1, 30))
+  history.read(2, version(0, 25), version(1, 30))
+}
+
+test "an effect without its cause is caught" {
+  var history = chain_of_writes()
+  expect history.read(2, each(none, version(0, 10)), version(1, 30)) fails :missed_cause
+}
+
+test "a cause is followed through a record that wasn't requested" {
+  var history = History.new(3)
+  history.write(0, version(0, 10))
+  history.write(0, version(2, 20))
+  history.on_start(1, :read([2]))
+  records: List<Record> = [Record { key: 2, version: version(2, 20) }]
+  history.on_finish(1, :read(Reading { snapshot: Snapshot {}, records }))
+  history.write(1, version(1, 30))
+  expect history.read(2, none, version(1, 30)) fails :missed_cause
+}
+
+test "missing what the client wrote or read before is caught" {
+  var history = chain_of_writes()
+  expect history.read(each(0, 1), version(0, 10), none) fails :went_back
+}
+
+test "a write that nobody made, or that has two timestamps, is caught" {
+  var history = chain_of_writes()
+  expect history.read(2, version(0, 99), none) fails :invented_write
+  expect history.read(2, Version { ..version(0, 10), time: 40 }, none) fails :applied_twice
+}
+
+test "a write that's stamped before its cause is caught" {
+  var history = chain_of_writes()
+  expect history.write(1, version(0, 15)) fails :stamped_before_cause
+}
+
+test "a reply that leaves out a record is caught" {
+  var history = History.new(1)
+  history.on_start(0, :read([0]))
+  expect history.on_finish(0, :read(Reading {
+    snapshot: Snapshot {},
+    records: [],
+  })) fails :wrong_records
+}

@@ -1,0 +1,9 @@
+// The ways that a run can break the rules. None should ever happen.
+pub table Violation    | description: LogLine {
+  missed_cause         | "a read showed an effect without its cause"
+  went_back            | "a read missed a write that its client had made or seen"
+  wrong_records        | "a reply didn't match its request"
+  invented_write       | "a read showed a write that nobody made"
+  applied_twice        | "a write was applied twice"
+  stamped_before_cause | "a write was stamped before one that it depended on"
+}
