@@ -42,7 +42,7 @@ pub fn Outbox.add(edit self, write: Version) {
   proved require write.time > @latest
   claim @written == old @written + [write] and @latest == write.time
 
-  @pending.push(write)
+  if not @acknowledged.is_empty() { @pending.push(write) }
   @latest = write.time
   @written = proof_only(@written + [write])
 }

@@ -54,3 +54,9 @@ test "a backlog goes in several batches, and each vouches only for what it holds
   second = outbox.batch_for(1, 9000)
   expect times_of(second.updates) == [max_batch_size + 1] and second.through == 9000
 }
+
+test "with no other region to send them to, writes don't pile up" {
+  var outbox = Outbox.new([])
+  outbox.add(written_at(10))
+  expect outbox.pending.is_empty()
+}

@@ -6,4 +6,7 @@ pub table Violation    | description: LogLine {
   invented_write       | "a read showed a write that nobody made"
   applied_twice        | "a write was applied twice"
   stamped_before_cause | "a write was stamped before one that it depended on"
+  line_moved_back      | "a stable line moved backward"
+  line_passed_update   | "a stable line passed an undelivered update"
+  dropped_too_soon     | "an open read was refused its version"
 }

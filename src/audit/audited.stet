@@ -1,0 +1,88 @@
+// A cluster whose every step is checked. A step that breaks a rule fails with a Violation.
+import /src/cluster { Cluster, EnvelopeId, Finished }
+import /src/layout { Layout, Place }
+import /src/messages { ClientId, Envelope, Operation }
+import /src/versions { Time }
+import ./deliveries { Deliveries }
+import ./history { History }
+import ./violation { Violation }
+
+pub type Audited {
+  pub readonly cluster: Cluster,
+  pub readonly history: History,
+  pub readonly deliveries: Deliveries,
+}
+
+pub fn Audited.new(layout: Layout, clients_per_region: Size) -> Audited {
+  var cluster = Cluster.new(layout)
+  for region in 0..layout.regions {
+    for _ in 0..clients_per_region { _ = cluster.add_client(region) }
+  }
+
+  history = History.new(cluster.clients.size)
+  Audited { cluster, history, deliveries: Deliveries.new(layout) }
+}
+
+pub fn Audited.start(edit self, client: ClientId, operation: Operation) {
+  @history.on_start(client, operation)
+  @cluster.start(client, operation)
+}
+
+pub fn Audited.send_request(edit self, client: ClientId) { @cluster.send_request(client) }
+
+pub fn Audited.discard(edit self, id: EnvelopeId) { @cluster.discard(id) }
+
+pub fn Audited.tick(edit self, place: Place, now: Time) {
+  @cluster.tick(place, now)
+  @check_line(place)
+}
+
+pub fn Audited.crash(edit self, place: Place) {
+  @cluster.crash(place)
+  @check_line(place)
+}
+
+pub fn Audited.deliver(edit self, id: EnvelopeId, now: Time) -> Finished? {
+  envelope = @cluster.in_flight[id]
+  next_id = @cluster.sent_count
+  finished = @cluster.deliver(id, now)
+  answer = @cluster.in_flight.get(next_id)
+
+  if answer is some(:reply(_, reply)) and reply.outcome is :written(version) {
+    @deliveries.on_written(version)
+  }
+
+  if envelope is :message(_, to, :batch(batch)) { @deliveries.on_delivered(to, batch.updates) }
+  if envelope is :request(to, _) { @check_line(to) }
+  if @is_for_open_read(envelope) and answer is none { fail Violation.dropped_too_soon }
+  if finished is some(done) { @history.on_finish(done.client, done.outcome) }
+  finished
+}
+
+// Whether no client is waiting, and every region shows the newest write to every key and keeps
+// nothing else. That should come about by itself once the faults and the writes stop.
+pub fn Audited.has_settled(self) -> Bool {
+  winners = @deliveries.winners
+  kept = @cluster.shards.map((_, shard) => shard.store.version_count()).sum()
+  if kept != winners.size * @cluster.layout.regions { return false }
+  if @cluster.shards.any((_, shard) => not shard.outbox.pending.is_empty()) { return false }
+  if @cluster.clients.any(client => client.pending is not none) { return false }
+
+  for region in 0..@cluster.layout.regions {
+    for key, winner in winners {
+      shard = @cluster.shards[@cluster.layout.home_of(key, region)]
+      if shard.store.read(key, shard.snapshot())?.version != winner { return false }
+    }
+  }
+
+  true
+}
+
+fn Audited.check_line(edit self, place: Place) {
+  @deliveries.check_line(place, @cluster.shards[place].line)
+}
+
+fn Audited.is_for_open_read(self, envelope: Envelope) -> Bool {
+  :message(from, _, :fetch(fetch)) = envelope else return false
+  @cluster.shards[from].reads.by_client.get(fetch.client)?.snapshot == fetch.snapshot
+}
