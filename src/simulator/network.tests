@@ -1,0 +1,52 @@
+const a0 = Place { region: 0, shard: 0 }
+const b0 = Place { region: 1, shard: 0 }
+const a_to_b = Envelope.message(a0, b0, :acknowledged(0))
+const b_to_a = Envelope.message(b0, a0, :acknowledged(0))
+
+fn network_with(loss: Percent = 0, repeats: Percent = 0) -> Network {
+  conditions = Conditions { delay: 100ms, skew: 1s, loss, repeats }
+  Network.new(Layout { regions: 2, shards: 1 }, conditions, random.new(1))
+}
+
+test "a cut loses messages in one direction" {
+  var network = network_with()
+  network.begin(:cut(0, b0))
+  expect network.loses(a_to_b) and not network.loses(b_to_a)
+}
+
+test "a shard is down until the last of its overlapping crashes ends" {
+  var network = network_with()
+  network.begin(:crash(b0))
+  network.begin(:crash(b0))
+  network.end(:crash(b0))
+  expect network.loses(a_to_b)
+
+  network.end(:crash(b0))
+  expect not network.loses(a_to_b)
+}
+
+test "messages are lost and repeated at about the rates asked for" {
+  var network = network_with(loss: 25, repeats: 50)
+  var lost = 0, repeated = 0
+  for _ in 0..1000 {
+    if network.loses(a_to_b) { lost += 1 }
+    if network.repeat_after() is not none { repeated += 1 }
+  }
+
+  expect 200 < lost < 300 and 450 < repeated < 550
+}
+
+test "clocks differ, within the skew, and a restart changes the error" {
+  var network = network_with()
+  before = network.clock_at(b0, 5s)
+  expect 4_000_000 <= before <= 6_000_000 and before != network.clock_at(a0, 5s)
+
+  network.begin(:crash(b0))
+  network.end(:crash(b0))
+  expect network.clock_at(b0, 5s) != before
+}
+
+test "a trip between regions takes about the delay" {
+  var network = network_with()
+  for _ in 0..100 { expect 40ms <= network.travel_time(a_to_b) <= 180ms }
+}
