@@ -1,0 +1,50 @@
+// Where each region's stable line is, and which shard is holding it back.
+import /src/cluster { Cluster }
+import /src/layout { Place }
+import /src/versions { Region, Time }
+
+pub type Reason =
+  | down
+  | silent              // It has reported no progress yet.
+  | waiting_on(Region)  // It has heard least from that region.
+  | own_clock           // There's no other region.
+
+pub data Status {
+  line: Time,
+  lag: Time,  // how far the line is behind the latest clock of any region
+  holder: Place,
+  reason: Reason,
+}
+
+// Shards learn of the line at slightly different times, so this takes the best-informed one's view.
+pub fn status_of(cluster: Cluster, region: Region, is_down: fn(Place) -> Bool) -> Status {
+  var line = 0, latest_clock = 0
+  for place, shard in cluster.shards {
+    latest_clock = max(latest_clock, shard.clock)
+    if place.region == region { line = max(line, shard.line) }
+  }
+
+  views = cluster.shards.filter_map((place, shard) => {
+    if place.region == region and not is_down(place) { shard.reports.laggard() } else { none }
+  })
+
+  laggard = views.max_by(view => view.progress.heard) else return Status {
+    line,
+    lag: latest_clock - line,
+    holder: Place { region, shard: 0 },
+    reason: :down,
+  }
+
+  holder = Place { region, shard: laggard.shard }
+  reason: Reason = if is_down(holder) {
+    :down
+  } else if laggard.progress.heard == 0 {
+    :silent
+  } else if laggard.progress.slowest == region {
+    :own_clock
+  } else {
+    :waiting_on(laggard.progress.slowest)
+  }
+
+  Status { line, lag: latest_clock - line, holder, reason }
+}
