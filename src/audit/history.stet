@@ -46,12 +46,15 @@ pub fn History.on_finish(edit self, client: ClientId, outcome: Outcome) {
   }
 }
 
-// Whether one of the records depends on a write that another of them doesn't reflect.
-pub fn History.misses_a_cause(self, records: [Record]) -> Bool {
-  records.filter_map(record => record.version).any(effect => {
+// A version among the records that depends on a write which another of them doesn't reflect.
+pub fn History.effect_without_cause(self, records: [Record]) -> Version? {
+  for record in records {
+    effect = record.version else continue
     id = @identify(effect)
-    not @all_reflect(records, @sessions[id.client].writes[id.number].past)
-  })
+    if not @all_reflect(records, @sessions[id.client].writes[id.number].past) { return effect }
+  }
+
+  none
 }
 
 fn History.check_read(edit self, client: ClientId, keys: [Key], records: [Record]) {
@@ -65,7 +68,7 @@ fn History.check_read(edit self, client: ClientId, keys: [Key], records: [Record
     @learn(client, version)
   }
 
-  if @misses_a_cause(records) { fail Violation.missed_cause }
+  if @effect_without_cause(records) is not none { fail Violation.missed_cause }
   if not @all_reflect(records, @sessions[client].past) { fail Violation.went_back }
 }
 

@@ -9,4 +9,5 @@ pub table Violation    | description: LogLine {
   line_moved_back      | "a stable line moved backward"
   line_passed_update   | "a stable line passed an undelivered update"
   dropped_too_soon     | "an open read was refused its version"
+  never_settled        | "the regions didn't come to agree after the faults stopped"
 }

@@ -1,0 +1,238 @@
+// Runs an audited cluster in simulated time. The same plan always gives the same run.
+import random
+import /src/audit/audited { Audited }
+import /src/audit/violation { Violation }
+import /src/cluster { EnvelopeId, Finished }
+import /src/layout { Layout, Place }
+import /src/messages { ClientId, Envelope, Reading }
+import /src/replication { max_batch_size }
+import /src/store { Record }
+import /src/versions { Region, Snapshot, Version }
+import ./network { Conditions, Network, Span }
+import ./outages { Fault, Outage }
+import ./status { Status, status_of }
+import ./workload { Workload, think_time }
+
+const retry_interval = 20ms
+const settle_check_interval = 50ms
+
+pub type Interval = Span where it >= 1ms, "must be at least 1ms"
+
+// After `duration`, the clients and the faults stop, and the run goes on until the regions agree.
+pub data Plan {
+  seed: Int,
+  layout: Layout,
+  workload: Workload,
+  conditions: Conditions,
+  outages: List<Outage>,
+  duration: Interval,
+  heartbeat: Interval,
+  status_interval: Interval,
+} where outages.all(outage => outage.end <= duration)
+
+// Something worth printing.
+pub type Entry = read(Read) | began(Fault) | ended(Fault) | statuses(List<Status>) | calm | settled
+
+// `withheld` is a write that the read would have shown without its cause, had each shard simply
+// answered with its newest version.
+pub data Read { client: ClientId, region: Region, reading: Reading, withheld: Version? }
+
+pub data Totals {
+  writes: Int = 0,
+  reads: Int = 0,
+  protected_reads: Int = 0,  // those that withheld a write
+  lost: Int = 0,
+  repeated: Int = 0,
+}
+
+type Event =
+  | tick(Place)
+  | arrive(EnvelopeId)
+  | arrive_again(EnvelopeId)
+  | start_operation(ClientId)
+  | retry(ClientId, serial: Int)
+  | begin(Fault)
+  | end(Fault)
+  | report_status
+  | calm_down
+  | check_settled
+
+data Scheduled { at: Duration, order: Int, event: Event }
+
+fn is_sooner(a: Scheduled, b: Scheduled) -> Bool { (a.at, a.order) < (b.at, b.order) }
+
+pub type Simulation {
+  plan: Plan,
+  network: Network,
+  rng: random.Rng,
+  agenda: Heap<Scheduled> = Heap(),
+  scheduled_count: Int = 0,
+  pub readonly audited: Audited,
+  pub readonly now: Duration = 0s,
+  pub readonly totals: Totals = Totals {},
+}
+
+pub fn Simulation.new(plan: Plan) -> Simulation {
+  var simulation = Simulation {
+    plan,
+    network: Network.new(plan.layout, plan.conditions, random.stream(plan.seed, 1)),
+    rng: random.stream(plan.seed, 2),
+    audited: Audited.new(plan.layout, plan.workload.clients_per_region),
+  }
+
+  simulation.schedule_first_events()
+  simulation
+}
+
+// Runs until there's something to tell. The last entry is `:settled`.
+pub fn Simulation.next_entry(edit self) -> Entry {
+  loop {
+    next = @agenda.pop(is_sooner) else panic("the shards never stop ticking")
+    @now = next.at
+    first_sent = @audited.cluster.sent_count
+    entry = @handle(next.event)
+    for id in first_sent..@audited.cluster.sent_count {
+      @schedule(@network.travel_time(@audited.cluster.in_flight[id]), :arrive(id))
+    }
+
+    if entry is some(found) { return found }
+  }
+}
+
+fn Simulation.schedule_first_events(edit self) {
+  for outage in copy @plan.outages {
+    @schedule(outage.start, :begin(outage.fault))
+    @schedule(outage.end, :end(outage.fault))
+  }
+
+  for place in @plan.layout.places() {
+    @schedule(@rng.below(@plan.heartbeat.micros()) * 1us, :tick(place))
+  }
+
+  for client in 0..@audited.cluster.clients.size {
+    @schedule(think_time(edit @rng), :start_operation(client))
+  }
+
+  @schedule(@plan.status_interval, :report_status)
+  @schedule(@plan.duration, :calm_down)
+}
+
+fn Simulation.schedule(edit self, wait: Duration, event: Event) {
+  @agenda.push(Scheduled { at: @now + wait, order: @scheduled_count, event }, is_sooner)
+  @scheduled_count += 1
+}
+
+fn Simulation.handle(edit self, event: Event) -> Entry? {
+  match event {
+    :tick(place) => @tick(place)
+    :start_operation(client) => @start_operation(client)
+    :retry(client, serial) => @retry(client, serial)
+    :arrive(id) => return @arrive(id, repeat_after: @network.repeat_after())
+    :arrive_again(id) => return @arrive(id, repeat_after: none)
+    :begin(fault) => return @begin(fault)
+    :end(fault) => return @end(fault)
+    :report_status => return @report_status()
+    :calm_down => return @calm_down()
+    :check_settled => return @check_settled()
+  }
+
+  none
+}
+
+fn Simulation.tick(edit self, place: Place) {
+  if not @network.has(:crash(place)) { @audited.tick(place, @network.clock_at(place, @now)) }
+  @schedule(@plan.heartbeat, :tick(place))
+}
+
+fn Simulation.start_operation(edit self, client: ClientId) {
+  if @now >= @plan.duration { return }
+  @audited.start(client, @plan.workload.next_operation(@audited.cluster.clients[client], edit @rng))
+  @schedule(retry_interval, :retry(client, @audited.cluster.clients[client].serial))
+}
+
+fn Simulation.retry(edit self, id: ClientId, serial: Int) {
+  client = @audited.cluster.clients[id]
+  if client.serial != serial or client.pending is none { return }
+  @audited.send_request(id)
+  @schedule(retry_interval, :retry(id, serial))
+}
+
+fn Simulation.arrive(edit self, id: EnvelopeId, repeat_after: Duration?) -> Entry? {
+  envelope = @audited.cluster.in_flight[id]
+  is_lost = @network.loses(envelope)
+  if is_lost { @totals.lost += 1 }
+
+  // Only a request makes a node look at its own clock.
+  clock = if envelope is :request(to, _) { @network.clock_at(to, @now) } else { 0 }
+  finished = if is_lost { none } else { @audited.deliver(id, clock) }
+
+  if repeat_after is some(wait) {
+    @totals.repeated += 1
+    @schedule(wait, :arrive_again(id))
+  } else {
+    @audited.discard(id)
+  }
+
+  @finish(try finished)
+}
+
+fn Simulation.finish(edit self, finished: Finished) -> Entry? {
+  @schedule(think_time(edit @rng), :start_operation(finished.client))
+  :read(reading) = finished.outcome else {
+    @totals.writes += 1
+    return none
+  }
+
+  region = @audited.cluster.clients[finished.client].region
+  withheld = @audited.history.effect_without_cause(@newest_records(region, reading.records))
+  @totals.reads += 1
+  if withheld is not none { @totals.protected_reads += 1 }
+  :read(Read { client: finished.client, region, reading, withheld })
+}
+
+// The same records as they would be read with no line at all.
+fn Simulation.newest_records(self, region: Region, records: [Record]) -> List<Record> {
+  everything = Snapshot { local: Int.max_value(), line: Int.max_value() }
+  records.map(record => {
+    shard = @audited.cluster.shards[@plan.layout.home_of(record.key, region)]
+    shard.store.read(record.key, everything) else panic("no horizon is that late")
+  })
+}
+
+fn Simulation.begin(edit self, fault: Fault) -> Entry? {
+  was_active = @network.has(fault)
+  @network.begin(fault)
+  if fault is :crash(place) { @audited.crash(place) }
+  if was_active { none } else { :began(fault) }
+}
+
+fn Simulation.end(edit self, fault: Fault) -> Entry? {
+  @network.end(fault)
+  if @network.has(fault) { none } else { :ended(fault) }
+}
+
+fn Simulation.report_status(edit self) -> Entry {
+  @schedule(@plan.status_interval, :report_status)
+  :statuses(List.filled_by(@plan.layout.regions, region => {
+    status_of(@audited.cluster, region, place => @network.has(:crash(place)))
+  }))
+}
+
+fn Simulation.calm_down(edit self) -> Entry {
+  @network.stop_losing()
+  @schedule(settle_check_interval, :check_settled)
+  :calm
+}
+
+fn Simulation.check_settled(edit self) -> Entry? {
+  if @audited.has_settled() { return :settled }
+
+  // A backlog drains by a batch for each round trip, and the rest needs just a few more of them.
+  slow_round_trip = @plan.conditions.delay * 4 + @plan.heartbeat * 2 + retry_interval
+  if @now > @plan.duration + slow_round_trip * (@totals.writes / max_batch_size + 20) {
+    fail Violation.never_settled
+  }
+
+  @schedule(settle_check_interval, :check_settled)
+  none
+}

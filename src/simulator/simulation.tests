@@ -1,0 +1,73 @@
+import ./network { Percent }
+import ./outages { parse_cut, random_outages }
+
+const quiet = Plan {
+  seed: 1,
+  layout: Layout { regions: 3, shards: 2 },
+  workload: Workload { clients_per_region: 2, keys: 4, keys_per_read: 3 },
+  conditions: Conditions { delay: 40ms, skew: 0s, loss: 0, repeats: 0 },
+  outages: [],
+  duration: 1s,
+  heartbeat: 10ms,
+  status_interval: 400ms,
+}
+
+fn entries_of(plan: Plan) -> List<Entry> {
+  var simulation = Simulation.new(plan), entries = List<Entry>()
+  while entries.last() is not some(:settled) { entries.push(simulation.next_entry()) }
+  entries
+}
+
+fn statuses_of(plan: Plan) -> List<List<Status>> {
+  entries_of(plan).filter_map(entry => if entry is :statuses(all) { all } else { none })
+}
+
+type Few = Int where 1 <= it <= 3
+
+test "every run keeps the rules and settles" (
+  seed: Int,
+  regions: Few,
+  shards: Few,
+  loss: Percent,
+  repeats: Percent,
+  skew_ms: u16,
+) {
+  shape = Layout { regions, shards }
+  var rng = random.new(seed)
+  conditions = Conditions { delay: 40ms, skew: Int(skew_ms) * 1ms, loss, repeats }
+  faults = random_outages(4, shape, 1s, edit rng)
+  entries = entries_of(Plan { ..quiet, seed, layout: shape, conditions, outages: faults })
+  expect entries.has(:calm)
+}
+
+test "the same plan gives the same run, and another seed doesn't" {
+  expect entries_of(quiet) == entries_of(quiet)
+  expect entries_of(quiet) != entries_of(Plan { ..quiet, seed: 2 })
+}
+
+test "heartbeats keep the line moving with no clients at all, however skewed the clocks" {
+  idle = Workload { ..quiet.workload, clients_per_region: 0 }
+  conditions = Conditions { ..quiet.conditions, skew: each(0s, 1h) }
+  statuses = statuses_of(Plan { ..quiet, workload: idle, conditions })
+  for region in 0..3 {
+    expect statuses[1][region].line - statuses[0][region].line > 350_000
+    expect statuses[1][region].lag < 200_000
+  }
+}
+
+test "a cut link stops one region's line, and reads there withhold what they must" {
+  plan = Plan { ..quiet, outages: parse_cut("C:B1@100ms..1s", quiet.layout) }
+  statuses = statuses_of(plan)
+  expect statuses[0][1].line == statuses[1][1].line and statuses[0][0].line < statuses[1][0].line
+  expect statuses[1][1].holder == Place { region: 1, shard: 1 }
+    and statuses[1][1].reason == :waiting_on(2)
+  expect entries_of(plan)
+    .any(entry => entry is :read(read) and read.region == 1 and read.withheld is not none)
+}
+
+test "overlapping outages are told as one" {
+  faults =
+    parse_cut("C:B1@100ms..500ms", quiet.layout) + parse_cut("C:B1@300ms..700ms", quiet.layout)
+  entries = entries_of(Plan { ..quiet, outages: faults })
+  expect entries.count(entry => entry is :began(_) | :ended(_)) == 2
+}
