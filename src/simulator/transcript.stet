@@ -1,0 +1,97 @@
+// Turns a run into text.
+import /src/versions { Region, Time }
+import ./names { client_name, region_name, shard_name }
+import ./outages { Fault }
+import ./simulation { Entry, Read, Simulation }
+import ./status { Status }
+
+pub type ReadsShown = all | sample | off
+
+pub type Transcript {
+  reads_shown: ReadsShown,
+  // The regions that have had a read printed since the last status, and whether it withheld a
+  // write.
+  sampled: Set<(Region, Bool)> = Set(),
+}
+
+pub fn Transcript.new(reads_shown: ReadsShown) -> Transcript { Transcript { reads_shown } }
+
+// The lines to print for an entry, which may be none.
+pub fn Transcript.lines(edit self, now: Duration, entry: Entry) -> List<Text> {
+  texts: List<Text> = match entry {
+    :read(read) => if @wants(read) { [describe_read(read)] } else { [] }
+    :began(fault) => [describe_start(fault)]
+    :ended(fault) => [describe_end(fault)]
+    :statuses(statuses) => {
+      @sampled.clear()
+      List.filled_by(statuses.size, region => describe_status(region, statuses[region]))
+    }
+    :calm => ["calm   the clients start nothing new, and no more messages are lost"]
+    :settled => ["done   every region shows the same records, and has dropped its old versions"]
+  }
+
+  texts.map(text => "{seconds(now.micros()).pad_start(8)}  {text}")
+}
+
+pub fn summary(simulation: Simulation) -> List<Text> {
+  totals = simulation.totals
+  sent = simulation.audited.cluster.sent_count
+  [
+    "{totals.writes.with_noun("write", "writes")} and {totals.reads.with_noun("read", "reads")}. "
+      + "Of {sent.with_noun("message", "messages")}, {totals.lost.with_commas()} lost and {totals.repeated.with_commas()} repeated.",
+    "No read showed an effect without its cause. "
+      + "With no line, {totals.protected_reads.with_commas()} would have.",
+    "No line moved backward or passed an undelivered update.",
+  ]
+}
+
+// To the millisecond, rounded down.
+pub fn seconds(time: Time) -> Text { "{time / 1_000_000}.{(time / 1000 % 1000).zero_pad(3)}s" }
+
+// Between two statuses, a sample has each region's first plain read, and its first that withheld.
+fn Transcript.wants(edit self, read: Read) -> Bool {
+  match @reads_shown {
+    :all => true
+    :sample => @sampled.add((read.region, read.withheld is not none))
+    :off => false
+  }
+}
+
+fn describe_read(read: Read) -> Text {
+  records = read.reading.records
+    .sorted_by(record => record.key)
+    .map(record => { "k{record.key}={record.version?.value else "-"}" })
+  var text = "read   {region_name(read.region)} at {seconds(read.reading.snapshot.line)} "
+    + "by {client_name(read.client)}: {records.join(" ")}"
+  if read.withheld is some(version) {
+    text += "  (withholds k{version.key}={version.value}, whose cause hasn't arrived)"
+  }
+
+  text
+}
+
+fn describe_status(region: Region, status: Status) -> Text {
+  reason = match status.reason {
+    :down => "which is down"
+    :silent => "which has reported no progress"
+    :waiting_on(other) => "waiting on {region_name(other)}"
+    :own_clock => "by its own clock"
+  }
+
+  "line   {region_name(region)} at {seconds(status.line)}, {seconds(status.lag)} behind, "
+    + "held by {shard_name(status.holder)}, {reason}"
+}
+
+fn describe_start(fault: Fault) -> Text {
+  match fault {
+    :crash(place) => "fault  {shard_name(place)} crashes"
+    :cut(from, to) => "fault  {shard_name(to)} stops hearing from {region_name(from)}"
+  }
+}
+
+fn describe_end(fault: Fault) -> Text {
+  match fault {
+    :crash(place) => "repair {shard_name(place)} restarts"
+    :cut(from, to) => "repair {shard_name(to)} hears from {region_name(from)} again"
+  }
+}

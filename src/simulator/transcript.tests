@@ -1,0 +1,58 @@
+import /src/layout { Place }
+import /src/messages { Reading }
+import /src/store { Record }
+import /src/versions { Snapshot, Version }
+
+const b1 = Place { region: 1, shard: 1 }
+
+fn written(key: Int, value: Str) -> Version {
+  Version { key, value, region: 0, time: 1, needs_line: 0 }
+}
+
+fn read_in(region: Region, withheld: Version? = none) -> Entry {
+  records: List<Record> = [
+    Record { key: 5, version: none },
+    Record { key: 2, version: written(2, "u0#1") },
+  ]
+  reading = Reading { snapshot: Snapshot { local: 1_200_000, line: 1_050_999 }, records }
+  :read(Read { client: 3, region, reading, withheld })
+}
+
+test "a read lists its records by key, and says what it withheld" {
+  var transcript = Transcript.new(:all)
+  expect transcript.lines(1.25s, read_in(1)) == ["  1.250s  read   B at 1.050s by u3: k2=u0#1 k5=-"]
+  expect transcript.lines(1.25s, read_in(1, written(5, "u0#4")))[0]
+    .ends_with("k5=-  (withholds k5=u0#4, whose cause hasn't arrived)")
+}
+
+test "a status names the shard that holds each region back" {
+  var transcript = Transcript.new(:off)
+  statuses: List<Status> = [
+    Status {
+      line: 900_000,
+      lag: 100_000,
+      holder: Place { region: 0, shard: 1 },
+      reason: :waiting_on(1),
+    },
+    Status { line: 800_000, lag: 200_000, holder: b1, reason: :down },
+  ]
+  expect transcript.lines(1s, :statuses(statuses)) == [
+    "  1.000s  line   A at 0.900s, 0.100s behind, held by A1, waiting on B",
+    "  1.000s  line   B at 0.800s, 0.200s behind, held by B1, which is down",
+  ]
+}
+
+test "a sample starts afresh after each status" {
+  var transcript = Transcript.new(:sample)
+  entries = [
+    read_in(0),
+    read_in(0),
+    read_in(1),
+    read_in(0, written(5, "x")),
+    :statuses([]),
+    read_in(0),
+  ]
+  var counts = List<Int>()
+  for entry in entries { counts.push(transcript.lines(0s, entry).size) }
+  expect counts == [1, 0, 1, 1, 0, 1]
+}
