@@ -1,7 +1,7 @@
 // Where things are. Every region has the same number of shards, and splits the keys the same way.
 import ./versions { Key, Region }
 
-pub type Count = Size where it >= 1, "must be at least 1"
+pub type Count = Int where 1 <= it <= 1 << 56  // Any Size but 0.
 
 pub data Layout { regions: Count, shards: Count }
 

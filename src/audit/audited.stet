@@ -46,15 +46,16 @@ pub fn Audited.deliver(edit self, id: EnvelopeId, now: Time) -> Finished? {
   envelope = @cluster.in_flight[id]
   next_id = @cluster.sent_count
   finished = @cluster.deliver(id, now)
-  answer = @cluster.in_flight.get(next_id)
+  was_answered = @cluster.sent_count > next_id
 
-  if answer is some(:reply(_, reply)) and reply.outcome is :written(version) {
+  if @cluster.in_flight.get(next_id) is some(:reply(_, reply))
+      and reply.outcome is :written(version) {
     @deliveries.on_written(version)
   }
 
   if envelope is :message(_, to, :batch(batch)) { @deliveries.on_delivered(to, batch.updates) }
   if envelope is :request(to, _) { @check_line(to) }
-  if @is_for_open_read(envelope) and answer is none { fail Violation.dropped_too_soon }
+  if @is_for_open_read(envelope) and not was_answered { fail Violation.dropped_too_soon }
   if finished is some(done) { @history.on_finish(done.client, done.outcome) }
   finished
 }
