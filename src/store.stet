@@ -33,6 +33,8 @@ pub type Store {
   pub readonly horizon: Snapshot = Snapshot {},
   pub readonly added: ProofOnly<List<Version>> = proof_only([]),  // including those since dropped
   kept: Map<Key, List<Version>> = Map(),
+  // the keys with more than one version, which garbage collection visits
+  crowded: Set<Key> = Set(),
 }
   claim every key, chain in @kept {
     every version in chain { version.key == key and @added.has(version) }
@@ -59,7 +61,9 @@ pub fn Store.add(edit self, version: Version) {
   claim @added == old @added + [version]
   claim @region == old @region and @horizon == old @horizon
 
-  @kept.get_or_insert(version.key, []).push(version)
+  edit chain = @kept.get_or_insert(version.key, [])
+  chain.push(version)
+  if chain.size > 1 { _ = @crowded.add(version.key) }
   @added = proof_only(@added + [version])
 }
 
@@ -83,7 +87,8 @@ pub fn Store.collect_garbage(edit self, floor: Snapshot) {
   claim @added == old @added and @region == old @region
 
   @horizon = @horizon.union(floor)
-  for _, edit chain in @kept { drop_hidden(edit chain, @horizon, @region) }
+  for key in @crowded { drop_hidden(edit @kept[key], @horizon, @region) }
+  @crowded.retain(key => @kept[key].size > 1)
 }
 
 pub fn Store.version_count(self) -> Int { @kept.map((_, chain) => chain.size).sum() }
@@ -92,7 +97,6 @@ fn drop_hidden(edit chain: List<Version>, horizon: Snapshot, region: Region) {
   claim every version in chain { (old chain).has(version) }
   claim every version in old chain { accounts_for(chain, version, horizon, region) }
 
-  if chain.size < 2 { return }
   oldest_needed = newest_shown(chain, horizon, region) else return
   chain.retain(version => not oldest_needed.is_newer_than(version))
 }
