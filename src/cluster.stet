@@ -14,23 +14,19 @@ pub data Finished { client: ClientId, outcome: Outcome }
 pub type Cluster {
   pub readonly layout: Layout,
   pub readonly shards: Map<Place, Shard>,
-  pub readonly clients: List<Client> = [],
+  pub readonly clients: List<Client>,
   pub readonly in_flight: Map<EnvelopeId, Envelope> = Map(),
   pub readonly sent_count: Int = 0,
 }
 
-pub fn Cluster.new(layout: Layout) -> Cluster {
+// There's one client for each of `client_regions`, and its id is its position there.
+pub fn Cluster.new(layout: Layout, client_regions: [Region]) -> Cluster {
+  require every region in client_regions { region < layout.regions }
+
   var shards = Map<Place, Shard>()
   for place in layout.places() { shards[place] = Shard.new(layout, place) }
-  Cluster { layout, shards }
-}
-
-pub fn Cluster.add_client(edit self, region: Region) -> ClientId {
-  require region < @layout.regions
-
-  id = @clients.size
-  @clients.push(Client.new(id, @layout, region))
-  id
+  clients = List.filled_by(client_regions.size, id => Client.new(id, layout, client_regions[id]))
+  Cluster { layout, shards, clients }
 }
 
 // The client must be idle.
@@ -59,7 +55,7 @@ pub fn Cluster.deliver(edit self, id: EnvelopeId, now: Time) -> Finished? {
   sent = match envelope {
     :message(from, to, message) => @shards[to].on_message(from, message)
     :request(to, request) => @shards[to].on_request(request, now)
-    :reply(client, reply) => return Finished {
+    :reply(_, client, reply) => return Finished {
       client,
       outcome: try @clients[client].on_reply(reply),
     }

@@ -38,9 +38,8 @@ fn Cluster.read_both(edit self, client: ClientId) -> Text {
 }
 
 test "a photo stays hidden until the album's lock has arrived at its own shard" {
-  var cluster = Cluster.new(Layout { regions: 2, shards: 2 })
-  writer = cluster.add_client(0)
-  reader = cluster.add_client(1)
+  var cluster = Cluster.new(Layout { regions: 2, shards: 2 }, [0, 1])
+  (writer, reader) = (0, 1)
   cluster.write(writer, album, "locked")
   cluster.write(writer, photo, "party")
   expect cluster.read_both(writer) == "locked party"
@@ -54,18 +53,17 @@ test "a photo stays hidden until the album's lock has arrived at its own shard" 
 }
 
 test "an effect from one region waits for its cause from another" {
-  var cluster = Cluster.new(Layout { regions: 3, shards: 2 })
-  clients = [cluster.add_client(0), cluster.add_client(1), cluster.add_client(2)]
-  cluster.write(clients[0], album, "locked")
+  var cluster = Cluster.new(Layout { regions: 3, shards: 2 }, [0, 1, 2])
+  cluster.write(0, album, "locked")
   cluster.gossip(100, is_from_first_to_last)
-  expect cluster.read_both(clients[1]) == "locked -"
+  expect cluster.read_both(1) == "locked -"
 
-  cluster.write(clients[1], photo, "party")
+  cluster.write(1, photo, "party")
   cluster.gossip(200, is_from_first_to_last)
-  expect cluster.read_both(clients[2]) == "- -"
+  expect cluster.read_both(2) == "- -"
 
   cluster.gossip(300, _ => false)
-  expect cluster.read_both(clients[2]) == "locked party"
+  expect cluster.read_both(2) == "locked party"
 }
 
 fn is_from_first_to_last(envelope: Envelope) -> Bool {
@@ -73,10 +71,9 @@ fn is_from_first_to_last(envelope: Envelope) -> Bool {
 }
 
 test "two writes to one record at the same time end the same way in both regions" {
-  var cluster = Cluster.new(Layout { regions: 2, shards: 2 })
-  clients = [cluster.add_client(0), cluster.add_client(1)]
-  cluster.write(clients[0], album, "first")
-  cluster.write(clients[1], album, "second")
+  var cluster = Cluster.new(Layout { regions: 2, shards: 2 }, [0, 1])
+  cluster.write(0, album, "first")
+  cluster.write(1, album, "second")
   cluster.gossip(100, _ => false)
-  for client in clients { expect cluster.read_both(client) == "second -" }
+  for client in 0..2 { expect cluster.read_both(client) == "second -" }
 }

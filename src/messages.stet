@@ -10,7 +10,7 @@ pub type ClientId = Size
 pub type Envelope =
   | message(from: Place, to: Place, Message)
   | request(to: Place, Request)
-  | reply(to: ClientId, Reply)
+  | reply(from: Place, to: ClientId, Reply)
 
 // From one shard to another.
 pub type Message =

@@ -96,7 +96,7 @@ fn Shard.catch_up(edit self, snapshot: Snapshot) {
 fn Shard.on_write(edit self, request: Request, key: Key, value: Str) -> List<Envelope> {
   // Writing a repeated request again would give it a new time, and so undo later writes.
   if @last_writes.get(request.client) is some(last) and last.serial >= request.serial {
-    return [:reply(request.client, last)]
+    return [:reply(@place, request.client, last)]
   }
 
   @clock += 1
@@ -113,7 +113,7 @@ fn Shard.on_write(edit self, request: Request, key: Key, value: Str) -> List<Env
 
   reply = Reply { serial: request.serial, outcome: :written(version) }
   @last_writes[request.client] = reply
-  [:reply(request.client, reply)]
+  [:reply(@place, request.client, reply)]
 }
 
 fn Shard.on_read(edit self, request: Request, keys: [Key]) -> List<Envelope> {
@@ -131,7 +131,7 @@ fn Shard.on_fetch(edit self, from: Place, fetch: Fetch) -> List<Envelope> {
 
 fn Shard.on_fetched(edit self, fetch: Fetch, record: Record) -> List<Envelope> {
   reply = @reads.fill(fetch.client, fetch.snapshot, record) else return []
-  [:reply(fetch.client, reply)]
+  [:reply(@place, fetch.client, reply)]
 }
 
 fn Shard.on_batch(edit self, from: Place, batch: Batch) -> List<Envelope> {

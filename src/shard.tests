@@ -9,7 +9,7 @@ fn new_shard() -> Shard { Shard.new(Layout { regions: 2, shards: 2 }, a0) }
 
 fn Shard.write(edit self, serial: Int, now: Time, seen: Snapshot = Snapshot {}) -> Version {
   request = Request { client: 0, serial, seen, operation: :write(0, "v{serial}") }
-  [:reply(0, Reply { outcome: :written(version), .. })] = @on_request(request, now) else {
+  [:reply(_, 0, Reply { outcome: :written(version), .. })] = @on_request(request, now) else {
     panic("the write wasn't answered")
   }
 

@@ -14,12 +14,9 @@ pub type Audited {
 }
 
 pub fn Audited.new(layout: Layout, clients_per_region: Size) -> Audited {
-  var cluster = Cluster.new(layout)
-  for region in 0..layout.regions {
-    for _ in 0..clients_per_region { _ = cluster.add_client(region) }
-  }
-
-  history = History.new(cluster.clients.size)
+  count = layout.regions * clients_per_region
+  cluster = Cluster.new(layout, List.filled_by(count, id => id / clients_per_region))
+  history = History.new(count)
   Audited { cluster, history, deliveries: Deliveries.new(layout) }
 }
 
@@ -48,7 +45,7 @@ pub fn Audited.deliver(edit self, id: EnvelopeId, now: Time) -> Finished? {
   finished = @cluster.deliver(id, now)
   was_answered = @cluster.sent_count > next_id
 
-  if @cluster.in_flight.get(next_id) is some(:reply(_, reply))
+  if @cluster.in_flight.get(next_id) is some(:reply(_, _, reply))
       and reply.outcome is :written(version) {
     @deliveries.on_written(version)
   }

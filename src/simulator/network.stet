@@ -70,7 +70,7 @@ pub fn Network.loses(edit self, envelope: Envelope) -> Bool {
   is_blocked = match envelope {
     :message(from, to, _) => @has(:crash(to)) or @has(:cut(from.region, to))
     :request(to, _) => @has(:crash(to))
-    :reply(_, _) => false
+    :reply(_, _, _) => false
   }
 
   is_blocked or @rng.below(100) < @conditions.loss

@@ -18,7 +18,7 @@ fn gossip(edit cluster: Cluster, now: Time, is_cut: fn(Place, Place) -> Bool) {
 }
 
 fn healthy_until_100(regions: Int) -> Cluster {
-  var cluster = Cluster.new(Layout { regions, shards: 2 })
+  var cluster = Cluster.new(Layout { regions, shards: 2 }, [])
   gossip(edit cluster, 100, (_, _) => false)
   cluster
 }
@@ -44,7 +44,8 @@ test "a crashed shard holds every region back" {
 }
 
 test "a region that's new, wholly down or alone still has a status" {
-  expect status_of(Cluster.new(Layout { regions: 2, shards: 2 }), 1, _ => false).reason == :silent
+  expect status_of(Cluster.new(Layout { regions: 2, shards: 2 }, []), 1, _ => false).reason
+    == :silent
   expect status_of(healthy_until_100(2), 1, _ => true)
     == Status { line: 100, lag: 0, holder: b0, reason: :down }
   expect status_of(healthy_until_100(1), 0, _ => false).reason == :own_clock
