@@ -1,8 +1,9 @@
 // Every shard and client, and the messages in flight between them. The caller decides what happens
 // next and what each clock says, so it can lose, repeat and delay any message, and crash any shard.
 import ./client { Client }
+import ./invariants/sessions { envelope_fits, shard_fits }
 import ./layout { Layout, Place }
-import ./messages { ClientId, Envelope, Operation, Outcome }
+import ./messages { ClientId, Envelope, Operation, Outcome, answers }
 import ./shard { Shard }
 import ./versions { Region, Time }
 
@@ -18,6 +19,16 @@ pub type Cluster {
   pub readonly in_flight: Map<EnvelopeId, Envelope> = Map(),
   pub readonly sent_count: Int = 0,
 }
+  claim every place, shard in @shards { shard.place == place and shard.layout == @layout }
+  claim every id, client in @clients {
+    client.id == id and client.layout == @layout and client.region < @layout.regions
+  }
+  claim every client in @clients {
+    every _, shard in @shards { shard_fits(shard, client) }
+  }
+  claim every client in @clients {
+    every _, envelope in @in_flight { envelope_fits(envelope, client) }
+  }
 
 // There's one client for each of `client_regions`, and its id is its position there.
 pub fn Cluster.new(layout: Layout, client_regions: [Region]) -> Cluster {
@@ -37,12 +48,14 @@ pub fn Cluster.start(edit self, client: ClientId, operation: Operation) {
 
 // Sends the client's request again, if it's still waiting.
 pub fn Cluster.send_request(edit self, client: ClientId) {
-  if @clients[client].request() is some(envelope) { @post([envelope]) }
+  if @clients[client].request() is some(envelope) {
+    post(edit @in_flight, edit @sent_count, [envelope])
+  }
 }
 
 pub fn Cluster.tick(edit self, place: Place, now: Time) {
   sent = @shards[place].tick(now)
-  @post(sent)
+  post(edit @in_flight, edit @sent_count, sent)
 }
 
 // Wipes what the shard holds in memory. While it's down, the caller just leaves it alone.
@@ -51,6 +64,12 @@ pub fn Cluster.crash(edit self, place: Place) { @shards[place].restart() }
 // `now` is the time on the receiver's clock. The envelope stays in flight until it's discarded, so
 // it can be delivered again.
 pub fn Cluster.deliver(edit self, id: EnvelopeId, now: Time) -> Finished? {
+  claim if result is some(done) {
+    client = (old @clients)[done.client]
+    client.pending is some(operation)
+      and answers(done.outcome, operation, client.seen, client.region)
+  }
+
   envelope = @in_flight[id]
   sent = match envelope {
     :message(from, to, message) => @shards[to].on_message(from, message)
@@ -61,15 +80,19 @@ pub fn Cluster.deliver(edit self, id: EnvelopeId, now: Time) -> Finished? {
     }
   }
 
-  @post(sent)
+  post(edit @in_flight, edit @sent_count, sent)
   none
 }
 
 pub fn Cluster.discard(edit self, id: EnvelopeId) { _ = @in_flight.swap_remove(id) }
 
-fn Cluster.post(edit self, take envelopes: List<Envelope>) {
-  for envelope in take envelopes {
-    @in_flight[@sent_count] = envelope
-    @sent_count += 1
+fn post(edit in_flight: Map<EnvelopeId, Envelope>, edit sent_count: Int, envelopes: [Envelope]) {
+  claim every id, envelope in in_flight {
+    (old in_flight).get(id) == envelope or envelopes.has(envelope)
+  }
+
+  for envelope in envelopes {
+    in_flight[sent_count] = envelope
+    sent_count += 1
   }
 }

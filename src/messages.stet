@@ -3,7 +3,7 @@ import ./layout { Place }
 import ./replication { Batch }
 import ./reports { Report }
 import ./store { Record }
-import ./versions { Key, Snapshot, Time, Version }
+import ./versions { Key, Region, Snapshot, Time, Version }
 
 pub type ClientId = Size
 
@@ -35,3 +35,30 @@ pub type Outcome = written(Version) | read(Reading)
 
 // One record for each key that was asked for, all at the same snapshot, in no set order.
 pub data Reading { snapshot: Snapshot, records: List<Record> }
+
+// Whether the outcome is a fair answer to a client in `region` that has seen `seen`.
+pub spec fn answers(
+  outcome: Outcome,
+  operation: Operation,
+  seen: Snapshot,
+  region: Region,
+) -> Bool {
+  match operation {
+    :write(key, value) => outcome is :written(version)
+      and version.key == key
+      and version.value == value
+      and version.region == region
+      and version.time > seen.local
+      and version.needs_line == seen.line
+    :read(keys) => outcome is :read(reading)
+      and reading.snapshot.includes(seen)
+      and has_each_key(reading.records, [], keys)
+  }
+}
+
+// Whether each of the keys has a record or is still missing.
+pub spec fn has_each_key(records: [Record], missing: [Key], keys: [Key]) -> Bool {
+  every key in keys {
+    missing.has(key) or any record in records { record.key == key }
+  }
+}

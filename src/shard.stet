@@ -1,5 +1,6 @@
 // The rules that one shard follows. It uses no network and no clock of its own: each call is given
 // what happened, and returns the messages to send.
+import ./invariants/sessions { keeps_sessions }
 import ./layout { Layout, Place }
 import ./messages { ClientId, Envelope, Fetch, Message, Reply, Request }
 import ./open_reads { OpenReads }
@@ -18,13 +19,14 @@ pub type Shard {
   pub readonly store: Store,
   pub readonly outbox: Outbox,
   pub readonly inbox: Inbox,
-  last_writes: Map<ClientId, Reply> = Map(),
+  pub readonly last_writes: Map<ClientId, Reply> = Map(),
 
   // These are lost in a crash.
   pub readonly reports: Reports,
   pub readonly reads: OpenReads = OpenReads.new(),
 }
   claim 0 <= @line <= @clock and @outbox.latest <= @clock
+  claim every method { @place == old @place and @layout == old @layout }
   claim every method { @line >= old @line and @clock >= old @clock }
 
 pub fn Shard.new(layout: Layout, place: Place) -> Shard {
@@ -41,12 +43,16 @@ pub fn Shard.new(layout: Layout, place: Place) -> Shard {
 }
 
 pub fn Shard.restart(edit self) {
+  claim keeps_sessions(old self, [], self, [])
+
   @reports = Reports.new(@layout.shards)
   @reads = OpenReads.new()
 }
 
 // Called every so often, with the time on this shard's own clock.
 pub fn Shard.tick(edit self, now: Time) -> List<Envelope> {
+  claim keeps_sessions(old self, [], self, result)
+
   @clock = max(@clock, now)
   report = @report()
   @reports.record(@place.shard, report)
@@ -59,6 +65,8 @@ pub fn Shard.tick(edit self, now: Time) -> List<Envelope> {
 }
 
 pub fn Shard.on_message(edit self, from: Place, message: Message) -> List<Envelope> {
+  claim keeps_sessions(old self, [], self, result)
+
   match message {
     :batch(batch) => @on_batch(from, batch)
     :acknowledged(through) => {
@@ -76,6 +84,8 @@ pub fn Shard.on_message(edit self, from: Place, message: Message) -> List<Envelo
 }
 
 pub fn Shard.on_request(edit self, request: Request, now: Time) -> List<Envelope> {
+  claim keeps_sessions(old self, [:request(@place, request)], self, result)
+
   @clock = max(@clock, now)
   @catch_up(request.seen)
   match request.operation {
