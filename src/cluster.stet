@@ -1,6 +1,7 @@
 // Every shard and client, and the messages in flight between them. The caller decides what happens
 // next and what each clock says, so it can lose, repeat and delay any message, and crash any shard.
 import ./client { Client }
+import ./invariants/knowledge { client_is_true, envelope_is_true, is_well_addressed, shard_is_true }
 import ./invariants/sessions { envelope_fits, shard_fits }
 import ./layout { Layout, Place }
 import ./messages { ClientId, Envelope, Operation, Outcome, answers }
@@ -19,6 +20,14 @@ pub type Cluster {
   pub readonly in_flight: Map<EnvelopeId, Envelope> = Map(),
   pub readonly sent_count: Int = 0,
 }
+  // No stable line ever moves backward.
+  claim every method {
+    every place, shard in old @shards {
+      @shards.get(place) is some(after) and after.line >= shard.line
+    }
+  }
+  // The rest are the invariants that guarantees.stet relies on.
+  claim every place: Place { @shards.has(place) == @layout.has(place) }
   claim every place, shard in @shards { shard.place == place and shard.layout == @layout }
   claim every id, client in @clients {
     client.id == id and client.layout == @layout and client.region < @layout.regions
@@ -29,13 +38,30 @@ pub type Cluster {
   claim every client in @clients {
     every _, envelope in @in_flight { envelope_fits(envelope, client) }
   }
+  claim every _, envelope in @in_flight { is_well_addressed(envelope, @layout) }
+  claim every _, subject in @shards {
+    every _, shard in @shards { shard_is_true(shard, subject) }
+  }
+  claim every _, subject in @shards {
+    every client in @clients { client_is_true(client, subject) }
+  }
+  claim every _, subject in @shards {
+    every _, envelope in @in_flight { envelope_is_true(envelope, subject) }
+  }
 
 // There's one client for each of `client_regions`, and its id is its position there.
 pub fn Cluster.new(layout: Layout, client_regions: [Region]) -> Cluster {
   require every region in client_regions { region < layout.regions }
 
   var shards = Map<Place, Shard>()
-  for place in layout.places() { shards[place] = Shard.new(layout, place) }
+  for place in layout.places() {
+    invariant every at, shard in shards {
+      shard.place == at and shard.layout == layout and shard.is_blank()
+    }
+
+    shards[place] = Shard.new(layout, place)
+  }
+
   clients = List.filled_by(client_regions.size, id => Client.new(id, layout, client_regions[id]))
   Cluster { layout, shards, clients }
 }

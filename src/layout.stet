@@ -11,6 +11,8 @@ pub data Place { region: Region, shard: Size }
 pub fn Layout.has(self, place: Place) -> Bool { place.region < @regions and place.shard < @shards }
 
 pub fn Layout.places(self) -> List<Place> {
+  claim every place: Place { result.has(place) == @has(place) }
+
   var places = List<Place>()
   for region in 0..@regions {
     for shard in 0..@shards { places.push(Place { region, shard }) }

@@ -45,6 +45,8 @@ pub fn OpenReads.fill(edit self, client: ClientId, snapshot: Snapshot, record: R
 
 // The fetches that are still unanswered.
 pub fn OpenReads.all_fetches(self) -> List<Fetch> {
+  claim every fetch in result { @by_client.get(fetch.client)?.snapshot == fetch.snapshot }
+
   var fetches = List<Fetch>()
   for client, read in @by_client { fetches += read.fetches(client) }
   fetches

@@ -1,5 +1,6 @@
 // The rules that one shard follows. It uses no network and no clock of its own: each call is given
 // what happened, and returns the messages to send.
+import ./invariants/knowledge { is_well_addressed, keeps_truth }
 import ./invariants/sessions { keeps_sessions }
 import ./layout { Layout, Place }
 import ./messages { ClientId, Envelope, Fetch, Message, Reply, Request }
@@ -26,11 +27,20 @@ pub type Shard {
   pub readonly reads: OpenReads = OpenReads.new(),
 }
   claim 0 <= @line <= @clock and @outbox.latest <= @clock
+  claim @layout.has(@place) and @store.region == @place.region
+  claim @inbox.heard.size == @layout.regions and @reports.by_shard.size == @layout.shards
+  claim every time in @inbox.heard { time >= 0 }
+  claim every write in @outbox.written {
+    write.region == @place.region
+      and @layout.home_of(write.key, write.region) == @place
+      and @store.added.has(write)
+  }
   claim every method { @place == old @place and @layout == old @layout }
   claim every method { @line >= old @line and @clock >= old @clock }
 
 pub fn Shard.new(layout: Layout, place: Place) -> Shard {
   require layout.has(place)
+  claim result.layout == layout and result.place == place and result.is_blank()
 
   Shard {
     layout,
@@ -42,8 +52,23 @@ pub fn Shard.new(layout: Layout, place: Place) -> Shard {
   }
 }
 
+// Whether it has yet to write, hear or be asked anything.
+pub spec fn Shard.is_blank(self) -> Bool {
+  @clock == 0
+    and @store.horizon == Snapshot {}
+    and @store.added.size == 0
+    and @outbox.written.size == 0
+    and @last_writes.is_empty()
+    and @reads.by_client.is_empty()
+    and every time in @inbox.heard { time == 0 }
+    and every report in @reports.by_shard {
+      report.progress.heard == 0 and report.floor == Snapshot {}
+    }
+}
+
 pub fn Shard.restart(edit self) {
   claim keeps_sessions(old self, [], self, [])
+  claim keeps_truth(old self, [], self, [])
 
   @reports = Reports.new(@layout.shards)
   @reads = OpenReads.new()
@@ -52,6 +77,7 @@ pub fn Shard.restart(edit self) {
 // Called every so often, with the time on this shard's own clock.
 pub fn Shard.tick(edit self, now: Time) -> List<Envelope> {
   claim keeps_sessions(old self, [], self, result)
+  claim keeps_truth(old self, [], self, result)
 
   @clock = max(@clock, now)
   report = @report()
@@ -65,7 +91,9 @@ pub fn Shard.tick(edit self, now: Time) -> List<Envelope> {
 }
 
 pub fn Shard.on_message(edit self, from: Place, message: Message) -> List<Envelope> {
+  proved require is_well_addressed(:message(from, @place, message), @layout)
   claim keeps_sessions(old self, [], self, result)
+  claim keeps_truth(old self, [:message(from, @place, message)], self, result)
 
   match message {
     :batch(batch) => @on_batch(from, batch)
@@ -84,7 +112,9 @@ pub fn Shard.on_message(edit self, from: Place, message: Message) -> List<Envelo
 }
 
 pub fn Shard.on_request(edit self, request: Request, now: Time) -> List<Envelope> {
+  proved require is_well_addressed(:request(@place, request), @layout)
   claim keeps_sessions(old self, [:request(@place, request)], self, result)
+  claim keeps_truth(old self, [:request(@place, request)], self, result)
 
   @clock = max(@clock, now)
   @catch_up(request.seen)
@@ -104,6 +134,8 @@ fn Shard.catch_up(edit self, snapshot: Snapshot) {
 }
 
 fn Shard.on_write(edit self, request: Request, key: Key, value: Str) -> List<Envelope> {
+  proved require @layout.home_of(key, @place.region) == @place
+
   // Writing a repeated request again would give it a new time, and so undo later writes.
   if @last_writes.get(request.client) is some(last) and last.serial >= request.serial {
     return [:reply(@place, request.client, last)]
@@ -166,6 +198,14 @@ fn Shard.batches(self) -> List<Envelope> {
 }
 
 fn Shard.share(self, report: Report) -> List<Envelope> {
+  claim every envelope in result {
+    envelope is :message(from, to, :report(sent))
+      and from == @place
+      and sent == report
+      and to.region == from.region
+      and @layout.has(to)
+  }
+
   var envelopes = List<Envelope>()
   for shard in 0..@layout.shards {
     if shard != @place.shard {

@@ -14,7 +14,7 @@ pub data Version {
   region: Region,  // where it was written
   time: Time,
   needs_line: Time,  // the stable line up to which its writer had seen other regions' writes
-} where needs_line < time
+} where 0 <= needs_line < time
 
 // The last writer wins. A shard never uses a time twice, so the region settles any tie.
 pub fn Version.is_newer_than(self, other: Version) -> Bool {
@@ -22,7 +22,7 @@ pub fn Version.is_newer_than(self, other: Version) -> Bool {
 }
 
 // A view of one region's data: its own writes up to `local`, and other regions' up to `line`.
-pub data Snapshot { local: Time = 0, line: Time = 0 } where line <= local
+pub data Snapshot { local: Time = 0, line: Time = 0 } where 0 <= line <= local
 
 // Whether a read in `region` may show the version. A local write doesn't wait for the line to reach
 // it, but only for the line that its writer had already seen.

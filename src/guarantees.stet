@@ -1,0 +1,23 @@
+// The rules in NOTES.md, proved for every state that a cluster can reach, whatever its size and
+// whatever its network, clocks and crashes do.
+import ./cluster { Cluster }
+import ./invariants/knowledge { shard_is_true }
+import ./layout { Place }
+import ./versions { Version }
+
+// Whether any shard has accepted this write.
+pub spec fn was_written(cluster: Cluster, write: Version) -> Bool {
+  any _, shard in cluster.shards { shard.outbox.written.has(write) }
+}
+
+pub proof fn no_line_passes_an_undelivered_update(cluster: Cluster, place: Place, write: Version) {
+  require cluster.shards.has(place), was_written(cluster, write)
+  require write.time <= cluster.shards[place].line
+
+  claim cluster.shards[cluster.layout.home_of(write.key, place.region)].store.added.has(write)
+
+  home = cluster.shards[cluster.layout.home_of(write.key, place.region)]
+  writer = cluster.shards[cluster.layout.home_of(write.key, write.region)]
+  prove writer.outbox.written.has(write)
+  prove shard_is_true(cluster.shards[place], home) and shard_is_true(home, writer)
+}

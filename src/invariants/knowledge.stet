@@ -1,0 +1,155 @@
+// Why the rules hold on any network. Each message, and each thing that a node remembers, says
+// something about shards: that one has heard this far, or made just these writes. The invariant is
+// that all of it is true. Shards only move forward, so what was true stays true, and a message is
+// harmless however late or often it arrives.
+//
+// Each `…_is_true` function checks what's said about one shard, the `subject`.
+import /src/client { Client }
+import /src/layout { Layout, Place }
+import /src/messages { Envelope, Message, Operation, Reply }
+import /src/replication { Batch, is_complete }
+import /src/reports { Report }
+import /src/shard { Shard }
+import /src/versions { Region, Time, Version }
+
+// What a shard's step has to keep true, given what it received.
+pub spec fn keeps_truth(
+  before: Shard,
+  received: [Envelope],
+  after: Shard,
+  sent: [Envelope],
+) -> Bool {
+  moves_forward(before, after)
+    and every envelope in sent { is_well_addressed(envelope, after.layout) }
+    and every subject: Shard {
+      if subject.layout == after.layout
+          and (subject.place != after.place or identical(subject, after))
+          and shard_is_true(before, subject)
+          and every envelope in received { envelope_is_true(envelope, subject) } {
+        shard_is_true(after, subject)
+          and every envelope in sent { envelope_is_true(envelope, subject) }
+      }
+    }
+}
+
+pub spec fn moves_forward(before: Shard, after: Shard) -> Bool {
+  opaque
+  after.place == before.place
+    and after.layout == before.layout
+    and after.snapshot().includes(before.snapshot())
+    and every region, time in before.inbox.heard {
+      after.inbox.heard.get(region) is some(later) and later >= time
+    }
+    and every write in before.outbox.written { after.outbox.written.has(write) }
+    and every write in after.outbox.written {
+      before.outbox.written.has(write) or write.time > before.clock
+    }
+}
+
+pub spec fn is_well_addressed(envelope: Envelope, layout: Layout) -> Bool {
+  match envelope {
+    :message(from, to, message) => layout.has(from) and layout.has(to) and match message {
+      :batch(batch) => from.region != to.region
+        and from.shard == to.shard
+        and every update in batch.updates {
+          update.region == from.region and update.time <= batch.through
+        }
+      :acknowledged(_) => true
+      :report(_) | :fetched(_, _) => from.region == to.region
+      :fetch(fetch) => to == layout.home_of(fetch.key, from.region)
+    }
+    :request(to, request) => layout.has(to)
+      and if request.operation is :write(key, _) { to == layout.home_of(key, to.region) }
+    :reply(_, _, _) => true
+  }
+}
+
+pub spec fn envelope_is_true(envelope: Envelope, subject: Shard) -> Bool {
+  opaque
+  match envelope {
+    :message(from, _, message) => message_is_true(message, from, subject)
+    :request(to, request) => has_heard(subject, to.region, request.seen.line)
+    :reply(from, _, reply) => reply_is_true(reply, from.region, subject)
+  }
+}
+
+pub spec fn shard_is_true(shard: Shard, subject: Shard) -> Bool {
+  opaque
+  region = shard.place.region
+  has_heard(subject, region, shard.line)
+    and has_all_it_heard(shard, subject)
+    and every _, reply in shard.last_writes { reply_is_true(reply, region, subject) }
+    and every _, read in shard.reads.by_client { has_heard(subject, region, read.snapshot.line) }
+    and if subject.place.region == region
+        and shard.reports.by_shard.get(subject.place.shard) is some(report) {
+          report_is_true(report, subject)
+        }
+}
+
+pub spec fn client_is_true(client: Client, subject: Shard) -> Bool {
+  opaque
+  has_heard(subject, client.region, client.seen.line)
+}
+
+spec fn message_is_true(message: Message, from: Place, subject: Shard) -> Bool {
+  match message {
+    :batch(batch) => if subject.place == from {
+      batch.through <= subject.clock and is_complete(batch, subject.outbox.written)
+    }
+    :acknowledged(_) => true  // A wrong one could stall replication, but not break a rule.
+    :report(report) => if subject.place == from { report_is_true(report, subject) }
+    :fetch(fetch) => has_heard(subject, from.region, fetch.snapshot.line)
+    :fetched(_, _) => true
+  }
+}
+
+spec fn reply_is_true(reply: Reply, region: Region, subject: Shard) -> Bool {
+  match reply.outcome {
+    :written(version) => has_heard(subject, region, version.needs_line)
+    :read(reading) => has_heard(subject, region, reading.snapshot.line)
+  }
+}
+
+spec fn report_is_true(report: Report, subject: Shard) -> Bool {
+  has_heard(subject, subject.place.region, report.progress.heard)
+}
+
+// If the subject is in `region`, it has heard from every other region up to `line`.
+spec fn has_heard(subject: Shard, region: Region, line: Time) -> Bool {
+  if subject.place.region == region {
+    every other, time in subject.inbox.heard { other == region or line <= time }
+  }
+}
+
+// If the subject writes to this shard, none of its writes is missing below what the shard has
+// heard from it, and it will make no more there.
+spec fn has_all_it_heard(shard: Shard, subject: Shard) -> Bool {
+  if subject.place.shard == shard.place.shard
+      and subject.place.region != shard.place.region
+      and shard.inbox.heard.get(subject.place.region) is some(heard) {
+    heard <= subject.clock and every write in subject.outbox.written {
+      if write.time <= heard { shard.store.added.has(write) }
+    }
+  }
+}
+
+proof fn an_envelope_stays_true(envelope: Envelope, before: Shard, after: Shard) {
+  about moves_forward(before, after), envelope_is_true(envelope, after)
+  claim if moves_forward(before, after) and envelope_is_true(envelope, before) {
+    envelope_is_true(envelope, after)
+  }
+}
+
+proof fn a_shard_stays_true(shard: Shard, before: Shard, after: Shard) {
+  about moves_forward(before, after), shard_is_true(shard, after)
+  claim if moves_forward(before, after) and shard_is_true(shard, before) {
+    shard_is_true(shard, after)
+  }
+}
+
+proof fn a_client_stays_true(client: Client, before: Shard, after: Shard) {
+  about moves_forward(before, after), client_is_true(client, after)
+  claim if moves_forward(before, after) and client_is_true(client, before) {
+    client_is_true(client, after)
+  }
+}
