@@ -3,7 +3,9 @@
 import ./cluster { Cluster }
 import ./invariants/knowledge { shard_is_true }
 import ./layout { Place }
-import ./versions { Version }
+import ./messages { ClientId }
+import ./store { is_newest_shown }
+import ./versions { Key, Version }
 
 // Whether any shard has accepted this write.
 pub spec fn was_written(cluster: Cluster, write: Version) -> Bool {
@@ -20,4 +22,22 @@ pub proof fn no_line_passes_an_undelivered_update(cluster: Cluster, place: Place
   writer = cluster.shards[cluster.layout.home_of(write.key, write.region)]
   prove writer.outbox.written.has(write)
   prove shard_is_true(cluster.shards[place], home) and shard_is_true(home, writer)
+}
+
+// The shard that holds a key answers an open read as if it had never dropped a version.
+pub proof fn an_open_read_keeps_its_versions(
+  cluster: Cluster,
+  place: Place,
+  client: ClientId,
+  key: Key,
+) {
+  require cluster.shards.has(place), cluster.shards[place].reads.by_client.has(client)
+
+  snapshot = cluster.shards[place].reads.by_client[client].snapshot
+  home = cluster.shards[cluster.layout.home_of(key, place.region)]
+  claim home.store.read(key, snapshot) is some(record)
+    and record.key == key
+    and is_newest_shown(record, home.store.added, snapshot, place.region)
+
+  prove shard_is_true(home, cluster.shards[place])
 }

@@ -10,7 +10,7 @@ import /src/messages { Envelope, Message, Operation, Reply }
 import /src/replication { Batch, is_complete }
 import /src/reports { Report }
 import /src/shard { Shard }
-import /src/versions { Region, Time, Version }
+import /src/versions { Region, Snapshot, Time, Version }
 
 // What a shard's step has to keep true, given what it received.
 pub spec fn keeps_truth(
@@ -39,6 +39,10 @@ pub spec fn moves_forward(before: Shard, after: Shard) -> Bool {
     and after.snapshot().includes(before.snapshot())
     and every region, time in before.inbox.heard {
       after.inbox.heard.get(region) is some(later) and later >= time
+    }
+    and every client, read in after.reads.by_client {
+      read.snapshot.includes(before.snapshot())
+        or before.reads.by_client.get(client)?.snapshot == read.snapshot
     }
     and every write in before.outbox.written { after.outbox.written.has(write) }
     and every write in after.outbox.written {
@@ -78,6 +82,7 @@ pub spec fn shard_is_true(shard: Shard, subject: Shard) -> Bool {
   region = shard.place.region
   has_heard(subject, region, shard.line)
     and has_all_it_heard(shard, subject)
+    and (subject.place.region != region or reads_above(subject, shard.store.horizon))
     and every _, reply in shard.last_writes { reply_is_true(reply, region, subject) }
     and every _, read in shard.reads.by_client { has_heard(subject, region, read.snapshot.line) }
     and if subject.place.region == region
@@ -112,6 +117,7 @@ spec fn reply_is_true(reply: Reply, region: Region, subject: Shard) -> Bool {
 
 spec fn report_is_true(report: Report, subject: Shard) -> Bool {
   has_heard(subject, subject.place.region, report.progress.heard)
+    and reads_above(subject, report.floor)
 }
 
 // If the subject is in `region`, it has heard from every other region up to `line`.
@@ -119,6 +125,12 @@ spec fn has_heard(subject: Shard, region: Region, line: Time) -> Bool {
   if subject.place.region == region {
     every other, time in subject.inbox.heard { other == region or line <= time }
   }
+}
+
+// Every read that the subject has open, or will ever open, includes `floor`.
+spec fn reads_above(subject: Shard, floor: Snapshot) -> Bool {
+  subject.snapshot().includes(floor)
+    and every _, read in subject.reads.by_client { read.snapshot.includes(floor) }
 }
 
 // If the subject writes to this shard, none of its writes is missing below what the shard has
