@@ -1,6 +1,7 @@
 // Every shard and client, and the messages in flight between them. The caller decides what happens
 // next and what each clock says, so it can lose, repeat and delay any message, and crash any shard.
 import ./client { Client }
+import ./guarantees { a_reading_is_consistent, shows_every_cause }
 import ./invariants/knowledge { client_is_true, envelope_is_true, is_well_addressed, shard_is_true }
 import ./invariants/sessions { envelope_fits, shard_fits }
 import ./layout { Layout, Place }
@@ -90,12 +91,15 @@ pub fn Cluster.crash(edit self, place: Place) { @shards[place].restart() }
 // `now` is the time on the receiver's clock. The envelope stays in flight until it's discarded, so
 // it can be delivered again.
 pub fn Cluster.deliver(edit self, id: EnvelopeId, now: Time) -> Finished? {
+  // A read never shows an effect without its cause.
+  claim if result?.outcome is some(:read(reading)) { shows_every_cause(old self, reading.records) }
   claim if result is some(done) {
     client = (old @clients)[done.client]
     client.pending is some(operation)
       and answers(done.outcome, operation, client.seen, client.region)
   }
 
+  proof a_reading_is_consistent(self, id)
   envelope = @in_flight[id]
   sent = match envelope {
     :message(from, to, message) => @shards[to].on_message(from, message)

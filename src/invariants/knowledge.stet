@@ -10,6 +10,7 @@ import /src/messages { Envelope, Message, Operation, Reply }
 import /src/replication { Batch, is_complete }
 import /src/reports { Report }
 import /src/shard { Shard }
+import /src/store { Record, is_newest_shown }
 import /src/versions { Region, Snapshot, Time, Version }
 
 // What a shard's step has to keep true, given what it received.
@@ -44,10 +45,23 @@ pub spec fn moves_forward(before: Shard, after: Shard) -> Bool {
       read.snapshot.includes(before.snapshot())
         or before.reads.by_client.get(client)?.snapshot == read.snapshot
     }
+    and every version in before.store.added { after.store.added.has(version) }
+    and every version in after.store.added {
+      before.store.added.has(version) or version.time > sealed_through(before, version.region)
+    }
     and every write in before.outbox.written { after.outbox.written.has(write) }
     and every write in after.outbox.written {
       before.outbox.written.has(write) or write.time > before.clock
     }
+}
+
+// The shard will never be given another of that region's writes at or below this time.
+spec fn sealed_through(shard: Shard, region: Region) -> Time {
+  if region == shard.place.region {
+    shard.clock
+  } else {
+    shard.inbox.heard.get(region) else shard.clock
+  }
 }
 
 pub spec fn is_well_addressed(envelope: Envelope, layout: Layout) -> Bool {
@@ -56,7 +70,7 @@ pub spec fn is_well_addressed(envelope: Envelope, layout: Layout) -> Bool {
       :batch(batch) => from.region != to.region
         and from.shard == to.shard
         and every update in batch.updates {
-          update.region == from.region and update.time <= batch.through
+          layout.home_of(update.key, update.region) == from and update.time <= batch.through
         }
       :acknowledged(_) => true
       :report(_) | :fetched(_, _) => from.region == to.region
@@ -64,7 +78,7 @@ pub spec fn is_well_addressed(envelope: Envelope, layout: Layout) -> Bool {
     }
     :request(to, request) => layout.has(to)
       and if request.operation is :write(key, _) { to == layout.home_of(key, to.region) }
-    :reply(_, _, _) => true
+    :reply(from, _, _) => layout.has(from)
   }
 }
 
@@ -84,7 +98,10 @@ pub spec fn shard_is_true(shard: Shard, subject: Shard) -> Bool {
     and has_all_it_heard(shard, subject)
     and (subject.place.region != region or reads_above(subject, shard.store.horizon))
     and every _, reply in shard.last_writes { reply_is_true(reply, region, subject) }
-    and every _, read in shard.reads.by_client { has_heard(subject, region, read.snapshot.line) }
+    and every version in shard.store.added { is_genuine(version, subject) }
+    and every _, read in shard.reads.by_client {
+      records_are_true(read.records, read.snapshot, region, subject)
+    }
     and if subject.place.region == region
         and shard.reports.by_shard.get(subject.place.shard) is some(report) {
           report_is_true(report, subject)
@@ -104,15 +121,50 @@ spec fn message_is_true(message: Message, from: Place, subject: Shard) -> Bool {
     :acknowledged(_) => true  // A wrong one could stall replication, but not break a rule.
     :report(report) => if subject.place == from { report_is_true(report, subject) }
     :fetch(fetch) => has_heard(subject, from.region, fetch.snapshot.line)
-    :fetched(_, _) => true
+    :fetched(fetch, record) => record_is_true(record, fetch.snapshot, from.region, subject)
   }
 }
 
 spec fn reply_is_true(reply: Reply, region: Region, subject: Shard) -> Bool {
   match reply.outcome {
-    :written(version) => has_heard(subject, region, version.needs_line)
-    :read(reading) => has_heard(subject, region, reading.snapshot.line)
+    :written(version) =>
+      has_heard(subject, region, version.needs_line) and is_genuine(version, subject)
+    :read(reading) => records_are_true(reading.records, reading.snapshot, region, subject)
   }
+}
+
+spec fn records_are_true(
+  records: [Record],
+  snapshot: Snapshot,
+  region: Region,
+  subject: Shard,
+) -> Bool {
+  has_heard(subject, region, snapshot.line)
+    and every record in records { record_is_true(record, snapshot, region, subject) }
+}
+
+// If the subject holds the record's key, it would give the same answer now, and always will.
+pub spec fn record_is_true(
+  record: Record,
+  snapshot: Snapshot,
+  region: Region,
+  subject: Shard,
+) -> Bool {
+  opaque
+  (record.version is not some(version) or is_genuine(version, subject))
+    and if subject.place == subject.layout.home_of(record.key, region) {
+      snapshot.local <= subject.clock
+        and has_heard(subject, region, snapshot.line)
+        and is_newest_shown(record, subject.store.added, snapshot, region)
+    }
+}
+
+// If the version says that it was written at the subject, it was.
+pub spec fn is_genuine(version: Version, subject: Shard) -> Bool {
+  version.region < subject.layout.regions
+    and if subject.place == subject.layout.home_of(version.key, version.region) {
+      subject.outbox.written.has(version)
+    }
 }
 
 spec fn report_is_true(report: Report, subject: Shard) -> Bool {
@@ -142,6 +194,19 @@ spec fn has_all_it_heard(shard: Shard, subject: Shard) -> Bool {
     heard <= subject.clock and every write in subject.outbox.written {
       if write.time <= heard { shard.store.added.has(write) }
     }
+  }
+}
+
+proof fn a_record_stays_true(
+  record: Record,
+  snapshot: Snapshot,
+  region: Region,
+  before: Shard,
+  after: Shard,
+) {
+  about moves_forward(before, after), record_is_true(record, snapshot, region, after)
+  claim if moves_forward(before, after) and record_is_true(record, snapshot, region, before) {
+    record_is_true(record, snapshot, region, after)
   }
 }
 
