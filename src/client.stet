@@ -1,7 +1,7 @@
 // The rules that one client follows. It stays in one region, and does one operation at a time.
 import ./layout { Layout }
-import ./messages { ClientId, Envelope, Operation, Outcome, Reply, Request }
-import ./versions { Region, Snapshot }
+import ./messages { ClientId, Envelope, Operation, Outcome, Reply, Request, versions_in }
+import ./versions { Region, Snapshot, Version }
 
 pub type Client {
   pub readonly id: ClientId,
@@ -10,7 +10,12 @@ pub type Client {
   pub readonly seen: Snapshot = Snapshot {},
   pub readonly serial: Size = 0,
   pub readonly pending: Operation? = none,
+  // all that it has read or written
+  pub readonly observed: ProofOnly<List<Version>> = proof_only([]),
 }
+  claim every method {
+    every version in old @observed { @observed.has(version) }
+  }
 
 pub fn Client.new(id: ClientId, layout: Layout, region: Region) -> Client {
   Client { id, layout, region }
@@ -39,8 +44,11 @@ pub fn Client.request(self) -> Envelope? {
 
 // Returns the outcome of the pending operation, or none if this is a late or repeated reply.
 pub fn Client.on_reply(edit self, reply: Reply) -> Outcome? {
+  claim @observed == old @observed + if result is some(outcome) { versions_in(outcome) } else { [] }
+
   if @pending is none or reply.serial != @serial { return none }
   @pending = none
+  @observed = proof_only(@observed + versions_in(reply.outcome))
   @seen = @seen.union(match reply.outcome {
     :written(version) => Snapshot { local: version.time, line: version.needs_line }
     :read(reading) => reading.snapshot

@@ -1,8 +1,13 @@
 // Every shard and client, and the messages in flight between them. The caller decides what happens
 // next and what each clock says, so it can lose, repeat and delay any message, and crash any shard.
 import ./client { Client }
-import ./guarantees { a_reading_is_consistent, shows_every_cause }
-import ./invariants/knowledge { client_is_true, envelope_is_true, is_well_addressed, shard_is_true }
+import ./guarantees {
+  a_reading_is_consistent, a_client_saw_real_writes, follows_all, shows_every_cause,
+}
+import ./invariants/knowledge {
+  a_reply_holds_genuine_versions, client_is_true, envelope_is_true, is_well_addressed,
+  shard_is_true,
+}
 import ./invariants/sessions { envelope_fits, shard_fits }
 import ./layout { Layout, Place }
 import ./messages { ClientId, Envelope, Operation, Outcome, answers }
@@ -32,6 +37,9 @@ pub type Cluster {
   claim every place, shard in @shards { shard.place == place and shard.layout == @layout }
   claim every id, client in @clients {
     client.id == id and client.layout == @layout and client.region < @layout.regions
+  }
+  claim every client in @clients {
+    every version in client.observed { client.seen.shows(version, client.region) }
   }
   claim every client in @clients {
     every _, shard in @shards { shard_fits(shard, client) }
@@ -93,6 +101,13 @@ pub fn Cluster.crash(edit self, place: Place) { @shards[place].restart() }
 pub fn Cluster.deliver(edit self, id: EnvelopeId, now: Time) -> Finished? {
   // A read never shows an effect without its cause.
   claim if result?.outcome is some(:read(reading)) { shows_every_cause(old self, reading.records) }
+
+  // A read reflects, and a write is recorded as depending on, all that its client has observed.
+  claim if result is some(done) {
+    follows_all(done.outcome, (old @clients)[done.client].observed)
+  }
+
+  // The outcome is for the operation that the client asked for, and has every record requested.
   claim if result is some(done) {
     client = (old @clients)[done.client]
     client.pending is some(operation)
@@ -100,7 +115,9 @@ pub fn Cluster.deliver(edit self, id: EnvelopeId, now: Time) -> Finished? {
   }
 
   proof a_reading_is_consistent(self, id)
+  proof a_client_saw_real_writes(self)
   envelope = @in_flight[id]
+  proof a_reply_holds_genuine_versions(envelope)
   sent = match envelope {
     :message(from, to, message) => @shards[to].on_message(from, message)
     :request(to, request) => @shards[to].on_request(request, now)

@@ -1,9 +1,11 @@
 // The rules in NOTES.md, proved for every state that a cluster can reach, whatever its size and
 // whatever its network, clocks and crashes do.
 import ./cluster { Cluster, EnvelopeId }
-import ./invariants/knowledge { envelope_is_true, is_genuine, record_is_true, shard_is_true }
+import ./invariants/knowledge {
+  client_is_true, envelope_is_true, is_genuine, record_is_true, shard_is_true,
+}
 import ./layout { Place }
-import ./messages { ClientId, Reading }
+import ./messages { ClientId, Outcome, Reading }
 import ./store { Record, is_newest_shown, reflects }
 import ./versions { Key, Region, Snapshot, Version, may_depend_on }
 
@@ -53,6 +55,13 @@ pub spec fn shows_every_cause(cluster: Cluster, records: [Record]) -> Bool {
         }
       }
     }
+  }
+}
+
+pub spec fn follows_all(outcome: Outcome, observed: [Version]) -> Bool {
+  match outcome {
+    :written(effect) => every cause in observed { may_depend_on(effect, cause) }
+    :read(reading) => every version in observed { all_reflect(reading.records, version) }
   }
 }
 
@@ -108,6 +117,18 @@ pub proof fn a_reading_is_consistent(cluster: Cluster, id: EnvelopeId) {
     } by {
       a_record_misses_nothing(cluster, record, reading.snapshot, from.region)
     }
+  }
+}
+
+pub proof fn a_client_saw_real_writes(cluster: Cluster) {
+  claim every client in cluster.clients {
+    every version in client.observed { was_written(cluster, version) }
+  } by {
+    prove client_is_true(client, cluster.shards[Place { region: 0, shard: 0 }])
+    prove client_is_true(
+      client,
+      cluster.shards[cluster.layout.home_of(version.key, version.region)],
+    )
   }
 }
 

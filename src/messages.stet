@@ -36,6 +36,13 @@ pub type Outcome = written(Version) | read(Reading)
 // One record for each key that was asked for, all at the same snapshot, in no set order.
 pub data Reading { snapshot: Snapshot, records: List<Record> }
 
+pub spec fn versions_in(outcome: Outcome) -> [Version] {
+  match outcome {
+    :written(version) => [version]
+    :read(reading) => reading.records.filter_map(record => record.version)
+  }
+}
+
 // Whether the outcome is a fair answer to a client in `region` that has seen `seen`.
 pub spec fn answers(
   outcome: Outcome,

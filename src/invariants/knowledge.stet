@@ -6,7 +6,7 @@
 // Each `…_is_true` function checks what's said about one shard, the `subject`.
 import /src/client { Client }
 import /src/layout { Layout, Place }
-import /src/messages { Envelope, Message, Operation, Reply }
+import /src/messages { Envelope, Message, Operation, Reply, versions_in }
 import /src/replication { Batch, is_complete }
 import /src/reports { Report }
 import /src/shard { Shard }
@@ -111,6 +111,7 @@ pub spec fn shard_is_true(shard: Shard, subject: Shard) -> Bool {
 pub spec fn client_is_true(client: Client, subject: Shard) -> Bool {
   opaque
   has_heard(subject, client.region, client.seen.line)
+    and every version in client.observed { is_genuine(version, subject) }
 }
 
 spec fn message_is_true(message: Message, from: Place, subject: Shard) -> Bool {
@@ -228,5 +229,15 @@ proof fn a_client_stays_true(client: Client, before: Shard, after: Shard) {
   about moves_forward(before, after), client_is_true(client, after)
   claim if moves_forward(before, after) and client_is_true(client, before) {
     client_is_true(client, after)
+  }
+}
+
+pub proof fn a_reply_holds_genuine_versions(envelope: Envelope) {
+  claim if envelope is :reply(_, _, reply) {
+    every subject: Shard {
+      if envelope_is_true(envelope, subject) {
+        every version in versions_in(reply.outcome) { is_genuine(version, subject) }
+      }
+    }
   }
 }
