@@ -30,6 +30,9 @@ pub fn Client.start(edit self, operation: Operation) {
 
 // The request for the pending operation, if any. It's safe to send any number of times.
 pub fn Client.request(self) -> Envelope? {
+  claim (result is none) == (@pending is none)
+  claim if result is some(envelope) { envelope is :request(_, request) and request.seen == @seen }
+
   operation = try @pending
 
   // A read is run by the shard of its first key, so it relies on no shard that it doesn't need.

@@ -8,7 +8,7 @@ import ./open_reads { OpenReads }
 import ./replication { Batch, Inbox, Outbox }
 import ./reports { Report, Reports, progress_of }
 import ./store { Record, Store }
-import ./versions { Key, Snapshot, Time, Version }
+import ./versions { Key, Snapshot, Time, Version, may_depend_on }
 
 pub type Shard {
   pub readonly layout: Layout,
@@ -36,6 +36,9 @@ pub type Shard {
       and @store.added.has(write)
   }
   claim every method { @place == old @place and @layout == old @layout }
+  claim every method {
+    every client, last in old @last_writes { @has_applied(client, last.serial) }
+  }
   claim every method { @line >= old @line and @clock >= old @clock }
 
 pub fn Shard.new(layout: Layout, place: Place) -> Shard {
@@ -66,7 +69,13 @@ pub spec fn Shard.is_blank(self) -> Bool {
     }
 }
 
+// Whether it has applied the client's write with this serial number, or a later one.
+pub spec fn Shard.has_applied(self, client: ClientId, serial: Int) -> Bool {
+  @last_writes.get(client) is some(last) and last.serial >= serial
+}
+
 pub fn Shard.restart(edit self) {
+  claim @outbox.written == old @outbox.written
   claim keeps_sessions(old self, [], self, [])
   claim keeps_truth(old self, [], self, [])
 
@@ -76,6 +85,7 @@ pub fn Shard.restart(edit self) {
 
 // Called every so often, with the time on this shard's own clock.
 pub fn Shard.tick(edit self, now: Time) -> List<Envelope> {
+  claim @outbox.written == old @outbox.written
   claim keeps_sessions(old self, [], self, result)
   claim keeps_truth(old self, [], self, result)
 
@@ -92,6 +102,7 @@ pub fn Shard.tick(edit self, now: Time) -> List<Envelope> {
 
 pub fn Shard.on_message(edit self, from: Place, message: Message) -> List<Envelope> {
   proved require is_well_addressed(:message(from, @place, message), @layout)
+  claim @outbox.written == old @outbox.written
   claim keeps_sessions(old self, [], self, result)
   claim keeps_truth(old self, [:message(from, @place, message)], self, result)
 
@@ -113,6 +124,22 @@ pub fn Shard.on_message(edit self, from: Place, message: Message) -> List<Envelo
 
 pub fn Shard.on_request(edit self, request: Request, now: Time) -> List<Envelope> {
   proved require is_well_addressed(:request(@place, request), @layout)
+
+  // However often a write is requested, it's applied once.
+  claim if request.operation is :write(_, _) { @has_applied(request.client, request.serial) }
+  claim if request.operation is :write(key, value)
+      and not (old self).has_applied(request.client, request.serial) {
+    @outbox.written.last() is some(write)
+      and @outbox.written == old @outbox.written + [write]
+      and write.key == key
+      and write.value == value
+      and every cause: Version {
+        if request.seen.shows(cause, @place.region) { may_depend_on(write, cause) }
+      }
+  } else {
+    @outbox.written == old @outbox.written
+  }
+
   claim keeps_sessions(old self, [:request(@place, request)], self, result)
   claim keeps_truth(old self, [:request(@place, request)], self, result)
 
