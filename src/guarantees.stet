@@ -95,7 +95,6 @@ pub proof fn a_reading_is_consistent(cluster: Cluster, id: EnvelopeId) {
   }
 
   if cluster.in_flight.get(id) is some(:reply(from, _, reply)) and reply.outcome is :read(reading) {
-    prove every _, subject in cluster.shards { envelope_is_true(cluster.in_flight[id], subject) }
     prove every record in reading.records {
       if record.version is some(found) {
         found.key == record.key
@@ -167,7 +166,6 @@ proof fn a_record_misses_nothing(
     }
   } by {
     home = cluster.shards[cluster.layout.home_of(write.key, region)]
-    prove record_is_true(record, snapshot, region, home)
     writer = cluster.shards[cluster.layout.home_of(write.key, write.region)]
     prove writer.outbox.written.has(write)
     prove shard_is_true(home, writer)
