@@ -1,13 +1,12 @@
 // Every shard and client, and the messages in flight between them. The caller decides what happens
 // next and what each clock says, so it can lose, repeat and delay any message, and crash any shard.
 import ./client { Client }
-import ./guarantees {
-  a_reading_is_consistent, a_client_saw_real_writes, follows_all, shows_every_cause,
-}
+import ./guarantees { follows_all, shows_every_cause }
 import ./invariants/knowledge {
   a_reply_holds_genuine_versions, client_is_true, envelope_is_true, is_well_addressed,
   shard_is_true,
 }
+import ./invariants/readings { a_client_saw_real_writes, a_reading_is_consistent }
 import ./invariants/sessions { envelope_fits, shard_fits }
 import ./layout { Layout, Place }
 import ./messages { ClientId, Envelope, Operation, Outcome, answers }

@@ -1,13 +1,12 @@
-// The rules in NOTES.md, proved for every state that a cluster can reach, whatever its size and
-// whatever its network, clocks and crashes do.
-import ./cluster { Cluster, EnvelopeId }
-import ./invariants/knowledge {
-  client_is_true, envelope_is_true, is_genuine, record_is_true, shard_is_true,
-}
+// What holds in every state that a cluster can reach, whatever its size and whatever its network,
+// clocks and crashes do. The rules about a single step are claims in cluster.stet, and use the
+// terms at the end of this file.
+import ./cluster { Cluster }
+import ./invariants/knowledge { shard_is_true }
 import ./layout { Place }
-import ./messages { ClientId, Outcome, Reading }
+import ./messages { ClientId, Outcome }
 import ./store { Record, is_newest_shown, reflects }
-import ./versions { Key, Region, Snapshot, Version, may_depend_on }
+import ./versions { Key, Version, may_depend_on }
 
 // Whether any shard has accepted this write.
 pub spec fn was_written(cluster: Cluster, write: Version) -> Bool {
@@ -68,107 +67,5 @@ pub spec fn follows_all(outcome: Outcome, observed: [Version]) -> Bool {
 pub spec fn all_reflect(records: [Record], write: Version) -> Bool {
   every record in records {
     if record.key == write.key { reflects(record, write) }
-  }
-}
-
-// Whether the reading has the newest version of each record that its snapshot shows, out of all
-// the writes in every region.
-pub spec fn is_exact(cluster: Cluster, reading: Reading, region: Region) -> Bool {
-  every record in reading.records {
-    if record.version is some(found) {
-      found.key == record.key
-        and was_written(cluster, found)
-        and reading.snapshot.shows(found, region)
-    }
-  }
-    and every write: Version {
-      if was_written(cluster, write) and reading.snapshot.shows(write, region) {
-        all_reflect(reading.records, write)
-      }
-    }
-}
-
-pub proof fn a_reading_is_consistent(cluster: Cluster, id: EnvelopeId) {
-  claim if cluster.in_flight.get(id) is some(:reply(from, _, reply))
-      and reply.outcome is :read(reading) {
-    is_exact(cluster, reading, from.region) and shows_every_cause(cluster, reading.records)
-  }
-
-  if cluster.in_flight.get(id) is some(:reply(from, _, reply)) and reply.outcome is :read(reading) {
-    prove every record in reading.records {
-      if record.version is some(found) {
-        found.key == record.key
-          and was_written(cluster, found)
-          and reading.snapshot.shows(found, from.region)
-      }
-    } by {
-      a_record_is_real(cluster, record, reading.snapshot, from.region)
-    }
-
-    prove every record in reading.records {
-      every write: Version {
-        if was_written(cluster, write)
-            and reading.snapshot.shows(write, from.region)
-            and write.key == record.key {
-          reflects(record, write)
-        }
-      }
-    } by {
-      a_record_misses_nothing(cluster, record, reading.snapshot, from.region)
-    }
-  }
-}
-
-pub proof fn a_client_saw_real_writes(cluster: Cluster) {
-  claim every client in cluster.clients {
-    every version in client.observed { was_written(cluster, version) }
-  } by {
-    prove client_is_true(client, cluster.shards[Place { region: 0, shard: 0 }])
-    prove client_is_true(
-      client,
-      cluster.shards[cluster.layout.home_of(version.key, version.region)],
-    )
-  }
-}
-
-proof fn a_record_is_real(cluster: Cluster, record: Record, snapshot: Snapshot, region: Region) {
-  require region < cluster.layout.regions
-  require every _, subject in cluster.shards { record_is_true(record, snapshot, region, subject) }
-
-  claim if record.version is some(found) {
-    found.key == record.key and was_written(cluster, found) and snapshot.shows(found, region)
-  }
-
-  prove record_is_true(
-    record,
-    snapshot,
-    region,
-    cluster.shards[cluster.layout.home_of(record.key, region)],
-  )
-
-  if record.version is some(found) {
-    prove is_genuine(found, cluster.shards[cluster.layout.home_of(found.key, found.region)])
-  }
-}
-
-proof fn a_record_misses_nothing(
-  cluster: Cluster,
-  record: Record,
-  snapshot: Snapshot,
-  region: Region,
-) {
-  require region < cluster.layout.regions
-  require every _, subject in cluster.shards { record_is_true(record, snapshot, region, subject) }
-
-  claim every write: Version {
-    if was_written(cluster, write) and snapshot.shows(write, region) and write.key == record.key {
-      reflects(record, write)
-    }
-  } by {
-    home = cluster.shards[cluster.layout.home_of(write.key, region)]
-    writer = cluster.shards[cluster.layout.home_of(write.key, write.region)]
-    prove writer.outbox.written.has(write)
-    prove shard_is_true(home, writer)
-    prove home.store.added.has(write)
   }
 }

@@ -1,5 +1,6 @@
 // The rules that one shard follows. It uses no network and no clock of its own: each call is given
-// what happened, and returns the messages to send.
+// what happened, and returns the messages to send. Its `keeps_…` claims are its part of the proof
+// about the whole cluster, which the files in invariants/ explain.
 import ./invariants/knowledge { is_well_addressed, keeps_truth }
 import ./invariants/sessions { keeps_sessions }
 import ./layout { Layout, Place }

@@ -6,7 +6,7 @@
 // Each `…_is_true` function checks what's said about one shard, the `subject`.
 import /src/client { Client }
 import /src/layout { Layout, Place }
-import /src/messages { Envelope, Message, Operation, Reply, versions_in }
+import /src/messages { Envelope, Message, Reply, versions_in }
 import /src/replication { Batch, is_complete }
 import /src/reports { Report }
 import /src/shard { Shard }
