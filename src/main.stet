@@ -26,7 +26,7 @@ data Options {
   repeats: Percent = 2,  // the percentage of messages that arrive twice
   crash: List<Text>,  // take a shard or region down, as in B1@1s..2s
   cut: List<Text>,  // cut the link from a region to a shard or region, as in A:B1@1s..2s
-  outages: Size?,  // random crashes and cuts: 2 by default, or none with --crash or --cut
+  outages: u32?,  // random crashes and cuts: 2 by default, or none with --crash or --cut
   every: Interval = 500ms,  // how often to print each region's line
   reads: ReadsShown = :sample,  // which reads to print
 }
@@ -36,6 +36,11 @@ Options is cli.Cli {
 }
 
 fn Options.plan(self) -> Plan {
+  // A Map holds no more entries than this.
+  if i128(@regions) * max(@shards, @clients) > u32.max_value() {
+    fail invalid("there are too many shards or clients to simulate")
+  }
+
   shape = Layout { regions: @regions, shards: @shards }
   Plan {
     seed: @seed,

@@ -40,15 +40,17 @@ test "a read asks for every record if there are too few" with scenarios {
   })
 }
 
-table Mistake   | arguments: Str      | complaint: Str {
-  no_regions    | "--regions 0"       | "must be at least 1"
-  too_lossy     | "--loss 101"        | "must be from 0 to 100"
-  no_heartbeat  | "--heartbeat 0s"    | "must be at least 1ms"
-  negative_skew | "--skew=-1s"        | "has to be a length of time"
-  huge_skew     | "--skew 9000h"      | "must be from 0s to 365d"
-  unknown_shard | "--crash D0@1s..2s" | "there's no such shard or region"
-  local_cut     | "--cut A:A1@1s..2s" | "expected a region, a colon and a shard or region elsewhere"
-  late_outage   | "--crash A0@1s..5s" | "an outage has to end within --duration, which is 4s"
+table Mistake   | arguments: Str                | complaint: Str {
+  no_regions    | "--regions 0"                 | "must be at least 1"
+  too_lossy     | "--loss 101"                  | "must be from 0 to 100"
+  no_heartbeat  | "--heartbeat 0s"              | "must be at least 1ms"
+  negative_skew | "--skew=-1s"                  | "has to be a length of time"
+  huge_skew     | "--skew 9000h"                | "must be from 0s to 365d"
+  unknown_shard | "--crash D0@1s..2s"           | "there's no such shard or region"
+  local_cut     | "--cut A:A1@1s..2s"           | "expected a region, a colon and a shard or region elsewhere"
+  too_many      | "--clients 72057594037927936" | "too many shards or clients"
+  many_outages  | "--outages 72057594037927936" | "--outages"
+  late_outage   | "--crash A0@1s..5s"           | "an outage has to end within --duration, which is 4s"
 }
 
 test "a wrong option is refused with exit code 2" with scenarios {
