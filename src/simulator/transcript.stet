@@ -38,7 +38,8 @@ pub fn summary(simulation: Simulation) -> List<Text> {
   sent = simulation.audited.cluster.sent_count
   [
     "{totals.writes.with_noun("write", "writes")} and {totals.reads.with_noun("read", "reads")}. "
-      + "Of {sent.with_noun("message", "messages")}, {totals.lost.with_commas()} lost and {totals.repeated.with_commas()} repeated.",
+      + "Of {sent.with_noun("message", "messages")}, {totals.lost.with_commas()} lost "
+      + "and {totals.repeated.with_commas()} repeated.",
     "No read showed an effect without its cause. "
       + "With no line, {totals.protected_reads.with_commas()} would have.",
     "No line moved backward or passed an undelivered update.",
