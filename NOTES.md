@@ -23,3 +23,24 @@
 5. A client always sees its own writes, and never sees a record go back in time.
 6. No accepted write is lost or applied twice. Once the faults stop, every region shows the same
    records, even if nobody writes again.
+
+## Other rules
+- A write in a client's own region is visible to that client at once. Another client there may miss
+  it for a heartbeat or so, until the shards' clocks and lines have caught up with each other.
+- One crashed shard stops the line in every region. A cut link stops only the receiver's.
+- A client whose operation needs a crashed shard waits, and asks again every 20 ms.
+- Shards follow the fastest clock that they hear of, so a line can read later than the simulated
+  time. "Behind" is measured from the latest clock in any region.
+- The line printed for a region is the furthest that any of its shards has reached. The holder is the
+  shard that has reported least, as the best-informed running shard knows it.
+- With one region, the line follows the slowest shard's clock.
+- Record k is on shard k modulo the number of shards.
+- Loss and repeats apply to every message, within a region too. A restart gives a shard a new clock
+  error.
+- After `--duration`, clients start nothing new and nothing more is lost. The run goes on until the
+  regions agree, and fails if that takes far longer than the backlog needs. An outage must end within
+  `--duration`.
+- `--reads sample` prints each region's first read after each status, and its first that withholds a
+  write.
+- A length of time is at most 365 days, and there are fewer than 2^32 shards and clients, so that no
+  number overflows. Memory runs out well before that many.
