@@ -49,7 +49,8 @@ src/simulator/ the network and the output. NOTES.md lists the rules and the choi
 
 These hold for the cluster that the command runs, with any number of regions, shards and clients,
 any clock readings, any crashes, and any messages lost, repeated or delayed. They take it that a
-shard's disk survives a crash and that no message is altered.
+shard saves each step whole before it sends anything, that its disk survives a crash, and that no
+message is altered.
 
 - A read that includes a write reflects every write that one depended on, among the records
   requested. It has a record for every key, and shows only writes that were really made.
