@@ -62,3 +62,77 @@ test "a wrong option is refused with exit code 2" with scenarios {
       and result.stderr.contains(mistake.complaint)
   })
 }
+
+fn expect_output(arguments: Str, lines: Str) {
+  with_tool(() => {
+    expect run_command(arguments) == CommandResult { exit_code: 0, stdout: "{lines}\n" }
+  })
+}
+
+test "a cut link is blamed on its sender" with scenarios {
+  expect_output(
+    "--seed 13 --cut A:C1@1s..4s --every 1500ms --reads off",
+    """
+        1.000s  fault  C1 stops hearing from A
+        1.500s  line   A at 1.458s, 0.130s behind, held by A3, waiting on B
+        1.500s  line   B at 1.448s, 0.140s behind, held by B3, waiting on A
+        1.500s  line   C at 0.998s, 0.590s behind, held by C1, waiting on A
+        3.000s  line   A at 2.968s, 0.120s behind, held by A0, waiting on B
+        3.000s  line   B at 2.958s, 0.130s behind, held by B2, waiting on A
+        3.000s  line   C at 0.998s, 2.090s behind, held by C1, waiting on A
+        4.000s  repair C1 hears from A again
+        4.000s  calm   the clients start nothing new, and no more messages are lost
+        4.150s  done   every region shows the same records, and has dropped its old versions
+
+      446 writes and 468 reads. Of 40,152 messages, 4,329 lost and 782 repeated.
+      No read showed an effect without its cause. With no line, 8 would have.
+      No line moved backward or passed an undelivered update.
+      """,
+  )
+}
+
+test "a crash is blamed on the crashed shard's region" with scenarios {
+  expect_output(
+    "--seed 6 --crash A2@1s..4s --every 1500ms --reads off",
+    """
+        1.000s  fault  A2 crashes
+        1.500s  line   A at 0.974s, 0.610s behind, held by A2, which is down
+        1.500s  line   B at 1.044s, 0.540s behind, held by B2, waiting on A
+        1.500s  line   C at 1.044s, 0.540s behind, held by C2, waiting on A
+        3.000s  line   A at 0.974s, 2.110s behind, held by A2, which is down
+        3.000s  line   B at 1.044s, 2.040s behind, held by B2, waiting on A
+        3.000s  line   C at 1.044s, 2.040s behind, held by C2, waiting on A
+        4.000s  repair A2 restarts
+        4.000s  calm   the clients start nothing new, and no more messages are lost
+        4.150s  done   every region shows the same records, and has dropped its old versions
+
+      366 writes and 337 reads. Of 36,816 messages, 5,514 lost and 732 repeated.
+      No read showed an effect without its cause. With no line, 1 would have.
+      No line moved backward or passed an undelivered update.
+      """,
+  )
+}
+
+test "a crash is blamed rightly through heavy loss and repeats" with scenarios {
+  expect_output(
+    "--seed 4 --regions 4 --crash A1@1s..4s --loss 30 --repeats 60 --every 1500ms --reads off",
+    """
+        1.000s  fault  A1 crashes
+        1.500s  line   A at 0.982s, 0.607s behind, held by A1, which is down
+        1.500s  line   B at 1.038s, 0.550s behind, held by B1, waiting on A
+        1.500s  line   C at 1.038s, 0.550s behind, held by C1, waiting on A
+        1.500s  line   D at 1.018s, 0.570s behind, held by D1, waiting on A
+        3.000s  line   A at 0.982s, 2.107s behind, held by A1, which is down
+        3.000s  line   B at 1.038s, 2.050s behind, held by B1, waiting on A
+        3.000s  line   C at 1.038s, 2.050s behind, held by C1, waiting on A
+        3.000s  line   D at 1.018s, 2.070s behind, held by D1, waiting on A
+        4.000s  repair A1 restarts
+        4.000s  calm   the clients start nothing new, and no more messages are lost
+        4.150s  done   every region shows the same records, and has dropped its old versions
+
+      346 writes and 305 reads. Of 69,233 messages, 34,685 lost and 41,165 repeated.
+      No read showed an effect without its cause. With no line, 1 would have.
+      No line moved backward or passed an undelivered update.
+      """,
+  )
+}
