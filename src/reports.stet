@@ -11,12 +11,39 @@ pub data Report { progress: Progress, floor: Snapshot }
 // The shard that has heard least, and so sets the line.
 pub data Laggard { shard: Size, progress: Progress }
 
+// Whether it names the other region that a shard in `region` has heard least from, and the last of
+// them if there's a tie.
+spec fn describes(progress: Progress, heard: [Time], region: Region) -> Bool {
+  progress.slowest != region
+    and heard.get(progress.slowest) == progress.heard
+    and every other, time in heard {
+      other == region
+        or time > progress.heard
+        or (time == progress.heard and other <= progress.slowest)
+    }
+}
+
+// Whether a shard could have heard `earlier`, and then `later`.
+spec fn leads_to(earlier: [Time], later: [Time]) -> Bool {
+  earlier.size == later.size and every region, time in earlier { time <= later[region] }
+}
+
 // How far a shard in `region` has heard from all the others. With no others, it's up to its clock.
 pub fn progress_of(heard: [Time], region: Region, clock: Time) -> Progress {
+  proved require region < heard.size and every time in heard { time <= clock }
   claim every other, time in heard { other == region or result.heard <= time }
+  claim if heard.size > 1 {
+    describes(result, heard, region)
+  } else {
+    result == Progress { heard: clock, slowest: region }
+  }
 
   var progress = Progress { heard: clock, slowest: region }
   for other, time in heard {
+    invariant describes(progress, heard[..other], region)
+      or (progress == Progress { heard: clock, slowest: region }
+        and every earlier in 0..other { earlier == region })
+
     if other != region and time <= progress.heard {
       progress = Progress { heard: time, slowest: other }
     }
@@ -38,6 +65,16 @@ pub fn Reports.new(shards: Size) -> Reports {
 
 // Reports may arrive out of order, so an earlier one never replaces a later one.
 pub fn Reports.record(edit self, shard: Size, report: Report) {
+  // Whichever of two reports arrives first, what's kept describes the one that was made later.
+  claim every region: Region, earlier: [Time], later: [Time] {
+    had = (old @by_shard)[shard].progress
+    if leads_to(earlier, later)
+        and ((describes(had, earlier, region) and describes(report.progress, later, region))
+          or (describes(report.progress, earlier, region) and describes(had, later, region))) {
+      describes(@by_shard[shard].progress, later, region)
+    }
+  }
+
   edit best = @by_shard[shard]
   if report.progress.heard > best.progress.heard { best.progress = report.progress }
   best.floor = best.floor.union(report.floor)

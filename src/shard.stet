@@ -30,7 +30,7 @@ pub type Shard {
   claim 0 <= @line <= @clock and @outbox.latest <= @clock
   claim @layout.has(@place) and @store.region == @place.region
   claim @inbox.heard.size == @layout.regions and @reports.by_shard.size == @layout.shards
-  claim every time in @inbox.heard { time >= 0 }
+  claim every time in @inbox.heard { 0 <= time <= @clock }
   claim every write in @outbox.written {
     write.region == @place.region
       and @layout.home_of(write.key, write.region) == @place

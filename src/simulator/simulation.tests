@@ -65,6 +65,36 @@ test "a cut link stops one region's line, and reads there withhold what they mus
     .any(entry => entry is :read(read) and read.region == 1 and read.withheld is not none)
 }
 
+type Several = Int where 2 <= it <= 4
+type Lossy = Int where 0 <= it <= 50  // Any more, and the healthy regions might not get through.
+type StartMs = Int where 100 <= it <= 300
+
+test "a line that's stuck on an outage never blames a healthy region" (
+  seed: Int,
+  regions: Several,
+  shards: Few,
+  is_crash: Bool,
+  start_ms: StartMs,
+  loss: Lossy,
+  repeats: Percent,
+) {
+  var rng = random.new(seed)
+  shape = Layout { regions, shards }
+  source = Place { region: rng.below(regions), shard: rng.below(shards) }
+  target = Place { ..source, region: (source.region + rng.between(1, regions - 1)) % regions }
+  fault: Fault = if is_crash { :crash(source) } else { :cut(source.region, target) }
+  statuses = statuses_of(Plan {
+    ..quiet,
+    seed,
+    layout: shape,
+    conditions: Conditions { delay: 40ms, skew: 100ms, loss, repeats },
+    outages: [Outage { fault, start: start_ms * 1ms, end: 1s }],
+  })
+
+  stuck = statuses[1][target.region]
+  expect stuck.holder == target and stuck.reason == :waiting_on(source.region)
+}
+
 test "overlapping outages are told as one" {
   faults =
     parse_cut("C:B1@100ms..500ms", quiet.layout) + parse_cut("C:B1@300ms..700ms", quiet.layout)

@@ -1,3 +1,4 @@
+import random
 import /src/layout { Layout }
 
 const b0 = Place { region: 1, shard: 0 }
@@ -49,4 +50,71 @@ test "a region that's new, wholly down or alone still has a status" {
   expect status_of(healthy_until_100(2), 1, _ => true)
     == Status { line: 100, lag: 0, holder: b0, reason: :down }
   expect status_of(healthy_until_100(1), 0, _ => false).reason == :own_clock
+}
+
+// An adversary picks each tick, crash and delivery, and may hold or repeat a message for any length
+// of time. Its clocks are coarse, so shards often hear equally far from several regions.
+type Adversary {
+  cluster: Cluster,
+  rng: random.Rng,
+  down: Set<Place> = Set(),
+  reported: Map<Place, List<Time>> = Map(),  // what each had heard when it last reported
+}
+
+fn Adversary.step(edit self, now: Time) {
+  layout = @cluster.layout
+  place = Place { region: @rng.below(layout.regions), shard: @rng.below(layout.shards) }
+  match @rng.below(100) {
+    0 => @crash(place)
+    1..=5 => _ = @down.swap_remove(place)
+    6..=25 => if not @down.has(place) { @tick(place, now) }
+    else => @move_message()
+  }
+}
+
+fn Adversary.crash(edit self, place: Place) {
+  @cluster.crash(place)
+  @down.add(place)
+  _ = @reported.swap_remove(place)
+}
+
+fn Adversary.tick(edit self, place: Place, now: Time) {
+  @cluster.tick(place, now)
+  @reported[place] = @cluster.shards[place].inbox.heard
+}
+
+fn Adversary.move_message(edit self) {
+  id = @rng.choice(@cluster.in_flight.keys()) else return
+  :message(_, to, _) = @cluster.in_flight[id] else panic("there are no clients")
+  if not @down.has(to) and @rng.chance(0.8) { _ = @cluster.deliver(id, 0) }
+  if @rng.chance(0.8) { @cluster.discard(id) }
+}
+
+fn Adversary.check_reason(self, region: Region) {
+  status = status_of(@cluster, region, place => @down.has(place))
+  expect (status.reason == :down) == @down.has(status.holder)
+  if status.reason != :silent and @reported.get(status.holder) is some(heard) {
+    expect status.reason == true_reason(heard, region)
+  }
+}
+
+fn true_reason(heard: [Time], region: Region) -> Reason {
+  others = List.filled_by(heard.size, other => other).filter(other => other != region)
+  least = others.map(other => heard[other]).min() else return :own_clock
+  :waiting_on(others.last_where(other => heard[other] == least) else panic("one of them is least"))
+}
+
+type Few = Int where 1 <= it <= 4
+
+test "under any schedule, the reason is true as of the holder's last report" (
+  seed: u32,
+  regions: Few,
+  shards: Few,
+) {
+  cluster = Cluster.new(Layout { regions, shards }, [])
+  var adversary = Adversary { cluster, rng: random.new(seed) }
+  for step in 0..1500 {
+    adversary.step(now: step / 200)
+    for region in 0..regions { adversary.check_reason(region) }
+  }
 }
