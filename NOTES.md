@@ -23,6 +23,8 @@
 5. A client always sees its own writes, and never sees a record go back in time.
 6. No accepted write is lost or applied twice. Once the faults stop, every region shows the same
    records, even if nobody writes again.
+7. While a line is stuck because one region isn't reaching its running holder, and the others are,
+   its row names that region, whatever is lost, repeated or reordered.
 
 ## Other rules
 - A write in a client's own region is visible to that client at once. Another client there may miss
@@ -33,6 +35,9 @@
   time. "Behind" is measured from the latest clock in any region.
 - The line printed for a region is the furthest that any of its shards has reached. The holder is the
   shard that has reported least, as the best-informed running shard knows it.
+- `waiting on X` names the region that the holder has heard least from, and the last in the regions'
+  order if several tie. It goes by the holder's latest report that any running shard has, the holder
+  included, so a late or repeated report never brings back an older answer.
 - With one region, the line follows the slowest shard's clock.
 - Record k is on shard k modulo the number of shards.
 - Loss and repeats apply to every message, within a region too. A restart gives a shard a new clock

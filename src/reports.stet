@@ -5,6 +5,10 @@ import ./versions { Region, Snapshot, Time }
 // A shard has every remote write up to `heard`. It has heard least from the region `slowest`.
 pub data Progress { heard: Time, slowest: Region }
 
+// Puts one shard's reports in the order that it made them. While `heard` stands still, regions can
+// only drop out of the tie for slowest. The last of them is named, so `slowest` can only go down.
+pub fn Progress.recency(self) -> (Time, Int) { (@heard, -@slowest) }
+
 // `floor` is included in every read that the shard has open, or will ever open.
 pub data Report { progress: Progress, floor: Snapshot }
 
@@ -76,7 +80,7 @@ pub fn Reports.record(edit self, shard: Size, report: Report) {
   }
 
   edit best = @by_shard[shard]
-  if report.progress.heard > best.progress.heard { best.progress = report.progress }
+  if report.progress.recency() > best.progress.recency() { best.progress = report.progress }
   best.floor = best.floor.union(report.floor)
 }
 

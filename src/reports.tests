@@ -32,3 +32,16 @@ test "the floor is the latest snapshot that every shard's floor includes" {
   reports.record(1, report(50, Snapshot { local: 90, line: 10 }))
   expect reports.floor() == Snapshot { local: 60, line: 10 }
 }
+
+test "when a tie for slowest is broken, a late or repeated report doesn't bring it back" {
+  tied = Report { progress: progress_of([40, 40, 0], 2, 100), floor: Snapshot {} }
+  broken = Report { progress: progress_of([40, 70, 0], 2, 100), floor: Snapshot {} }
+  var reports = Reports.new(1)
+  reports.record(0, tied)
+  expect reports.laggard().progress == Progress { heard: 40, slowest: 1 }
+
+  for arriving in [broken, tied] {
+    reports.record(0, arriving)
+    expect reports.laggard().progress == Progress { heard: 40, slowest: 0 }
+  }
+}

@@ -24,10 +24,8 @@ pub fn status_of(cluster: Cluster, region: Region, is_down: fn(Place) -> Bool) -
     if place.region == region { line = max(line, shard.line) }
   }
 
-  views = cluster.shards.filter_map((place, shard) => {
-    if place.region == region and not is_down(place) { shard.reports.laggard() } else { none }
-  })
-
+  running = cluster.shards.keys().filter(place => place.region == region and not is_down(place))
+  views = running.map(place => cluster.shards[place].reports.laggard())
   laggard = views.max_by(view => view.progress.heard) else return Status {
     line,
     lag: latest_clock - line,
@@ -36,14 +34,21 @@ pub fn status_of(cluster: Cluster, region: Region, is_down: fn(Place) -> Bool) -
   }
 
   holder = Place { region, shard: laggard.shard }
+
+  // The view may have missed the holder's latest report. Going by the latest that any running shard
+  // has, an older answer can't come back when another view becomes the best.
+  latest = running
+      .map(place => cluster.shards[place].reports.by_shard[holder.shard].progress)
+      .max_by(progress => progress.recency())
+    else panic("a running shard gave the view")
   reason: Reason = if is_down(holder) {
     :down
   } else if laggard.progress.heard == 0 {
     :silent
-  } else if laggard.progress.slowest == region {
+  } else if latest.slowest == region {
     :own_clock
   } else {
-    :waiting_on(laggard.progress.slowest)
+    :waiting_on(latest.slowest)
   }
 
   Status { line, lag: latest_clock - line, holder, reason }

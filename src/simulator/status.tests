@@ -32,6 +32,13 @@ test "a shard that's cut off from a region holds only its own region back" {
   expect status_of(cluster, 0, _ => false).line == 250
 }
 
+test "a neighbor that has missed the holder's latest reports doesn't give an older answer" {
+  var cluster = healthy_until_100(3)
+  gossip(edit cluster, 250, (from, to) => (from.region == 0 and to == b1) or (from, to) == (b1, b0))
+  expect status_of(cluster, 1, _ => false)
+    == Status { line: 100, lag: 150, holder: b1, reason: :waiting_on(0) }
+}
+
 test "a crashed shard holds every region back" {
   var cluster = healthy_until_100(2)
   cluster.crash(b1)
