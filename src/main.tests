@@ -136,3 +136,124 @@ test "a crash is blamed rightly through heavy loss and repeats" with scenarios {
       """,
   )
 }
+
+test "a link that's cut from the start is blamed on its sender" with scenarios {
+  expect_output(
+    "--cut A:B1@0s..4s --every 1500ms --reads off",
+    """
+        0.000s  fault  B1 stops hearing from A
+        1.500s  line   A at 1.449s, 0.140s behind, held by A0, waiting on C
+        1.500s  line   B at 0.000s, 1.589s behind, held by B1, waiting on A
+        1.500s  line   C at 1.459s, 0.129s behind, held by C0, waiting on A
+        3.000s  line   A at 2.938s, 0.153s behind, held by A0, waiting on C
+        3.000s  line   B at 0.000s, 3.091s behind, held by B1, waiting on A
+        3.000s  line   C at 2.949s, 0.142s behind, held by C0, waiting on A
+        4.000s  repair B1 hears from A again
+        4.000s  calm   the clients start nothing new, and no more messages are lost
+        4.200s  done   every region shows the same records, and has dropped its old versions
+
+      412 writes and 480 reads. Of 40,678 messages, 4,766 lost and 837 repeated.
+      No read showed an effect without its cause. With no line, 1 would have.
+      No line moved backward or passed an undelivered update.
+      """,
+  )
+}
+
+test "a crash at the start is blamed on the crashed shard's region" with scenarios {
+  expect_output(
+    "--crash B1@0s..4s --every 1500ms --reads off",
+    """
+        0.000s  fault  B1 crashes
+        1.500s  line   A at 0.000s, 1.552s behind, held by A1, waiting on B
+        1.500s  line   B at 0.000s, 1.552s behind, held by B1, which is down
+        1.500s  line   C at 0.000s, 1.552s behind, held by C1, waiting on B
+        3.000s  line   A at 0.000s, 3.052s behind, held by A1, waiting on B
+        3.000s  line   B at 0.000s, 3.052s behind, held by B1, which is down
+        3.000s  line   C at 0.000s, 3.052s behind, held by C1, waiting on B
+        4.000s  repair B1 restarts
+        4.000s  calm   the clients start nothing new, and no more messages are lost
+        4.200s  done   every region shows the same records, and has dropped its old versions
+
+      279 writes and 317 reads. Of 35,814 messages, 5,838 lost and 702 repeated.
+      No read showed an effect without its cause. With no line, 1 would have.
+      No line moved backward or passed an undelivered update.
+      """,
+  )
+}
+
+test "a region that's cut off from the start waits on the other" with scenarios {
+  expect_output(
+    "--regions 2 --cut A:B@0s..4s --every 1500ms --reads off",
+    """
+        0.000s  fault  B0 stops hearing from A
+        0.000s  fault  B1 stops hearing from A
+        0.000s  fault  B2 stops hearing from A
+        0.000s  fault  B3 stops hearing from A
+        1.500s  line   A at 1.488s, 0.100s behind, held by A0, waiting on B
+        1.500s  line   B at 0.000s, 1.588s behind, held by B0, waiting on A
+        3.000s  line   A at 2.978s, 0.109s behind, held by A0, waiting on B
+        3.000s  line   B at 0.000s, 3.088s behind, held by B0, waiting on A
+        4.000s  repair B0 hears from A again
+        4.000s  repair B1 hears from A again
+        4.000s  repair B2 hears from A again
+        4.000s  repair B3 hears from A again
+        4.000s  calm   the clients start nothing new, and no more messages are lost
+        4.150s  done   every region shows the same records, and has dropped its old versions
+
+      287 writes and 296 reads. Of 19,077 messages, 4,633 lost and 351 repeated.
+      No read showed an effect without its cause. With no line, 0 would have.
+      No line moved backward or passed an undelivered update.
+      """,
+  )
+}
+
+test "of two regions that were never heard from, the last is named" with scenarios {
+  expect_output(
+    "--regions 4 --crash A1@0s..4s --crash B1@0s..4s --every 1500ms --reads off",
+    """
+        0.000s  fault  A1 crashes
+        0.000s  fault  B1 crashes
+        1.500s  line   A at 0.000s, 1.584s behind, held by A1, which is down
+        1.500s  line   B at 0.000s, 1.584s behind, held by B1, which is down
+        1.500s  line   C at 0.000s, 1.584s behind, held by C1, waiting on B
+        1.500s  line   D at 0.000s, 1.584s behind, held by D1, waiting on B
+        3.000s  line   A at 0.000s, 3.084s behind, held by A1, which is down
+        3.000s  line   B at 0.000s, 3.084s behind, held by B1, which is down
+        3.000s  line   C at 0.000s, 3.084s behind, held by C1, waiting on B
+        3.000s  line   D at 0.000s, 3.084s behind, held by D1, waiting on B
+        4.000s  repair A1 restarts
+        4.000s  repair B1 restarts
+        4.000s  calm   the clients start nothing new, and no more messages are lost
+        4.200s  done   every region shows the same records, and has dropped its old versions
+
+      280 writes and 318 reads. Of 56,644 messages, 10,510 lost and 1,136 repeated.
+      No read showed an effect without its cause. With no line, 2 would have.
+      No line moved backward or passed an undelivered update.
+      """,
+  )
+}
+
+test "a region that has just restarted has reported no progress" with scenarios {
+  expect_output(
+    "--crash B@1s..2s --duration 2s --every 2s --reads off",
+    """
+        1.000s  fault  B0 crashes
+        1.000s  fault  B1 crashes
+        1.000s  fault  B2 crashes
+        1.000s  fault  B3 crashes
+        2.000s  repair B0 restarts
+        2.000s  repair B1 restarts
+        2.000s  repair B2 restarts
+        2.000s  repair B3 restarts
+        2.000s  line   A at 1.079s, 0.958s behind, held by A0, waiting on B
+        2.000s  line   B at 0.919s, 1.118s behind, held by B0, which has reported no progress
+        2.000s  line   C at 1.069s, 0.968s behind, held by C0, waiting on B
+        2.000s  calm   the clients start nothing new, and no more messages are lost
+        2.200s  done   every region shows the same records, and has dropped its old versions
+
+      171 writes and 198 reads. Of 17,392 messages, 2,477 lost and 308 repeated.
+      No read showed an effect without its cause. With no line, 0 would have.
+      No line moved backward or passed an undelivered update.
+      """,
+  )
+}
