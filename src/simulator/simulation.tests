@@ -67,7 +67,7 @@ test "a cut link stops one region's line, and reads there withhold what they mus
 
 type Several = Int where 2 <= it <= 4
 type Lossy = Int where 0 <= it <= 50  // Any more, and the healthy regions might not get through.
-type StartMs = Int where 100 <= it <= 300
+type StartMs = Int where 0 <= it <= 300
 
 test "a line that's stuck on an outage never blames a healthy region" (
   seed: Int,

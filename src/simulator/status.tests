@@ -66,6 +66,7 @@ type Adversary {
   rng: random.Rng,
   down: Set<Place> = Set(),
   reported: Map<Place, List<Time>> = Map(),  // what each had heard when it last reported
+  arrived: Set<(Place, Place)> = Set(),  // (from, to), if `to` has had a report since it started
 }
 
 fn Adversary.step(edit self, now: Time) {
@@ -83,26 +84,41 @@ fn Adversary.crash(edit self, place: Place) {
   @cluster.crash(place)
   @down.add(place)
   _ = @reported.swap_remove(place)
+  @arrived.retain(((_, to)) => to != place)
 }
 
 fn Adversary.tick(edit self, place: Place, now: Time) {
   @cluster.tick(place, now)
   @reported[place] = @cluster.shards[place].inbox.heard
+  @arrived.add((place, place))
 }
 
 fn Adversary.move_message(edit self) {
   id = @rng.choice(@cluster.in_flight.keys()) else return
-  :message(_, to, _) = @cluster.in_flight[id] else panic("there are no clients")
-  if not @down.has(to) and @rng.chance(0.8) { _ = @cluster.deliver(id, 0) }
+  :message(from, to, message) = @cluster.in_flight[id] else panic("there are no clients")
+  if not @down.has(to) and @rng.chance(0.8) {
+    if message is :report(_) { @arrived.add((from, to)) }
+    _ = @cluster.deliver(id, 0)
+  }
+
   if @rng.chance(0.8) { @cluster.discard(id) }
 }
 
 fn Adversary.check_reason(self, region: Region) {
   status = status_of(@cluster, region, place => @down.has(place))
   expect (status.reason == :down) == @down.has(status.holder)
-  if status.reason != :silent and @reported.get(status.holder) is some(heard) {
-    expect status.reason == true_reason(heard, region)
-  }
+  if status.reason == :down { return }
+
+  running =
+    @cluster.layout.places().filter(place => place.region == region and not @down.has(place))
+  informed = running.count(place => @arrived.has((status.holder, place)))
+  if informed == 0 { expect status.reason == :silent }
+  if informed == running.size { expect status.reason != :silent }
+
+  heard = @reported.get(status.holder) else return
+  truth = true_reason(heard, region)
+  is_stuck_at_start = truth is :waiting_on(other) and heard[other] == 0
+  if status.reason != :silent or is_stuck_at_start { expect status.reason == truth }
 }
 
 fn true_reason(heard: [Time], region: Region) -> Reason {
