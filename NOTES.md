@@ -36,8 +36,13 @@
 - The line printed for a region is the furthest that any of its shards has reached. The holder is the
   shard that has reported least, as the best-informed running shard knows it.
 - `waiting on X` names the region that the holder has heard least from, and the last in the regions'
-  order if several tie. It goes by the holder's latest report that any running shard has, the holder
-  included, so a late or repeated report never brings back an older answer.
+  order if several tie. Having heard nothing counts as least. It goes by the holder's latest report
+  that any running shard has, the holder included, so a late or repeated report never brings back an
+  older answer.
+- `which has reported no progress` is for a running holder whose report hasn't reached the
+  best-informed shard since that shard last started. But if the holder's latest report says that it
+  has heard nothing from a region, the row names that region, and in a lone region, if it says that
+  its clock is still at 0, the row ends `by its own clock`.
 - With one region, the line follows the slowest shard's clock.
 - Record k is on shard k modulo the number of shards.
 - Loss and repeats apply to every message, within a region too. A restart gives a shard a new clock

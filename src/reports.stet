@@ -12,8 +12,10 @@ pub fn Progress.recency(self) -> (Time, Int) { (@heard, -@slowest) }
 // `floor` is included in every read that the shard has open, or will ever open.
 pub data Report { progress: Progress, floor: Snapshot }
 
-// The shard that has heard least, and so sets the line.
-pub data Laggard { shard: Size, progress: Progress }
+// The shard that has heard least, and so sets the line. `progress` is none until it has reported.
+pub data Laggard { shard: Size, progress: Progress? }
+
+pub fn Laggard.heard(self) -> Time { @progress?.heard else 0 }
 
 // Whether it names the other region that a shard in `region` has heard least from, and the last of
 // them if there's a tie.
@@ -58,44 +60,50 @@ pub fn progress_of(heard: [Time], region: Region, clock: Time) -> Progress {
 
 // The best that each shard of the region has reported. One that hasn't yet counts as having heard
 // nothing, so it holds both minimums back.
-pub type Reports { pub readonly by_shard: List<Report> } where by_shard.size > 0
+pub type Reports { pub readonly by_shard: List<Report?> } where by_shard.size > 0
 
 pub fn Reports.new(shards: Size) -> Reports {
   require shards > 0
 
-  silent = Report { progress: Progress { heard: 0, slowest: 0 }, floor: Snapshot {} }
-  Reports { by_shard: List.filled(shards, silent) }
+  Reports { by_shard: List.filled(shards, none) }
 }
 
 // Reports may arrive out of order, so an earlier one never replaces a later one.
 pub fn Reports.record(edit self, shard: Size, report: Report) {
+  claim if (old @by_shard)[shard] is none { @by_shard[shard] == report }
+
   // Whichever of two reports arrives first, what's kept describes the one that was made later.
   claim every region: Region, earlier: [Time], later: [Time] {
-    had = (old @by_shard)[shard].progress
-    if leads_to(earlier, later)
+    if (old @by_shard)[shard]?.progress is some(had)
+        and leads_to(earlier, later)
         and ((describes(had, earlier, region) and describes(report.progress, later, region))
           or (describes(report.progress, earlier, region) and describes(had, later, region))) {
-      describes(@by_shard[shard].progress, later, region)
+      @by_shard[shard] is some(kept) and describes(kept.progress, later, region)
     }
   }
 
-  edit best = @by_shard[shard]
+  var best = @by_shard[shard] else report
   if report.progress.recency() > best.progress.recency() { best.progress = report.progress }
   best.floor = best.floor.union(report.floor)
+  @by_shard[shard] = best
 }
 
 pub fn Reports.laggard(self) -> Laggard {
-  claim @by_shard.get(result.shard)?.progress == result.progress
-  claim every report in @by_shard { result.progress.heard <= report.progress.heard }
+  claim @by_shard.get(result.shard) is some(report) and report?.progress == result.progress
+  claim every report in @by_shard { result.heard() <= heard_in(report) }
 
-  shard = @by_shard.find_min_by(report => report.progress.heard) else panic("there are no shards")
-  Laggard { shard, progress: @by_shard[shard].progress }
+  shard = @by_shard.find_min_by(report => heard_in(report)) else panic("there are no shards")
+  Laggard { shard, progress: @by_shard[shard]?.progress }
 }
 
 pub fn Reports.floor(self) -> Snapshot {
-  claim every report in @by_shard { report.floor.includes(result) }
+  claim every report in @by_shard { floor_in(report).includes(result) }
 
-  var floor = @by_shard[0].floor
-  for report in @by_shard { floor = floor.intersection(report.floor) }
+  var floor = floor_in(@by_shard[0])
+  for report in @by_shard { floor = floor.intersection(floor_in(report)) }
   floor
 }
+
+fn heard_in(report: Report?) -> Time { report?.progress.heard else 0 }
+
+fn floor_in(report: Report?) -> Snapshot { report?.floor else Snapshot {} }

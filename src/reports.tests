@@ -11,7 +11,8 @@ test "the shard that has heard least sets the line" {
   var reports = Reports.new(3)
   reports.record(0, report(50))
   reports.record(2, report(30))
-  expect reports.laggard().shard == 1 and reports.laggard().progress.heard == 0
+  expect reports.laggard() == Laggard { shard: 1, progress: none }
+    and reports.laggard().heard() == 0
 
   reports.record(1, report(40))
   expect reports.laggard() == Laggard { shard: 2, progress: Progress { heard: 30, slowest: 2 } }

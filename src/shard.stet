@@ -65,9 +65,7 @@ pub spec fn Shard.is_blank(self) -> Bool {
     and @last_writes.is_empty()
     and @reads.by_client.is_empty()
     and every time in @inbox.heard { time == 0 }
-    and every report in @reports.by_shard {
-      report.progress.heard == 0 and report.floor == Snapshot {}
-    }
+    and every report in @reports.by_shard { report is none }
 }
 
 // Whether it has applied the client's write with this serial number, or a later one.
@@ -94,7 +92,7 @@ pub fn Shard.tick(edit self, now: Time) -> List<Envelope> {
   report = @report()
   @reports.record(@place.shard, report)
 
-  line = @reports.laggard().progress.heard
+  line = @reports.laggard().heard()
   @catch_up(Snapshot { local: line, line })
   @store.collect_garbage(@reports.floor())
 

@@ -103,7 +103,7 @@ pub spec fn shard_is_true(shard: Shard, subject: Shard) -> Bool {
       records_are_true(read.records, read.snapshot, region, subject)
     }
     and if subject.place.region == region
-        and shard.reports.by_shard.get(subject.place.shard) is some(report) {
+        and shard.reports.by_shard.get(subject.place.shard) is some(some(report)) {
           report_is_true(report, subject)
         }
 }

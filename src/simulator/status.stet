@@ -1,11 +1,12 @@
 // Where each region's stable line is, and which shard is holding it back.
 import /src/cluster { Cluster }
 import /src/layout { Place }
+import /src/reports { Laggard, Progress }
 import /src/versions { Region, Time }
 
 pub type Reason =
   | down
-  | silent              // It has reported no progress yet.
+  | silent              // Its report hasn't arrived.
   | waiting_on(Region)  // It has heard least from that region.
   | own_clock           // There's no other region.
 
@@ -26,7 +27,7 @@ pub fn status_of(cluster: Cluster, region: Region, is_down: fn(Place) -> Bool) -
 
   running = cluster.shards.keys().filter(place => place.region == region and not is_down(place))
   views = running.map(place => cluster.shards[place].reports.laggard())
-  laggard = views.max_by(view => view.progress.heard) else return Status {
+  laggard = views.max_by(view => view.heard()) else return Status {
     line,
     lag: latest_clock - line,
     holder: Place { region, shard: 0 },
@@ -35,21 +36,20 @@ pub fn status_of(cluster: Cluster, region: Region, is_down: fn(Place) -> Bool) -
 
   holder = Place { region, shard: laggard.shard }
 
-  // The view may have missed the holder's latest report. Going by the latest that any running shard
-  // has, an older answer can't come back when another view becomes the best.
-  latest = running
-      .map(place => cluster.shards[place].reports.by_shard[holder.shard].progress)
-      .max_by(progress => progress.recency())
-    else panic("a running shard gave the view")
-  reason: Reason = if is_down(holder) {
-    :down
-  } else if laggard.progress.heard == 0 {
-    :silent
-  } else if latest.slowest == region {
-    :own_clock
-  } else {
-    :waiting_on(latest.slowest)
-  }
+  arrived = running.filter_map(place => {
+    cluster.shards[place].reports.by_shard[holder.shard]?.progress
+  })
 
+  reason: Reason = if is_down(holder) { :down } else { reason_for(laggard, arrived, region) }
   Status { line, lag: latest_clock - line, holder, reason }
+}
+
+// `arrived` is what each running shard has from the laggard. Any one of them may have missed a
+// report, so this goes by the latest, and no older answer comes back when the best view changes.
+fn reason_for(laggard: Laggard, arrived: [Progress], region: Region) -> Reason {
+  latest = arrived.max_by(progress => progress.recency()) else return :silent
+
+  // If it has heard from every region, only its missing report made it the laggard.
+  if laggard.progress is none and latest.heard > 0 { return :silent }
+  if latest.slowest == region { :own_clock } else { :waiting_on(latest.slowest) }
 }

@@ -39,6 +39,20 @@ test "a neighbor that has missed the holder's latest reports doesn't give an old
     == Status { line: 100, lag: 150, holder: b1, reason: :waiting_on(0) }
 }
 
+test "a shard that's the holder only because its reports are lost blames no region" {
+  var cluster = Cluster.new(Layout { regions: each(1, 3), shards: 2 }, [])
+  gossip(edit cluster, 100, (from, to) => from.region == to.region)
+  expect status_of(cluster, 0, _ => false)
+    == Status { line: 0, lag: 100, holder: Place { region: 0, shard: 1 }, reason: :silent }
+}
+
+test "a holder that has heard nothing from a region names it, even if its reports are lost" {
+  var cluster = Cluster.new(Layout { regions: 3, shards: 2 }, [])
+  gossip(edit cluster, 100, (from, to) => (from.region == 0 and to == b1) or (from, to) == (b1, b0))
+  expect status_of(cluster, 1, _ => false)
+    == Status { line: 0, lag: 100, holder: b1, reason: :waiting_on(0) }
+}
+
 test "a crashed shard holds every region back" {
   var cluster = healthy_until_100(2)
   cluster.crash(b1)
