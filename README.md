@@ -60,12 +60,16 @@ message is altered.
   a version.
 - A shard applies a write once, however often it's requested.
 
+Two steps behind `waiting on X` are proved too. From how far a shard has heard, it works out the
+region that it has heard least from, and the last of them in a tie. And given two such reports from
+one shard, in either order, the receiver keeps the answer of the one that was made later.
+
 ## What's only tested
 
 Nothing is proved about progress. That the line advances, reads finish, old versions do get dropped
 and the regions end up agreeing is tested, under random faults and against an adversary that picks
-every step. So are the simulated network, naming the shard that holds a region back, the options and
-the output.
+every step. So are the simulated network, the options and the output, which includes naming the
+shard that holds a region back, and choosing the report that says why.
 
 Each run also checks the rules as it goes, by tracing dependencies and deliveries itself, and checks
 at the end that the regions agree. That audit remembers every write, with a count for each client,
