@@ -1,7 +1,7 @@
 // Every shard and client, and the messages in flight between them. The caller decides what happens
 // next and what each clock says, so it can lose, repeat and delay any message, and crash any shard.
 import ./client { Client }
-import ./guarantees { follows_all, shows_every_cause }
+import ./guarantees { follows_all, shows_every_cause, was_written }
 import ./invariants/knowledge {
   a_reply_holds_genuine_versions, client_is_true, envelope_is_true, is_well_addressed,
   shard_is_true,
@@ -11,7 +11,7 @@ import ./invariants/sessions { envelope_fits, shard_fits }
 import ./layout { Layout, Place }
 import ./messages { ClientId, Envelope, Operation, Outcome, answers }
 import ./shard { Shard }
-import ./versions { Region, Time }
+import ./versions { Region, Time, Version }
 
 // Envelopes are numbered from 0 as they're sent.
 pub type EnvelopeId = Int
@@ -29,6 +29,12 @@ pub type Cluster {
   claim every method {
     every place, shard in old @shards {
       @shards.get(place) is some(after) and after.line >= shard.line
+    }
+  }
+  // A write that has been accepted stays accepted, so no step can disown one that it has lost.
+  claim every method {
+    every write: Version {
+      if was_written(old self, write) { was_written(self, write) }
     }
   }
   // The rest are the invariants that guarantees.stet relies on.
@@ -106,6 +112,9 @@ pub fn Cluster.deliver(edit self, id: EnvelopeId, now: Time) -> Finished? {
     follows_all(done.outcome, (old @clients)[done.client].observed)
   }
 
+  // A write is confirmed only if a shard has accepted it.
+  claim if result?.outcome is some(:written(write)) { was_written(self, write) }
+
   // The outcome is for the operation that the client asked for, and has every record requested.
   claim if result is some(done) {
     client = (old @clients)[done.client]
@@ -120,9 +129,11 @@ pub fn Cluster.deliver(edit self, id: EnvelopeId, now: Time) -> Finished? {
   sent = match envelope {
     :message(from, to, message) => @shards[to].on_message(from, message)
     :request(to, request) => @shards[to].on_request(request, now)
-    :reply(_, client, reply) => return Finished {
-      client,
-      outcome: try @clients[client].on_reply(reply),
+    :reply(_, client, reply) => {
+      outcome = try @clients[client].on_reply(reply)
+      proof a_client_saw_real_writes(self)
+      prove if outcome is :written(write) { @clients[client].observed.has(write) }
+      return Finished { client, outcome }
     }
   }
 

@@ -70,6 +70,15 @@ fn is_from_first_to_last(envelope: Envelope) -> Bool {
   envelope is :message(from, to, _) and from.region == 0 and to.region == 2
 }
 
+test "a write that one region still lacks outlives another's acknowledgment, and a crash" {
+  var cluster = Cluster.new(Layout { regions: 3, shards: 2 }, [0, 1, 2])
+  cluster.write(0, album, "locked")
+  cluster.gossip(100, is_from_first_to_last)
+  for place in cluster.layout.places() { cluster.crash(place) }
+  cluster.gossip(200, _ => false)
+  for client in 0..3 { expect cluster.read_both(client) == "locked -" }
+}
+
 test "two writes to one record at the same time end the same way in both regions" {
   var cluster = Cluster.new(Layout { regions: 2, shards: 2 }, [0, 1])
   cluster.write(0, album, "first")

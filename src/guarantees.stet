@@ -6,7 +6,7 @@ import ./invariants/knowledge { shard_is_true }
 import ./layout { Place }
 import ./messages { ClientId, Outcome }
 import ./store { Record, is_newest_shown, reflects }
-import ./versions { Key, Version, may_depend_on }
+import ./versions { Key, Region, Version, may_depend_on }
 
 // Whether any shard has accepted this write.
 pub spec fn was_written(cluster: Cluster, write: Version) -> Bool {
@@ -23,6 +23,19 @@ pub proof fn no_line_passes_an_undelivered_update(cluster: Cluster, place: Place
   writer = cluster.shards[cluster.layout.home_of(write.key, write.region)]
   prove writer.outbox.written.has(write)
   prove shard_is_true(cluster.shards[place], home) and shard_is_true(home, writer)
+}
+
+// Each region has stored the write, or else the shard that accepted it still has it to send there.
+pub proof fn no_accepted_write_is_lost(cluster: Cluster, write: Version, region: Region) {
+  require was_written(cluster, write), region < cluster.layout.regions
+
+  home = cluster.shards[cluster.layout.home_of(write.key, region)]
+  writer = cluster.shards[cluster.layout.home_of(write.key, write.region)]
+  claim home.store.added.has(write)
+    or (writer.outbox.pending.has(write) and writer.outbox.acknowledged[region] < write.time)
+
+  prove writer.outbox.written.has(write)
+  prove shard_is_true(writer, home) and shard_is_true(home, writer)
 }
 
 // The shard that holds a key answers an open read as if it had never dropped a version.

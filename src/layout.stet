@@ -29,7 +29,7 @@ pub fn Layout.home_of(self, key: Key, region: Region) -> Place {
 }
 
 pub fn Layout.regions_other_than(self, region: Region) -> List<Region> {
-  claim every other in result { other < @regions and other != region }
+  claim every other: Region { result.has(other) == (other < @regions and other != region) }
 
   var others = List<Region>()
   for other in 0..@regions {

@@ -6,10 +6,10 @@ import ./invariants/sessions { keeps_sessions }
 import ./layout { Layout, Place }
 import ./messages { ClientId, Envelope, Fetch, Message, Reply, Request }
 import ./open_reads { OpenReads }
-import ./replication { Batch, Inbox, Outbox }
+import ./replication { Batch, Inbox, Outbox, is_complete }
 import ./reports { Report, Reports, progress_of }
 import ./store { Record, Store }
-import ./versions { Key, Snapshot, Time, Version, may_depend_on }
+import ./versions { Key, Region, Snapshot, Time, Version, may_depend_on }
 
 pub type Shard {
   pub readonly layout: Layout,
@@ -31,6 +31,9 @@ pub type Shard {
   claim @layout.has(@place) and @store.region == @place.region
   claim @inbox.heard.size == @layout.regions and @reports.by_shard.size == @layout.shards
   claim every time in @inbox.heard { 0 <= time <= @clock }
+  claim every region: Region {
+    @outbox.acknowledged.has(region) == (region < @layout.regions and region != @place.region)
+  }
   claim every write in @outbox.written {
     write.region == @place.region
       and @layout.home_of(write.key, write.region) == @place
@@ -62,6 +65,7 @@ pub spec fn Shard.is_blank(self) -> Bool {
     and @store.horizon == Snapshot {}
     and @store.added.size == 0
     and @outbox.written.size == 0
+    and every _, time in @outbox.acknowledged { time == 0 }
     and @last_writes.is_empty()
     and @reads.by_client.is_empty()
     and every time in @inbox.heard { time == 0 }
@@ -218,6 +222,14 @@ fn Shard.report(self) -> Report {
 }
 
 fn Shard.batches(self) -> List<Envelope> {
+  claim every envelope in result {
+    envelope is :message(from, _, :batch(batch))
+      and from == @place
+      and is_well_addressed(envelope, @layout)
+      and batch.through <= @clock
+      and is_complete(batch, @outbox.written)
+  }
+
   @layout.regions_other_than(@place.region).map(region => {
     Envelope.message(@place, Place { ..@place, region }, :batch(@outbox.batch_for(region, @clock)))
   })

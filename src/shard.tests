@@ -51,6 +51,13 @@ test "an idle shard sends a heartbeat to each region, and a report to each neigh
   ]
 }
 
+test "a shard acknowledges what it has heard with no gaps, and not all that a batch covers" {
+  var shard = new_shard()
+  shard.hear_heartbeat(30)
+  expect shard.on_message(b0, :batch(Batch { after: 40, through: 50, updates: [] }))
+    == [:message(a0, b0, :acknowledged(30))]
+}
+
 test "the line is the least that any shard of the region has heard" {
   var shard = new_shard()
   shard.hear_heartbeat(30)

@@ -72,7 +72,7 @@ pub spec fn is_well_addressed(envelope: Envelope, layout: Layout) -> Bool {
         and every update in batch.updates {
           layout.home_of(update.key, update.region) == from and update.time <= batch.through
         }
-      :acknowledged(_) => true
+      :acknowledged(_) => from.region != to.region and from.shard == to.shard
       :report(_) | :fetched(_, _) => from.region == to.region
       :fetch(fetch) => to == layout.home_of(fetch.key, from.region)
     }
@@ -85,7 +85,7 @@ pub spec fn is_well_addressed(envelope: Envelope, layout: Layout) -> Bool {
 pub spec fn envelope_is_true(envelope: Envelope, subject: Shard) -> Bool {
   opaque
   match envelope {
-    :message(from, _, message) => message_is_true(message, from, subject)
+    :message(from, to, message) => message_is_true(message, from, to, subject)
     :request(to, request) => has_heard(subject, to.region, request.seen.line)
     :reply(from, _, reply) => reply_is_true(reply, from.region, subject)
   }
@@ -96,6 +96,7 @@ pub spec fn shard_is_true(shard: Shard, subject: Shard) -> Bool {
   region = shard.place.region
   has_heard(subject, region, shard.line)
     and has_all_it_heard(shard, subject)
+    and was_truly_acknowledged(shard, subject)
     and (subject.place.region != region or reads_above(subject, shard.store.horizon))
     and every _, reply in shard.last_writes { reply_is_true(reply, region, subject) }
     and every version in shard.store.added { is_genuine(version, subject) }
@@ -114,12 +115,14 @@ pub spec fn client_is_true(client: Client, subject: Shard) -> Bool {
     and every version in client.observed { is_genuine(version, subject) }
 }
 
-spec fn message_is_true(message: Message, from: Place, subject: Shard) -> Bool {
+spec fn message_is_true(message: Message, from: Place, to: Place, subject: Shard) -> Bool {
   match message {
     :batch(batch) => if subject.place == from {
       batch.through <= subject.clock and is_complete(batch, subject.outbox.written)
     }
-    :acknowledged(_) => true  // A wrong one could stall replication, but not break a rule.
+    :acknowledged(through) => if subject.place == from {
+      has_heard_from(subject, to.region, through)
+    }
     :report(report) => if subject.place == from { report_is_true(report, subject) }
     :fetch(fetch) => has_heard(subject, from.region, fetch.snapshot.line)
     :fetched(fetch, record) => record_is_true(record, fetch.snapshot, from.region, subject)
@@ -180,6 +183,10 @@ spec fn has_heard(subject: Shard, region: Region, line: Time) -> Bool {
   }
 }
 
+spec fn has_heard_from(subject: Shard, region: Region, time: Time) -> Bool {
+  subject.inbox.heard.get(region) is some(heard) and time <= heard
+}
+
 // Every read that the subject has open, or will ever open, includes `floor`.
 spec fn reads_above(subject: Shard, floor: Snapshot) -> Bool {
   subject.snapshot().includes(floor)
@@ -195,6 +202,14 @@ spec fn has_all_it_heard(shard: Shard, subject: Shard) -> Bool {
     heard <= subject.clock and every write in subject.outbox.written {
       if write.time <= heard { shard.store.added.has(write) }
     }
+  }
+}
+
+// If this shard writes to the subject, the subject has heard as far as the shard believes.
+spec fn was_truly_acknowledged(shard: Shard, subject: Shard) -> Bool {
+  if subject.place.shard == shard.place.shard
+      and shard.outbox.acknowledged.get(subject.place.region) is some(through) {
+    has_heard_from(subject, shard.place.region, through)
   }
 }
 
