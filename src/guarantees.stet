@@ -3,6 +3,7 @@
 // terms at the end of this file.
 import ./cluster { Cluster }
 import ./invariants/knowledge { shard_is_true }
+import ./invariants/readings { a_caught_up_region_shows_the_last_write }
 import ./layout { Place }
 import ./messages { ClientId, Outcome }
 import ./store { Record, is_newest_shown, reflects }
@@ -38,6 +39,32 @@ pub proof fn no_accepted_write_is_lost(cluster: Cluster, write: Version, region:
   prove shard_is_true(writer, home) and shard_is_true(home, writer)
 }
 
+// Any two regions whose lines have passed every write to a key show the same record for it.
+pub proof fn regions_that_have_caught_up_agree(
+  cluster: Cluster,
+  key: Key,
+  region: Region,
+  other: Region,
+) {
+  require region < cluster.layout.regions, other < cluster.layout.regions
+  require has_caught_up(cluster, key, region), has_caught_up(cluster, key, other)
+
+  here = cluster.shards[cluster.layout.home_of(key, region)]
+  there = cluster.shards[cluster.layout.home_of(key, other)]
+  claim here.store.read(key, here.snapshot()) is some(record)
+    and there.store.read(key, there.snapshot()) == record
+    and is_the_last_write(cluster, record)
+
+  a_caught_up_region_shows_the_last_write(cluster, key, region)
+  a_caught_up_region_shows_the_last_write(cluster, key, other)
+  if here.store.read(key, here.snapshot())?.version is some(ours)
+      and there.store.read(key, there.snapshot())?.version is some(theirs) {
+    prove ours.time == theirs.time and ours.region == theirs.region
+    writer = cluster.shards[cluster.layout.home_of(key, ours.region)]
+    prove writer.outbox.written.has(ours) and writer.outbox.written.has(theirs)
+  }
+}
+
 // The shard that holds a key answers an open read as if it had never dropped a version.
 pub proof fn an_open_read_keeps_its_versions(
   cluster: Cluster,
@@ -54,6 +81,21 @@ pub proof fn an_open_read_keeps_its_versions(
     and is_newest_shown(record, home.store.added, snapshot, place.region)
 
   prove shard_is_true(home, cluster.shards[place])
+}
+
+// Whether the line of the shard that holds the key in that region has passed every write to it.
+pub spec fn has_caught_up(cluster: Cluster, key: Key, region: Region) -> Bool {
+  cluster.shards.get(cluster.layout.home_of(key, region)) is some(home) and every write: Version {
+    if was_written(cluster, write) and write.key == key { write.time <= home.line }
+  }
+}
+
+// Whether the record has the newest write to its key, made anywhere, or none if there's no write.
+pub spec fn is_the_last_write(cluster: Cluster, record: Record) -> Bool {
+  (record.version is not some(found) or (found.key == record.key and was_written(cluster, found)))
+    and every write: Version {
+      if was_written(cluster, write) and write.key == record.key { reflects(record, write) }
+    }
 }
 
 // Whether each record has a real write to its key, and reflects every write to that key, made

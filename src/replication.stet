@@ -24,6 +24,9 @@ pub type Outbox {
   pub readonly acknowledged: Map<Region, Time>,
 }
   claim every write in @written { write.time <= @latest }
+  claim every write in @written {
+    every other in @written { write.time != other.time or write == other }
+  }
   claim every _, time in @acknowledged { time >= 0 }
   claim every write in @pending { @written.has(write) }
   claim every i in 0..@pending.size {

@@ -1,10 +1,12 @@
 // From what's true of each shard to what's true of a whole read.
 import /src/cluster { Cluster, EnvelopeId }
-import /src/guarantees { all_reflect, shows_every_cause, was_written }
+import /src/guarantees {
+  all_reflect, has_caught_up, is_the_last_write, shows_every_cause, was_written,
+}
 import /src/layout { Place }
 import /src/messages { Reading }
 import /src/store { Record, reflects }
-import /src/versions { Region, Snapshot, Version }
+import /src/versions { Key, Region, Snapshot, Version }
 import ./knowledge { client_is_true, is_genuine, record_is_true, shard_is_true }
 
 // Whether the reading has the newest version of each record that its snapshot shows, out of all
@@ -64,6 +66,27 @@ pub proof fn a_client_saw_real_writes(cluster: Cluster) {
       client,
       cluster.shards[cluster.layout.home_of(version.key, version.region)],
     )
+  }
+}
+
+pub proof fn a_caught_up_region_shows_the_last_write(cluster: Cluster, key: Key, region: Region) {
+  require region < cluster.layout.regions, has_caught_up(cluster, key, region)
+
+  home = cluster.shards[cluster.layout.home_of(key, region)]
+  claim home.store.read(key, home.snapshot()) is some(record)
+    and record.key == key
+    and is_the_last_write(cluster, record)
+
+  prove shard_is_true(home, home)
+  if home.store.read(key, home.snapshot()) is some(record) {
+    prove every _, subject in cluster.shards {
+      record_is_true(record, home.snapshot(), region, subject)
+    } by {
+      prove shard_is_true(home, subject)
+    }
+
+    a_record_is_real(cluster, record, home.snapshot(), region)
+    a_record_misses_nothing(cluster, record, home.snapshot(), region)
   }
 }
 
