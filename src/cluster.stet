@@ -1,12 +1,14 @@
 // Every shard and client, and the messages in flight between them. The caller decides what happens
 // next and what each clock says, so it can lose, repeat and delay any message, and crash any shard.
 import ./client { Client }
-import ./guarantees { follows_all, shows_every_cause, was_written }
+import ./guarantees { follows_all, keeps_to_the_line, shows_every_cause, was_written }
 import ./invariants/knowledge {
   a_reply_holds_genuine_versions, client_is_true, envelope_is_true, is_well_addressed,
   shard_is_true,
 }
-import ./invariants/readings { a_client_saw_real_writes, a_reading_is_consistent }
+import ./invariants/readings {
+  a_client_saw_real_writes, a_reading_is_consistent, a_reading_keeps_to_the_line,
+}
 import ./invariants/sessions { envelope_fits, shard_fits }
 import ./layout { Layout, Place }
 import ./messages { ClientId, Envelope, Operation, Outcome, answers }
@@ -107,6 +109,11 @@ pub fn Cluster.deliver(edit self, id: EnvelopeId, now: Time) -> Finished? {
   // A read never shows an effect without its cause.
   claim if result?.outcome is some(:read(reading)) { shows_every_cause(old self, reading.records) }
 
+  // A read shows no remote write above its line, which a shard of its region has really reached.
+  claim if result is some(done) and done.outcome is :read(reading) {
+    keeps_to_the_line(old self, reading, (old @clients)[done.client].region)
+  }
+
   // A read reflects, and a write is recorded as depending on, all that its client has observed.
   claim if result is some(done) {
     follows_all(done.outcome, (old @clients)[done.client].observed)
@@ -123,6 +130,7 @@ pub fn Cluster.deliver(edit self, id: EnvelopeId, now: Time) -> Finished? {
   }
 
   proof a_reading_is_consistent(self, id)
+  proof a_reading_keeps_to_the_line(self, id)
   proof a_client_saw_real_writes(self)
   envelope = @in_flight[id]
   proof a_reply_holds_genuine_versions(envelope)

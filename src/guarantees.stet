@@ -5,7 +5,7 @@ import ./cluster { Cluster }
 import ./invariants/knowledge { shard_is_true }
 import ./invariants/readings { a_caught_up_region_shows_the_last_write }
 import ./layout { Place }
-import ./messages { ClientId, Outcome }
+import ./messages { ClientId, Outcome, Reading }
 import ./store { Record, is_newest_shown, reflects }
 import ./versions { Key, Region, Version, may_depend_on }
 
@@ -110,6 +110,16 @@ pub spec fn shows_every_cause(cluster: Cluster, records: [Record]) -> Bool {
       }
     }
   }
+}
+
+// Whether the reading's line is one that the region has reached, and no write from another region
+// is above it. This doesn't use `Snapshot.shows`, so that a slip there can't hide.
+pub spec fn keeps_to_the_line(cluster: Cluster, reading: Reading, region: Region) -> Bool {
+  line = reading.snapshot.line
+  any place, shard in cluster.shards { place.region == region and line <= shard.line }
+    and every record in reading.records {
+      if record.version is some(found) and found.region != region { found.time <= line }
+    }
 }
 
 pub spec fn follows_all(outcome: Outcome, observed: [Version]) -> Bool {

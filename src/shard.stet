@@ -39,6 +39,7 @@ pub type Shard {
       and @layout.home_of(write.key, write.region) == @place
       and @store.added.has(write)
   }
+  claim every _, read in @reads.by_client { read.snapshot.line <= @line }
   claim every method { @place == old @place and @layout == old @layout }
   claim every method {
     every client, last in old @last_writes { @has_applied(client, last.serial) }

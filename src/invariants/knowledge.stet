@@ -87,7 +87,7 @@ pub spec fn envelope_is_true(envelope: Envelope, subject: Shard) -> Bool {
   match envelope {
     :message(from, to, message) => message_is_true(message, from, to, subject)
     :request(to, request) => has_heard(subject, to.region, request.seen.line)
-    :reply(from, _, reply) => reply_is_true(reply, from.region, subject)
+    :reply(from, _, reply) => reply_is_true(reply, from, subject)
   }
 }
 
@@ -98,7 +98,7 @@ pub spec fn shard_is_true(shard: Shard, subject: Shard) -> Bool {
     and has_all_it_heard(shard, subject)
     and was_truly_acknowledged(shard, subject)
     and (subject.place.region != region or reads_above(subject, shard.store.horizon))
-    and every _, reply in shard.last_writes { reply_is_true(reply, region, subject) }
+    and every _, reply in shard.last_writes { reply_is_true(reply, shard.place, subject) }
     and every version in shard.store.added { is_genuine(version, subject) }
     and every _, read in shard.reads.by_client {
       records_are_true(read.records, read.snapshot, region, subject)
@@ -129,11 +129,12 @@ spec fn message_is_true(message: Message, from: Place, to: Place, subject: Shard
   }
 }
 
-spec fn reply_is_true(reply: Reply, region: Region, subject: Shard) -> Bool {
+spec fn reply_is_true(reply: Reply, from: Place, subject: Shard) -> Bool {
   match reply.outcome {
     :written(version) =>
-      has_heard(subject, region, version.needs_line) and is_genuine(version, subject)
-    :read(reading) => records_are_true(reading.records, reading.snapshot, region, subject)
+      has_heard(subject, from.region, version.needs_line) and is_genuine(version, subject)
+    :read(reading) => records_are_true(reading.records, reading.snapshot, from.region, subject)
+      and if subject.place == from { reading.snapshot.line <= subject.line }
   }
 }
 

@@ -1,7 +1,7 @@
 // From what's true of each shard to what's true of a whole read.
 import /src/cluster { Cluster, EnvelopeId }
 import /src/guarantees {
-  all_reflect, has_caught_up, is_the_last_write, shows_every_cause, was_written,
+  all_reflect, has_caught_up, is_the_last_write, keeps_to_the_line, shows_every_cause, was_written,
 }
 import /src/layout { Place }
 import /src/messages { Reading }
@@ -54,6 +54,19 @@ pub proof fn a_reading_is_consistent(cluster: Cluster, id: EnvelopeId) {
     } by {
       a_record_misses_nothing(cluster, record, reading.snapshot, from.region)
     }
+  }
+}
+
+pub proof fn a_reading_keeps_to_the_line(cluster: Cluster, id: EnvelopeId) {
+  claim if cluster.in_flight.get(id) is some(:reply(from, _, reply))
+      and reply.outcome is :read(reading) {
+    keeps_to_the_line(cluster, reading, from.region)
+  }
+
+  a_reading_is_consistent(cluster, id)
+  if cluster.in_flight.get(id) is some(:reply(from, _, reply)) and reply.outcome is :read(reading) {
+    // The shard that ran the read is the one that has reached its line.
+    prove reading.snapshot.line <= cluster.shards[from].line
   }
 }
 
