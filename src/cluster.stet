@@ -11,7 +11,7 @@ import ./invariants/readings {
 }
 import ./invariants/sessions { envelope_fits, shard_fits }
 import ./layout { Layout, Place }
-import ./messages { ClientId, Envelope, Operation, Outcome, answers }
+import ./messages { ClientId, Envelope, Operation, Outcome, answers, versions_in }
 import ./shard { Shard }
 import ./versions { Region, Time, Version }
 
@@ -37,6 +37,13 @@ pub type Cluster {
   claim every method {
     every write: Version {
       if was_written(old self, write) { was_written(self, write) }
+    }
+  }
+  // Nothing is struck from what a client has observed.
+  claim every method {
+    every id, client in old @clients {
+      @clients.get(id) is some(after)
+        and every version in client.observed { after.observed.has(version) }
     }
   }
   // The rest are the invariants that guarantees.stet relies on.
@@ -117,6 +124,11 @@ pub fn Cluster.deliver(edit self, id: EnvelopeId, now: Time) -> Finished? {
   // A read reflects, and a write is recorded as depending on, all that its client has observed.
   claim if result is some(done) {
     follows_all(done.outcome, (old @clients)[done.client].observed)
+  }
+
+  // What a client is handed counts as observed from then on.
+  claim if result is some(done) {
+    every version in versions_in(done.outcome) { @clients[done.client].observed.has(version) }
   }
 
   // A write is confirmed only if a shard has accepted it.
