@@ -86,3 +86,14 @@ test "two writes to one record at the same time end the same way in both regions
   cluster.gossip(100, _ => false)
   for client in 0..2 { expect cluster.read_both(client) == "second -" }
 }
+
+// The proofs rule out any real fault, so the audit's tests plant theirs with these two.
+
+pub fn forge(edit cluster: Cluster, envelope: Envelope) -> EnvelopeId {
+  post(edit cluster.in_flight, edit cluster.sent_count, [envelope])
+  cluster.sent_count - 1
+}
+
+pub fn tamper(edit cluster: Cluster, place: Place, change: fn(edit Shard)) {
+  change(edit cluster.shards[place])
+}

@@ -128,3 +128,12 @@ test "an old version is kept while a read is open, and dropped once it closes" {
   _ = shard.tick(110)
   expect shard.store.version_count() == 1 and shard.answer(fetch) is none
 }
+
+// Breaks the shard, as a bug might, so that other tests can check that the audit notices.
+pub fn force_line(edit shard: Shard, line: Time) {
+  shard.line = line
+  shard.clock = max(shard.clock, line)
+}
+
+// The same, for a shard that drops versions without regard to open reads.
+pub fn force_horizon(edit shard: Shard, horizon: Snapshot) { shard.store.collect_garbage(horizon) }

@@ -1,6 +1,11 @@
 // An adversary runs a small cluster. Unlike the command's network, it may hold a message for any
 // length of time, repeat it much later, and set any clock to anything.
 import random
+import /src/cluster { forge, tamper }
+import /src/messages { Reading, Reply }
+import /src/shard { force_horizon, force_line }
+import /src/store { Record }
+import /src/versions { Key, Snapshot, Version }
 
 type Adversary { audited: Audited, rng: random.Rng, writes: Int = 0 }
 
@@ -68,4 +73,93 @@ test "a cluster hasn't settled while a write is still on its way" {
 
   for _ in 0..7 { audited.run_calm_round() }
   expect audited.has_settled()
+}
+
+// The rest plant a fault in the cluster, and check that the step which meets it fails.
+
+const a0 = Place { region: 0, shard: 0 }
+const b0 = Place { region: 1, shard: 0 }
+
+// Client 0 is in region A, and client 1 is in B. Each line has reached 100.
+fn running_cluster() -> Audited {
+  var audited = Audited.new(Layout { regions: 2, shards: 2 }, 1)
+  for place in audited.cluster.layout.places() { audited.tick(place, 100) }
+  audited.run_calm_rounds()
+  audited
+}
+
+fn Audited.run_calm_rounds(edit self) {
+  for _ in 0..8 { @run_calm_round() }
+}
+
+fn Audited.deliver_latest(edit self) -> Finished? { @deliver(@cluster.sent_count - 1, 0) }
+
+// Client 0 writes, and no other region hears of it yet.
+fn Audited.write(edit self, key: Key, value: Str) -> Version {
+  @start(0, :write(key, value))
+  _ = @deliver_latest()
+  some(Finished { outcome: :written(version), .. }) = @deliver_latest() else panic("no answer")
+  version
+}
+
+// Client 1 reads keys 0 and 1, and gets this answer from B0.
+fn Audited.forge_read(edit self, line: Time, first: Version?, second: Version?) {
+  @start(1, :read([0, 1]))
+  records: List<Record> = [Record { key: 0, version: first }, Record { key: 1, version: second }]
+  reading = Reading { snapshot: Snapshot { local: line, line }, records }
+  reply = Reply { serial: @cluster.clients[1].serial, outcome: :read(reading) }
+  _ = @deliver(forge(edit @cluster, :reply(b0, 1, reply)), 0)
+}
+
+type Step = tick | crash | request
+
+fn Audited.take_step(edit self, step: Step) {
+  match step {
+    :tick => @tick(b0, 0)
+    :crash => @crash(b0)
+    :request => {
+      @start(1, :read([0]))
+      _ = @deliver_latest()
+    }
+  }
+}
+
+test "a line that moves backward is caught" {
+  var audited = running_cluster()
+  audited.crash(b0)  // Otherwise a tick would bring the line up again, from the reports.
+  tamper(edit audited.cluster, b0, (edit shard) => force_line(edit shard, 99))
+  expect audited.take_step(each(Step.all)) fails :line_moved_back
+}
+
+test "a line that passes an undelivered update is caught, whichever shard lacks it" {
+  var audited = running_cluster()
+  update = audited.write(each(0, 1), "x")
+  step = each(Step.all)
+  tamper(edit audited.cluster, b0, (edit shard) => force_line(edit shard, update.time - 1))
+  expect (copy audited).take_step(step) succeeds
+
+  tamper(edit audited.cluster, b0, (edit shard) => force_line(edit shard, update.time))
+  expect audited.take_step(step) fails :line_passed_update
+}
+
+test "a read that shows an effect without its cause is caught" {
+  var audited = running_cluster()
+  cause = audited.write(0, "locked")
+  effect = audited.write(1, "party")
+  audited.run_calm_rounds()
+  expect (copy audited).forge_read(effect.time, cause, effect) succeeds
+  expect audited.forge_read(effect.time, none, effect) fails :missed_cause
+}
+
+test "a version that's dropped while a read needs it is caught" {
+  var audited = running_cluster()
+  audited.start(0, :read([0]))
+  _ = audited.deliver_latest()  // A0 opens the read, and sends itself the fetch.
+  expect (copy audited).deliver_latest() succeeds
+
+  tamper(edit audited.cluster, a0, (edit shard) => force_horizon(edit shard, Snapshot {
+    local: 101,
+  }))
+
+  expect audited.deliver_latest() fails :dropped_too_soon
 }
