@@ -53,8 +53,14 @@ pub fn Audited.deliver(edit self, id: EnvelopeId, now: Time) -> Finished? {
   if envelope is :message(_, to, :batch(batch)) { @deliveries.on_delivered(to, batch.updates) }
   if envelope is :request(to, _) { @check_line(to) }
   if @is_for_open_read(envelope) and not was_answered { fail Violation.dropped_too_soon }
-  if finished is some(done) { @history.on_finish(done.client, done.outcome) }
-  finished
+
+  done = try finished
+  @history.on_finish(done.client, done.outcome)
+  if envelope is :reply(from, _, _) and done.outcome is :read(reading) {
+    @deliveries.check_reading(from, reading)
+  }
+
+  done
 }
 
 // Whether no client is waiting, and every region shows the newest write to every key and keeps

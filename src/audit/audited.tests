@@ -151,6 +151,14 @@ test "a read that shows an effect without its cause is caught" {
   expect audited.forge_read(effect.time, none, effect) fails :missed_cause
 }
 
+test "a remote write that's shown above the line is caught, even if it has no cause" {
+  var audited = running_cluster()
+  early = audited.write(0, "x")
+  line = audited.cluster.shards[b0].line
+  expect (copy audited).forge_read(line, none, none) succeeds
+  expect audited.forge_read(each(line, early.time), early, none) fails :shown_above_line
+}
+
 test "a version that's dropped while a read needs it is caught" {
   var audited = running_cluster()
   audited.start(0, :read([0]))

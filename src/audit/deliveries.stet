@@ -1,6 +1,7 @@
 // Checks each stable line against what the network has really delivered, and not against what the
 // shards say that they've heard.
 import /src/layout { Layout, Place }
+import /src/messages { Reading }
 import /src/versions { Key, Region, Time, Version }
 import ./violation { Violation }
 
@@ -48,5 +49,15 @@ pub fn Deliveries.check_line(edit self, place: Place, line: Time) {
     if by_origin.any((_, times) => times.first() is some(time) and time <= line) {
       fail Violation.line_passed_update
     }
+  }
+}
+
+// `place` is the shard that ran the read, so its line was checked when the read opened.
+pub fn Deliveries.check_reading(self, place: Place, reading: Reading) {
+  line = reading.snapshot.line
+  if line > (@lines.get(place) else 0) { fail Violation.shown_above_line }
+  for record in reading.records {
+    version = record.version else continue
+    if version.region != place.region and version.time > line { fail Violation.shown_above_line }
   }
 }

@@ -1,3 +1,6 @@
+import /src/store { Record }
+import /src/versions { Snapshot }
+
 const b0 = Place { region: 1, shard: 0 }
 const b1 = Place { region: 1, shard: 1 }
 
@@ -18,4 +21,37 @@ test "a line may not move backward" {
   deliveries.check_line(b0, 10)
   deliveries.check_line(b1, 5)
   expect deliveries.check_line(b0, 9) fails :line_moved_back
+}
+
+// A reading at this line, whose second record has a write that was made in `region` at `time`.
+fn reading_of(line: Time, region: Region, time: Time) -> Reading {
+  version = Version { key: 1, value: "x", region, time, needs_line: 0 }
+  records: List<Record> = [Record { key: 0, version: none }, Record { key: 1, version }]
+  Reading { snapshot: Snapshot { local: 50, line }, records }
+}
+
+test "a read may show a remote write on its line, but only a local one above it" {
+  var deliveries = Deliveries.new(Layout { regions: 3, shards: 2 })
+  deliveries.check_line(b0, 20)
+  remote = each(0, 2)
+  deliveries.check_reading(b0, reading_of(line: 10, region: remote, time: 10))
+  deliveries.check_reading(b0, reading_of(line: 10, region: 1, time: 11))
+  expect deliveries.check_reading(
+    b0,
+    reading_of(line: 10, region: remote, time: 11),
+  ) fails :shown_above_line
+}
+
+test "a read's line may not be above that of the shard that ran it" {
+  var deliveries = Deliveries.new(Layout { regions: 2, shards: 2 })
+  deliveries.check_line(b0, 20)
+  deliveries.check_reading(b0, reading_of(line: 20, region: 0, time: 20))
+  expect deliveries.check_reading(
+    b0,
+    reading_of(line: 21, region: 0, time: 21),
+  ) fails :shown_above_line
+  expect deliveries.check_reading(
+    b1,
+    reading_of(line: 20, region: 0, time: 20),
+  ) fails :shown_above_line
 }

@@ -8,6 +8,7 @@ pub table Violation    | description: LogLine {
   stamped_before_cause | "a write was stamped before one that it depended on"
   line_moved_back      | "a stable line moved backward"
   line_passed_update   | "a stable line passed an undelivered update"
+  shown_above_line     | "a read showed a remote write above the stable line"
   dropped_too_soon     | "an open read was refused its version"
   never_settled        | "the regions didn't come to agree after the faults stopped"
 }
