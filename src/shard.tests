@@ -137,3 +137,6 @@ pub fn force_line(edit shard: Shard, line: Time) {
 
 // The same, for a shard that drops versions without regard to open reads.
 pub fn force_horizon(edit shard: Shard, horizon: Snapshot) { shard.store.collect_garbage(horizon) }
+
+// The same, for a shard that has a version which it shouldn't.
+pub fn force_version(edit shard: Shard, version: Version) { shard.store.add(version) }

@@ -3,7 +3,7 @@
 import random
 import /src/cluster { forge, tamper }
 import /src/messages { Reading, Reply }
-import /src/shard { force_horizon, force_line }
+import /src/shard { force_horizon, force_line, force_version }
 import /src/store { Record }
 import /src/versions { Key, Snapshot, Version }
 
@@ -40,11 +40,13 @@ fn Adversary.move_message(edit self, now: Time) {
 }
 
 // One round with no faults, in which every node takes a turn and every message arrives.
-fn Audited.run_calm_round(edit self) {
+fn Audited.run_calm_round(edit self) { @run_round(_ => false) }
+
+fn Audited.run_round(edit self, is_lost: fn(Envelope) -> Bool) {
   for client in 0..@cluster.clients.size { @send_request(client) }
   for place in @cluster.layout.places() { @tick(place, 0) }
   while @cluster.in_flight.keys().min() is some(id) {
-    _ = @deliver(id, 0)
+    if not is_lost(@cluster.in_flight[id]) { _ = @deliver(id, 0) }
     @discard(id)
   }
 }
@@ -170,4 +172,39 @@ test "a version that's dropped while a read needs it is caught" {
   }))
 
   expect audited.deliver_latest() fails :dropped_too_soon
+}
+
+type LooseEnd = waiting_client | old_version | hidden_write | other_write
+
+test "any one loose end keeps a cluster from having settled" {
+  var audited = running_cluster()
+  winner = audited.write(0, "x")
+  audited.run_calm_rounds()
+  expect audited.has_settled()
+
+  match each(LooseEnd.all) {
+    :waiting_client => audited.start(1, :read([0]))
+    :old_version => tamper(edit audited.cluster, b0, (edit shard) => {
+      force_version(edit shard, Version { ..winner, time: winner.time - 1 })
+    })
+    :hidden_write => tamper(edit audited.cluster, b0, (edit shard) => force_line(edit shard, 0))
+    :other_write => tamper(edit audited.cluster, b0, (edit shard) => {
+      force_line(edit shard, winner.time + 1)
+      force_version(edit shard, Version { ..winner, value: "y", time: winner.time + 1 })
+      force_horizon(edit shard, shard.snapshot())
+      expect shard.store.version_count() == 1
+    })
+  }
+
+  expect not audited.has_settled()
+}
+
+test "a cluster hasn't settled while a shard is still resending a write" {
+  var audited = running_cluster()
+  _ = audited.write(0, "x")
+  for _ in 0..8 {
+    audited.run_round(envelope => envelope is :message(_, _, :acknowledged(_)))
+  }
+
+  expect audited.cluster.shards[b0].store.version_count() == 1 and not audited.has_settled()
 }

@@ -18,6 +18,11 @@ fn entries_of(plan: Plan) -> List<Entry> {
   entries
 }
 
+// Stops at the first entry that's at or after this time.
+fn Simulation.run_until(edit self, time: Duration) {
+  while @now < time { _ = @next_entry() }
+}
+
 fn statuses_of(plan: Plan) -> List<List<Status>> {
   entries_of(plan).filter_map(entry => if entry is :statuses(all) { all } else { none })
 }
@@ -100,4 +105,16 @@ test "overlapping outages are told as one" {
     parse_cut("C:B1@100ms..500ms", quiet.layout) + parse_cut("C:B1@300ms..700ms", quiet.layout)
   entries = entries_of(Plan { ..quiet, outages: faults })
   expect entries.count(entry => entry is :began(_) | :ended(_)) == 2
+}
+
+// No plan can have such a fault, which keeps the regions from ever agreeing.
+pub fn cut_for_good(edit simulation: Simulation) {
+  simulation.network.begin(:cut(0, Place { region: 1, shard: 0 }))
+}
+
+test "a run whose regions can't agree fails, a few seconds after the faults should have stopped" {
+  var simulation = Simulation.new(quiet)
+  cut_for_good(edit simulation)
+  expect simulation.run_until(10s) fails :never_settled
+  expect simulation.now > 2s
 }
