@@ -87,13 +87,21 @@ fn print_run(edit run: Simulation, reads_shown: ReadsShown) {
   for line in summary(run) { Console.print(line) }
 }
 
-fn main() -> u8 {
-  options = cli.read<Options>("stableline") catch e { return cli.report(e) }
-  plan = options.plan() catch e { return cli.report(e) }
-  var run = Simulation.new(plan)
-  print_run(edit run, options.reads) catch violation {
+// Returns the exit code.
+fn run_to_end(take run: Simulation, reads_shown: ReadsShown) -> u8 {
+  print_run(edit run, reads_shown) catch violation {
     return io.report(1, "stableline: at {seconds(run.now.micros())}, {violation.description}")
   }
 
   0
+}
+
+fn main() -> u8 {
+  // A run that breaks a rule ends with 1, and the all-clear is only for one that has settled.
+  claim if Simulation.next_entry failed _ { result == 1 }
+  claim before summary(_) { last Simulation.next_entry returned :settled }
+
+  options = cli.read<Options>("stableline") catch e { return cli.report(e) }
+  plan = options.plan() catch e { return cli.report(e) }
+  run_to_end(Simulation.new(plan), options.reads)
 }

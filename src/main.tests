@@ -1,4 +1,5 @@
 import server/scenarios { CommandResult, run_command }
+import /src/simulator/simulation { cut_for_good }
 
 fn with_tool(scene: fn()) { scenarios.run(main, autostart: false, scene) }
 
@@ -37,6 +38,27 @@ test "a read asks for every record if there are too few" with scenarios {
   with_tool(() => {
     expect run_command("--duration 200ms --keys 2 --read-size 5 --outages 0").stdout
       .contains(": k0=")
+  })
+}
+
+// What main does, but with a link that never comes back.
+fn main_that_breaks_a_rule() -> u8 {
+  options = Options { duration: 200ms, regions: 2, shards: 1, crash: [], cut: [], outages: 0 }
+  var run = Simulation.new(options.plan() catch _ { panic("the options are valid") })
+  cut_for_good(edit run)
+  run_to_end(run, :off)
+}
+
+test "a run that breaks a rule says which, exits with 1, and prints no all-clear" with scenarios {
+  scenarios.run(main_that_breaks_a_rule, autostart: false, () => {
+    result = run_command("")
+    expect result.exit_code == 1
+    expect result.stderr.starts_with("stableline: at ")
+      and result.stderr.ends_with(", the regions didn't come to agree after the faults stopped\n")
+    expect result.stdout.contains("  calm ")
+    for part in ["  done ", "No read showed", "No line moved"] {
+      expect not result.stdout.contains(part)
+    }
   })
 }
 

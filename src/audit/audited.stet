@@ -13,6 +13,11 @@ pub type Audited {
   pub readonly deliveries: Deliveries,
 }
 
+// A check is no use if its failure is swallowed, so each step claims to pass it on.
+spec fn a_check_failed() -> Bool {
+  History.on_finish failed _ or Deliveries.check_line failed _ or Deliveries.check_reading failed _
+}
+
 pub fn Audited.new(layout: Layout, clients_per_region: Size) -> Audited {
   count = layout.regions * clients_per_region
   cluster = Cluster.new(layout, List.filled_by(count, id => id / clients_per_region))
@@ -30,16 +35,22 @@ pub fn Audited.send_request(edit self, client: ClientId) { @cluster.send_request
 pub fn Audited.discard(edit self, id: EnvelopeId) { @cluster.discard(id) }
 
 pub fn Audited.tick(edit self, place: Place, now: Time) {
+  claim if succeeds { not a_check_failed() }
+
   @cluster.tick(place, now)
   @check_line(place)
 }
 
 pub fn Audited.crash(edit self, place: Place) {
+  claim if succeeds { not a_check_failed() }
+
   @cluster.crash(place)
   @check_line(place)
 }
 
 pub fn Audited.deliver(edit self, id: EnvelopeId, now: Time) -> Finished? {
+  claim if succeeds { not a_check_failed() }
+
   envelope = @cluster.in_flight[id]
   next_id = @cluster.sent_count
   finished = @cluster.deliver(id, now)

@@ -86,6 +86,13 @@ pub fn Simulation.new(plan: Plan) -> Simulation {
 
 // Runs until there's something to tell. The last entry is `:settled`.
 pub fn Simulation.next_entry(edit self) -> Entry {
+  // It fails if the audit does, and it only says that the run has settled if the audit agrees.
+  claim if succeeds {
+    Audited.tick never failed and Audited.crash never failed and Audited.deliver never failed
+  }
+
+  claim if succeeds and result is :settled { last Audited.has_settled returned true }
+
   loop {
     next = @agenda.pop(is_sooner) else panic("the shards never stop ticking")
     @now = next.at
