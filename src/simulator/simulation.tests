@@ -1,5 +1,5 @@
 import ./network { Percent }
-import ./outages { parse_cut, random_outages }
+import ./outages { parse_crash, parse_cut, random_outages }
 
 const quiet = Plan {
   seed: 1,
@@ -105,6 +105,103 @@ test "overlapping outages are told as one" {
     parse_cut("C:B1@100ms..500ms", quiet.layout) + parse_cut("C:B1@300ms..700ms", quiet.layout)
   entries = entries_of(Plan { ..quiet, outages: faults })
   expect entries.count(entry => entry is :began(_) | :ended(_)) == 2
+}
+
+// The next tests check that the faults which a run reports really happen to its cluster.
+
+const b1 = Place { region: 1, shard: 1 }
+
+fn Simulation.run_to(edit self, entry: Entry) {
+  while @next_entry() != entry { expect @now <= @plan.duration }
+}
+
+test "a crash wipes the shard's memory, and it then does nothing until it restarts" {
+  var simulation =
+    Simulation.new(Plan { ..quiet, outages: parse_crash("B1@500ms..900ms", quiet.layout) })
+  simulation.run_until(400ms)
+  expect simulation.audited.cluster.shards[b1].reports.by_shard.all(report => report is not none)
+
+  simulation.run_to(:began(:crash(b1)))
+  crashed = simulation.audited.cluster.shards[b1]
+  expect crashed.reports.by_shard.all(report => report is none)
+    and crashed.reads.by_client.is_empty()
+
+  simulation.run_to(:ended(:crash(b1)))
+  after = simulation.audited.cluster.shards[b1]
+  expect after.snapshot() == crashed.snapshot() and after.inbox.heard == crashed.inbox.heard
+  expect after.reports.by_shard == crashed.reports.by_shard
+
+  simulation.run_to(:calm)
+  expect simulation.audited.cluster.shards[b1].line > crashed.line
+}
+
+test "a tick and a request each go by the shard's own skewed clock" {
+  var simulation =
+    Simulation.new(Plan { ..quiet, conditions: Conditions { ..quiet.conditions, skew: 1s } })
+
+  simulation.now = 5s
+  place = Place { region: 0, shard: each(0, 1) }
+  if each(true, false) {
+    _ = simulation.handle(:tick(place))
+  } else {
+    simulation.audited.start(0, :read([place.shard]))
+    _ = simulation.handle(:arrive(0))
+  }
+
+  clock = simulation.audited.cluster.shards[place].clock
+  expect clock == simulation.network.clock_at(place, 5s) and clock != 5s.micros()
+}
+
+// Two idle shards with no delay between them. By the time it's calm, they've sent 200 heartbeats,
+// and an acknowledgment for each time that one has arrived.
+fn idle_pair(loss: Percent, repeats: Percent) -> Simulation {
+  var simulation = Simulation.new(Plan {
+    ..quiet,
+    layout: Layout { regions: 2, shards: 1 },
+    workload: Workload { ..quiet.workload, clients_per_region: 0 },
+    conditions: Conditions { delay: 0s, skew: 0s, loss, repeats },
+  })
+
+  simulation.run_to(:calm)
+  simulation
+}
+
+table Fate     | loss: Percent | repeats: Percent | acknowledged: Int | totals: Totals {
+  arrives_once | 0             | 0                | 200               | Totals {}
+  is_repeated  | 0             | 100              | 400               | Totals { repeated: 600 }
+  is_lost      | 100           | 0                | 0                 | Totals { lost: 200 }
+}
+
+test "a message that's counted as repeated arrives twice, and one counted as lost never does" {
+  fate = each(Fate.all)
+  simulation = idle_pair(fate.loss, fate.repeats)
+  expect simulation.audited.cluster.sent_count == 200 + fate.acknowledged
+  expect simulation.totals == fate.totals
+  expect simulation.audited.cluster.in_flight.is_empty()
+}
+
+test "a line lags by about the delay between regions" {
+  delay = each(50ms, 200ms)
+  plan = Plan { ..quiet, conditions: Conditions { ..quiet.conditions, delay } }
+
+  // A link takes from 40% to 180% of the delay, and the news then waits for a few heartbeats.
+  for status in statuses_of(plan)[1] {
+    expect delay * 2 / 5 <= status.lag * 1us <= delay * 9 / 5 + quiet.heartbeat * 4
+  }
+}
+
+test "once it's calm, nothing more is lost or started, and the totals have every operation" {
+  var simulation =
+    Simulation.new(Plan { ..quiet, conditions: Conditions { ..quiet.conditions, loss: 30 } })
+
+  simulation.run_to(:calm)
+  lost = simulation.totals.lost
+  started = simulation.audited.cluster.clients.sum(client => client.serial)
+  while simulation.next_entry() is not :settled {}
+
+  totals = simulation.totals
+  expect lost > 0 and totals.lost == lost
+  expect totals.writes > 0 and totals.reads > 0 and totals.writes + totals.reads == started
 }
 
 // No plan can have such a fault, which keeps the regions from ever agreeing.
