@@ -1,4 +1,5 @@
 import server/scenarios { CommandResult, run_command }
+import /src/layout { Place }
 import /src/simulator/simulation { cut_for_good }
 
 fn with_tool(scene: fn()) { scenarios.run(main, autostart: false, scene) }
@@ -38,6 +39,53 @@ test "a read asks for every record if there are too few" with scenarios {
   with_tool(() => {
     expect run_command("--duration 200ms --keys 2 --read-size 5 --outages 0").stdout
       .contains(": k0=")
+  })
+}
+
+test "each option goes to its own part of the plan" {
+  options = Options {
+    seed: 11,
+    duration: 12s,
+    regions: 2,
+    shards: 3,
+    clients: 4,
+    keys: 5,
+    read_size: 6,
+    heartbeat: 7ms,
+    delay: 8ms,
+    skew: 9ms,
+    loss: 13,
+    repeats: 14,
+    crash: ["B2@1s..2s"],
+    cut: ["B:A1@3s..4s"],
+    outages: none,
+    every: 15ms,
+  }
+
+  expect options.plan() == Plan {
+    seed: 11,
+    layout: Layout { regions: 2, shards: 3 },
+    workload: Workload { clients_per_region: 4, keys: 5, keys_per_read: 6 },
+    conditions: Conditions { delay: 8ms, skew: 9ms, loss: 13, repeats: 14 },
+    outages: [
+      Outage { fault: :crash(Place { region: 1, shard: 2 }), start: 1s, end: 2s },
+      Outage { fault: :cut(1, Place { region: 0, shard: 1 }), start: 3s, end: 4s },
+    ],
+    duration: 12s,
+    heartbeat: 7ms,
+    status_interval: 15ms,
+  }
+
+  expect Options { ..options, outages: 3 }.plan().outages.size == 5
+}
+
+test "--loss only loses messages, and --repeats only repeats them" with scenarios {
+  with_tool(() => {
+    lossy = run_command("--duration 200ms --outages 0 --loss 50 --repeats 0").stdout
+    expect lossy.contains(" lost and 0 repeated.") and not lossy.contains(", 0 lost")
+
+    echoing = run_command("--duration 200ms --outages 0 --loss 0 --repeats 50").stdout
+    expect echoing.contains(", 0 lost and ") and not echoing.contains(" 0 repeated.")
   })
 }
 
