@@ -113,6 +113,11 @@ fn Audited.forge_read(edit self, line: Time, first: Version?, second: Version?) 
   _ = @deliver(forge(edit @cluster, :reply(b0, 1, reply)), 0)
 }
 
+// The simulation's tests use this too.
+pub fn force_line_at(edit audited: Audited, place: Place, line: Time) {
+  tamper(edit audited.cluster, place, (edit shard) => force_line(edit shard, line))
+}
+
 type Step = tick | crash | request
 
 fn Audited.take_step(edit self, step: Step) {
@@ -129,7 +134,7 @@ fn Audited.take_step(edit self, step: Step) {
 test "a line that moves backward is caught" {
   var audited = running_cluster()
   audited.crash(b0)  // Otherwise a tick would bring the line up again, from the reports.
-  tamper(edit audited.cluster, b0, (edit shard) => force_line(edit shard, 99))
+  force_line_at(edit audited, b0, 99)
   expect audited.take_step(each(Step.all)) fails :line_moved_back
 }
 
@@ -137,10 +142,10 @@ test "a line that passes an undelivered update is caught, whichever shard lacks 
   var audited = running_cluster()
   update = audited.write(each(0, 1), "x")
   step = each(Step.all)
-  tamper(edit audited.cluster, b0, (edit shard) => force_line(edit shard, update.time - 1))
+  force_line_at(edit audited, b0, update.time - 1)
   expect (copy audited).take_step(step) succeeds
 
-  tamper(edit audited.cluster, b0, (edit shard) => force_line(edit shard, update.time))
+  force_line_at(edit audited, b0, update.time)
   expect audited.take_step(step) fails :line_passed_update
 }
 
@@ -187,7 +192,7 @@ test "any one loose end keeps a cluster from having settled" {
     :old_version => tamper(edit audited.cluster, b0, (edit shard) => {
       force_version(edit shard, Version { ..winner, time: winner.time - 1 })
     })
-    :hidden_write => tamper(edit audited.cluster, b0, (edit shard) => force_line(edit shard, 0))
+    :hidden_write => force_line_at(edit audited, b0, 0)
     :other_write => tamper(edit audited.cluster, b0, (edit shard) => {
       force_line(edit shard, winner.time + 1)
       force_version(edit shard, Version { ..winner, value: "y", time: winner.time + 1 })

@@ -16,6 +16,18 @@ test "a line may not pass an update that another shard of its region is missing"
   deliveries.check_line(b0, 10)
 }
 
+test "an update is owed to every other region, and a repeat of an earlier one doesn't pay it" {
+  var deliveries = Deliveries.new(Layout { regions: 3, shards: 1 })
+  first = Version { key: 0, value: "x", region: 0, time: 10, needs_line: 0 }
+  deliveries.on_written(first)
+  deliveries.on_written(Version { ..first, value: "y", time: 20 })
+
+  place = Place { region: each(1, 2), shard: 0 }
+  for _ in 0..2 { deliveries.on_delivered(place, [first]) }
+  deliveries.check_line(place, 19)
+  expect deliveries.check_line(place, 20) fails :line_passed_update
+}
+
 test "a line may not move backward" {
   var deliveries = Deliveries.new(Layout { regions: 2, shards: 2 })
   deliveries.check_line(b0, 10)

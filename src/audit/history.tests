@@ -75,3 +75,25 @@ test "a reply that leaves out a record is caught" {
     records: [],
   })) fails :wrong_records
 }
+
+test "a reply with the wrong write, or with a write under the wrong key, is caught" {
+  var history = chain_of_writes()
+  expect (copy history).read(2, version(1, 30), none) fails :wrong_records
+  expect (copy history).read(2, none, version(1, 20)) fails :invented_write
+
+  history.on_start(0, :write(0, "another"))
+  expect history.on_finish(0, :written(version(0, 20))) fails :wrong_records
+}
+
+test "a client that has seen an effect must go on to see its cause" {
+  var history = chain_of_writes()
+  history.on_start(2, :read([1]))
+  records: List<Record> = [Record { key: 1, version: version(1, 30) }]
+  history.on_finish(2, :read(Reading { snapshot: Snapshot {}, records }))
+  history.on_start(2, :read([0]))
+  stale: List<Record> = [Record { key: 0, version: version(0, 10) }]
+  expect history.on_finish(2, :read(Reading {
+    snapshot: Snapshot {},
+    records: stale,
+  })) fails :went_back
+}

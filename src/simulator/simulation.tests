@@ -1,3 +1,4 @@
+import /src/audit/audited { force_line_at }
 import ./network { Percent }
 import ./outages { parse_crash, parse_cut, random_outages }
 
@@ -202,6 +203,21 @@ test "once it's calm, nothing more is lost or started, and the totals have every
   totals = simulation.totals
   expect lost > 0 and totals.lost == lost
   expect totals.writes > 0 and totals.reads > 0 and totals.writes + totals.reads == started
+}
+
+test "a run fails at whichever step the audit finds a fault" {
+  var simulation =
+    Simulation.new(Plan { ..quiet, workload: Workload { ..quiet.workload, clients_per_region: 1 } })
+  a0 = Place { region: 0, shard: 0 }
+  simulation.audited.start(0, :read([0]))
+  force_line_at(edit simulation.audited, a0, 100)
+  simulation.audited.crash(a0)  // The audit sees that line.
+  force_line_at(edit simulation.audited, a0, 99)
+
+  simulation.agenda = Heap()
+  simulation.schedule(0s, each(Event.tick(a0), :arrive(0), :arrive_again(0), :begin(:crash(a0))))
+  simulation.schedule(0s, :calm_down)
+  expect simulation.next_entry() fails :line_moved_back
 }
 
 // No plan can have such a fault, which keeps the regions from ever agreeing.
