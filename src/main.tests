@@ -35,6 +35,14 @@ test "--reads all prints every read that the summary counts" with scenarios {
   })
 }
 
+test "a read asks for --read-size records" with scenarios {
+  with_tool(() => {
+    output = run_command("--duration 200ms --outages 0 --read-size 5 --reads all").stdout
+    reads = output.lines().filter(line => line.contains("  read   "))
+    expect reads.size > 0 and reads.all(line => line.cut('(').0.count("=") == 5)
+  })
+}
+
 test "a read asks for every record if there are too few" with scenarios {
   with_tool(() => {
     expect run_command("--duration 200ms --keys 2 --read-size 5 --outages 0").stdout
@@ -77,6 +85,12 @@ test "each option goes to its own part of the plan" {
   }
 
   expect Options { ..options, outages: 3 }.plan().outages.size == 5
+}
+
+test "with none chosen there are two outages, which the seed picks" {
+  options = Options { crash: [], cut: [], outages: none }
+  expect options.plan().outages.size == 2
+  expect options.plan().outages != Options { ..options, seed: 2 }.plan().outages
 }
 
 test "--loss only loses messages, and --repeats only repeats them" with scenarios {

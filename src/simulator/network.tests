@@ -1,3 +1,6 @@
+import /src/messages { Fetch, Reading, Reply, Request }
+import /src/versions { Snapshot }
+
 const a0 = Place { region: 0, shard: 0 }
 const b0 = Place { region: 1, shard: 0 }
 const a_to_b = Envelope.message(a0, b0, :acknowledged(0))
@@ -34,6 +37,23 @@ test "messages are lost and repeated at about the rates asked for" {
   }
 
   expect 200 < lost < 300 and 450 < repeated < 550
+}
+
+test "clients' messages and those within a region are lost too" {
+  var network = network_with(loss: 100)
+  request = Request { client: 0, serial: 1, seen: Snapshot {}, operation: :read([0]) }
+  reply = Reply { serial: 1, outcome: :read(Reading { snapshot: Snapshot {}, records: [] }) }
+  expect network.loses(:request(a0, request)) and network.loses(:reply(a0, 0, reply))
+  expect network.loses(:message(a0, a0, :fetch(Fetch { client: 0, snapshot: Snapshot {}, key: 0 })))
+}
+
+test "clocks are off in both directions, by up to the whole skew" {
+  layout = Layout { regions: 1, shards: 200 }
+  conditions = Conditions { delay: 100ms, skew: 1s, loss: 0, repeats: 0 }
+  network = Network.new(layout, conditions, random.new(1))
+  errors = layout.places().map(place => network.clock_at(place, 0s))
+  expect errors.all(error => error.abs() <= 1_000_000)
+  expect errors.any(error => error < -900_000) and errors.any(error => error > 900_000)
 }
 
 test "clocks differ, within the skew, and a restart changes the error" {

@@ -181,6 +181,21 @@ test "a message that's counted as repeated arrives twice, and one counted as los
   expect simulation.audited.cluster.in_flight.is_empty()
 }
 
+test "a repeat comes later than the first arrival" {
+  conditions = Conditions { ..quiet.conditions, repeats: 100 }
+  var simulation = Simulation.new(Plan { ..quiet, conditions })
+  simulation.audited.start(0, :read([0]))
+  _ = simulation.handle(:arrive(0))
+  expect simulation.agenda.unordered().any(next => next.event == :arrive_again(0) and next.at > 0s)
+}
+
+test "the seed changes both the network and the clients" {
+  skewed = Plan { ..quiet, conditions: Conditions { ..quiet.conditions, skew: 1s } }
+  var first = Simulation.new(skewed), second = Simulation.new(Plan { ..skewed, seed: 2 })
+  expect first.network.clock_at(b1, 0s) != second.network.clock_at(b1, 0s)
+  expect think_time(edit first.rng) != think_time(edit second.rng)
+}
+
 test "a line lags by about the delay between regions" {
   delay = each(50ms, 200ms)
   plan = Plan { ..quiet, conditions: Conditions { ..quiet.conditions, delay } }
