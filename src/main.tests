@@ -35,6 +35,15 @@ test "--reads all prints every read that the summary counts" with scenarios {
   })
 }
 
+test "the summary counts the reads that withheld a write" with scenarios {
+  with_tool(() => {
+    busy = "--regions 2 --shards 2 --clients 8 --read-size 4 --duration 1s --loss 0"
+    output = run_command("{busy} --cut A:B1@100ms..1s --reads all").stdout
+    withheld = output.count("(withholds ")
+    expect withheld > 0 and output.contains("With no line, {withheld} would have.")
+  })
+}
+
 test "a read asks for --read-size records" with scenarios {
   with_tool(() => {
     output = run_command("--duration 200ms --outages 0 --read-size 5 --reads all").stdout

@@ -108,6 +108,9 @@ test "overlapping outages are told as one" {
   expect entries.count(entry => entry is :began(_) | :ended(_)) == 2
 }
 
+// For the summary's test.
+pub fn with_totals(totals: Totals) -> Simulation { Simulation { ..Simulation.new(quiet), totals } }
+
 // The next tests check that the faults which a run reports really happen to its cluster.
 
 const b1 = Place { region: 1, shard: 1 }

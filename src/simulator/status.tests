@@ -39,6 +39,18 @@ test "a neighbor that has missed the holder's latest reports doesn't give an old
     == Status { line: 100, lag: 150, holder: b1, reason: :waiting_on(0) }
 }
 
+test "a row goes by the best-informed shard, and lags behind the latest clock anywhere" {
+  var cluster = healthy_until_100(2)
+  (informed, other) = each((b0, b1), (b1, b0))
+  gossip(edit cluster, 250, (from, to) => (from, to) == (informed, other))
+  cluster.tick(Place { region: 0, shard: 0 }, 400)
+  expect cluster.shards[other].line == 100
+
+  // Both have heard up to 250, and the first in a tie is the holder.
+  expect status_of(cluster, 1, _ => false)
+    == Status { line: 250, lag: 150, holder: b0, reason: :waiting_on(0) }
+}
+
 test "a shard that's the holder only because its reports are lost blames no region" {
   var cluster = Cluster.new(Layout { regions: each(1, 3), shards: 2 }, [])
   gossip(edit cluster, 100, (from, to) => from.region == to.region)

@@ -2,6 +2,7 @@ import /src/layout { Place }
 import /src/messages { Reading }
 import /src/store { Record }
 import /src/versions { Snapshot, Version }
+import ./simulation { Totals, with_totals }
 
 const b1 = Place { region: 1, shard: 1 }
 
@@ -39,6 +40,28 @@ test "a status names the shard that holds each region back" {
   expect transcript.lines(1s, :statuses(statuses)) == [
     "  1.000s  line   A at 0.900s, 0.100s behind, held by A1, waiting on B",
     "  1.000s  line   B at 0.800s, 0.200s behind, held by B1, which is down",
+  ]
+}
+
+test "a holder that no region is to blame for says why" {
+  status = Status { line: 0, lag: 0, holder: b1, reason: :silent }
+  expect describe_status(1, status).ends_with("held by B1, which has reported no progress")
+  expect describe_status(1, Status { ..status, reason: :own_clock })
+    .ends_with("B1, by its own clock")
+}
+
+test "a cut names both ends of its link" {
+  var transcript = Transcript.new(:off)
+  expect transcript.lines(1s, :began(:cut(2, b1))) == ["  1.000s  fault  B1 stops hearing from C"]
+  expect transcript.lines(2s, :ended(:cut(2, b1))) == ["  2.000s  repair B1 hears from C again"]
+}
+
+test "the summary gives each total its own place" {
+  totals = Totals { writes: 1, reads: 2000, protected_reads: 3, lost: 4, repeated: 5 }
+  expect summary(with_totals(totals)) == [
+    "1 write and 2,000 reads. Of 0 messages, 4 lost and 5 repeated.",
+    "No read showed an effect without its cause. With no line, 3 would have.",
+    "No line moved backward or passed an undelivered update.",
   ]
 }
 
