@@ -92,12 +92,6 @@ pub proof fn a_caught_up_region_shows_the_last_write(cluster: Cluster, key: Key,
 
   prove shard_is_true(home, home)
   if home.store.read(key, home.snapshot()) is some(record) {
-    prove every _, subject in cluster.shards {
-      record_is_true(record, home.snapshot(), region, subject)
-    } by {
-      prove shard_is_true(home, subject)
-    }
-
     a_record_is_real(cluster, record, home.snapshot(), region)
     a_record_misses_nothing(cluster, record, home.snapshot(), region)
   }
