@@ -3,6 +3,8 @@ fn written_at(time: Time) -> Version {
 }
 
 fn outbox_with(times: [Time]) -> Outbox {
+  require every i in 1..times.size { times[i - 1] < times[i] }
+
   var outbox = Outbox.new([1, 2])
   for time in times { outbox.add(written_at(time)) }
   outbox
