@@ -50,27 +50,54 @@ src/simulator/ the network and the output. NOTES.md lists the rules and the choi
 These hold for the cluster that the command runs, with any number of regions, shards and clients,
 any clock readings, any crashes, and any messages lost, repeated or delayed. They take it that a
 shard saves each step whole before it sends anything, that its disk survives a crash, and that no
-message is altered.
+message is altered. They don't rule out a panic, which would end the run.
 
 - A read that includes a write reflects every write that one depended on, among the records
   requested. It has a record for every key, and shows only writes that were really made.
 - A read reflects all that its client has written or read before.
 - No shard's line moves backward, or passes a write that its region hasn't stored.
+- A read shows no write from another region above its line, and some shard of its own region has
+  reached that line.
 - While a read is open, the shard that holds each of its keys can answer as if it had never dropped
   a version.
 - A shard applies a write once, however often it's requested.
+- No accepted write is lost, and a client is told that a write was made only if it was accepted.
+  Each region has stored the write, or the shard that accepted it still has it queued for that
+  region. A stored write is dropped only for a newer one to the same record.
+- Once the shards that hold a record in two regions have lines past every write to it, they show
+  the same version, which is the newest.
 
 Two steps behind `waiting on X` are proved too. From how far a shard has heard, it works out the
 region that it has heard least from, and the last of them in a tie. And given two such reports from
 one shard, in either order, the receiver keeps the answer of the one that was made later.
 
+So is the path from the audit to the exit code. If one of the audit's checks fails, the command exits
+with 1, and it prints its summary only after the audit has found the regions settled.
+
+## What's checked on each run
+
+The audit traces dependencies and deliveries itself, and stops the run if:
+
+- a read misses a cause, or something that its client had seen, or shows a remote write above the
+  line
+- a reply doesn't match its request, or has a write that nobody made, or that was applied twice or
+  stamped before its cause
+- a line moves backward or passes an undelivered update, as of a shard's next tick, request or crash
+- an open read is refused its version
+- the regions don't come to agree after the faults stop
+
+It remembers every write, with a count for each client, so memory grows with both: two simulated
+hours at the default size take about 90 s and 230 MB.
+
 ## What's only tested
 
-Nothing is proved about progress. That the line advances, reads finish, old versions do get dropped
-and the regions end up agreeing is tested, under random faults and against an adversary that picks
-every step. So are the simulated network, the options and the output, which includes naming the
-shard that holds a region back, and choosing the report that says why.
+Nothing is proved about progress. That the line advances, reads finish, queued writes are sent, old
+versions do get dropped and the regions catch up is tested, under random faults and against an
+adversary that picks every step.
 
-Each run also checks the rules as it goes, by tracing dependencies and deliveries itself, and checks
-at the end that the regions agree. That audit remembers every write, with a count for each client,
-so memory grows with both: two simulated hours at the default size take about 90 s and 230 MB.
+That the audit makes its checks, and that they catch what they should, is tested by planting faults
+in a cluster and in its replies.
+
+The simulated network, the options and the output are only tested too. That includes naming the
+shard that holds a region back, choosing the report that says why, and that the crashes, skews,
+losses and repeats which a run reports really happen to its cluster.
