@@ -71,8 +71,8 @@ Two steps behind `waiting on X` are proved too. From how far a shard has heard, 
 region that it has heard least from, and the last of them in a tie. And given two such reports from
 one shard, in either order, the receiver keeps the answer of the one that was made later.
 
-So is the path from the audit to the exit code. If one of the audit's checks fails, the command exits
-with 1, and it prints its summary only after the audit has found the regions settled.
+So is the path from the audit to the exit code. If one of the audit's checks fails, the command
+exits with 1, and it prints its summary only after the audit has found the regions settled.
 
 ## What's checked on each run
 

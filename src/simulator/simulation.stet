@@ -88,7 +88,10 @@ pub fn Simulation.new(plan: Plan) -> Simulation {
 pub fn Simulation.next_entry(edit self) -> Entry {
   // It fails if the audit does, and it only says that the run has settled if the audit agrees.
   claim if succeeds {
-    Audited.tick never failed and Audited.crash never failed and Audited.deliver never failed
+    Audited.tick never failed
+      and Audited.crash never failed
+      and Audited.deliver never failed
+      and Simulation.check_settled never failed
   }
 
   claim if succeeds and result is :settled { last Audited.has_settled returned true }
