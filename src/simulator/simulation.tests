@@ -71,6 +71,23 @@ test "a cut link stops one region's line, and reads there withhold what they mus
     .any(entry => entry is :read(read) and read.region == 1 and read.withheld is not none)
 }
 
+test "a long cut doesn't stop the line of the region at its other end" {
+  pair = Layout { regions: 2, shards: 1 }
+  [[a, b]] = statuses_of(Plan {
+    ..quiet,
+    layout: pair,
+    workload: Workload { ..quiet.workload, clients_per_region: 30 },
+    outages: parse_cut("A:B@100ms..3s", pair),
+    duration: 3s,
+    status_interval: 2900ms,
+  }) else {
+    panic("there's one status")
+  }
+
+  expect b.lag > 2_700_000 and b.reason == :waiting_on(0)
+  expect a.lag < 200_000
+}
+
 type Several = Int where 2 <= it <= 4
 type Lossy = Int where 0 <= it <= 50  // Any more, and the healthy regions might not get through.
 type StartMs = Int where 0 <= it <= 300
