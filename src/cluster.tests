@@ -1,3 +1,4 @@
+import ./replication { max_batch_size }
 import ./versions { Key }
 
 // The classic case: someone locks an album and then adds a photo, which is on another shard.
@@ -85,6 +86,37 @@ test "two writes to one record at the same time end the same way in both regions
   cluster.write(1, album, "second")
   cluster.gossip(100, _ => false)
   for client in 0..2 { expect cluster.read_both(client) == "second -" }
+}
+
+type OneOfThree = Int where 0 <= it < 3
+data Link { from: OneOfThree, to: OneOfThree }
+
+// A time during which these links are cut, and one region writes enough to fill some batches.
+data Period { cuts: List<Link>, writer: OneOfThree, full_batches: OneOfThree, more_writes: u8 }
+
+fn Period.loses(self, envelope: Envelope) -> Bool {
+  envelope is :message(from, to, _)
+    and from.region != to.region
+    and @cuts.any(link => link.from == from.region and link.to == to.region)
+}
+
+test "a line catches up while the links into its region work, whatever else is or was cut" (
+  first: Period,
+  second: Period,
+) {
+  var cluster = Cluster.new(Layout { regions: 3, shards: 2 }, [0, 1, 2]), now = 0
+  for period in [first, second] {
+    for _ in 0..period.full_batches * max_batch_size + period.more_writes {
+      cluster.write(period.writer, album, "x")
+    }
+
+    now += 10_000
+    for _ in 0..4 { cluster.gossip(now, envelope => period.loses(envelope)) }
+    for place, shard in cluster.shards {
+      is_cut_off = period.cuts.any(link => link.from != link.to and link.to == place.region)
+      expect (shard.line < now) == is_cut_off
+    }
+  }
 }
 
 // The proofs rule out any real fault, so the audit's tests plant theirs with these two.
