@@ -30,6 +30,9 @@
 - A write in a client's own region is visible to that client at once. Another client there may miss
   it for a heartbeat or so, until the shards' clocks and lines have caught up with each other.
 - One crashed shard stops the line in every region. A cut link stops only the receiver's.
+- A batch holds up to 500 writes, and a shard sends each region at most two for each heartbeat: the
+  oldest that isn't acknowledged, and the rest of a backlog by turns. So a line falls behind a shard
+  that takes writes faster than that, and lags a little more as a cut in the other direction goes on.
 - A client whose operation needs a crashed shard waits, and asks again every 20 ms.
 - Shards follow the fastest clock that they hear of, so a line can read later than the simulated
   time. "Behind" is measured from the latest clock in any region.

@@ -22,6 +22,7 @@ pub type Outbox {
   pub readonly latest: Time = 0,  // the time of the last write
   pub readonly pending: List<Version> = [],
   pub readonly acknowledged: Map<Region, Time>,
+  swept_through: Map<Region, Time> = Map(),  // where the sweep of each backlog has got to
 }
   claim every write in @written { write.time <= @latest }
   claim every write in @written {
@@ -50,17 +51,22 @@ pub fn Outbox.add(edit self, write: Version) {
   @written = proof_only(@written + [write])
 }
 
-// Whatever the region hasn't acknowledged, given that the shard's next write will be after `clock`.
-pub fn Outbox.batch_for(self, region: Region, clock: Time) -> Batch {
+// What to send the region now, given that the shard's next write will be after `clock`. The first
+// batch starts at what it has acknowledged. If that leaves a backlog, a second batch sweeps through
+// the rest, a step for each call, since the region may have far more than its acknowledgments say.
+pub fn Outbox.batches_for(edit self, region: Region, clock: Time) -> List<Batch> {
   proved require @latest <= clock
-  claim is_complete(result, @written) and result.through <= clock
-  claim every update in result.updates { update.time <= result.through }
+  claim every batch in result { is_complete(batch, @written) and batch.through <= clock }
+  claim every batch in result {
+    every update in batch.updates { update.time <= batch.through }
+  }
 
-  after = @acknowledged[region]
-  start = @pending.partition_point(write => write.time <= after)
-  end = min(start + max_batch_size, @pending.size)
-  through = if end < @pending.size { @pending[end - 1].time } else { clock }
-  Batch { after, through, updates: copy @pending[start..end] }
+  oldest = @batch_after(@acknowledged[region], clock)
+  if oldest.through == clock { return [oldest] }
+
+  later = @batch_after(max(oldest.through, @swept_through.get(region) else 0), clock)
+  @swept_through[region] = if later.through == clock { 0 } else { later.through }
+  [oldest, later]
 }
 
 pub fn Outbox.acknowledge(edit self, region: Region, through: Time) {
@@ -68,6 +74,17 @@ pub fn Outbox.acknowledge(edit self, region: Region, through: Time) {
 
   @acknowledged[region] = max(@acknowledged[region], through)
   @pending.retain(write => @acknowledged.any((_, time) => time < write.time))
+}
+
+fn Outbox.batch_after(self, after: Time, clock: Time) -> Batch {
+  proved require @latest <= clock and any _, time in @acknowledged { time <= after }
+  claim is_complete(result, @written) and result.through <= clock
+  claim every update in result.updates { update.time <= result.through }
+
+  start = @pending.partition_point(write => write.time <= after)
+  end = min(start + max_batch_size, @pending.size)
+  through = if end < @pending.size { @pending[end - 1].time } else { clock }
+  Batch { after, through, updates: copy @pending[start..end] }
 }
 
 // How far a shard has heard from each region. It has every write up to that time, with no gaps.

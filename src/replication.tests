@@ -10,11 +10,18 @@ fn outbox_with(times: [Time]) -> Outbox {
   outbox
 }
 
+fn only_batch(take outbox: Outbox, region: Region, clock: Time) -> Batch {
+  require outbox.latest <= clock
+
+  [batch] = outbox.batches_for(region, clock) else panic("there's a backlog")
+  batch
+}
+
 fn times_of(updates: [Version]) -> List<Time> { updates.map(update => update.time) }
 
 test "an idle shard's heartbeat moves the receiver up to its clock" {
   var inbox = Inbox.new(3)
-  heartbeat = outbox_with([]).batch_for(1, 40)
+  heartbeat = only_batch(outbox_with([]), 1, 40)
   expect heartbeat == Batch { after: 0, through: 40, updates: [] }
   expect inbox.accept(0, heartbeat).is_empty()
   expect inbox.heard == [40, 0, 0]
@@ -24,16 +31,16 @@ test "a write is resent to each region until that region acknowledges it" {
   var outbox = outbox_with([10, 20])
   outbox.acknowledge(1, 15)
   outbox.acknowledge(1, 5)  // An older acknowledgment arrives late.
-  expect times_of(outbox.batch_for(1, 40).updates) == [20]
-  expect times_of(outbox.batch_for(2, 40).updates) == [10, 20]
+  expect times_of(only_batch(outbox, 1, 40).updates) == [20]
+  expect times_of(only_batch(outbox, 2, 40).updates) == [10, 20]
 
   outbox.acknowledge(2, 20)
   expect times_of(outbox.pending) == [20]
 }
 
 test "repeated and reordered batches deliver each write once" {
-  early = outbox_with([10]).batch_for(1, 15)
-  late = outbox_with([10, 20]).batch_for(1, 25)
+  early = only_batch(outbox_with([10]), 1, 15)
+  late = only_batch(outbox_with([10, 20]), 1, 25)
   var inbox = Inbox.new(3)
   expect times_of(inbox.accept(0, early)) == [10]
   expect times_of(inbox.accept(0, late)) == [20]
@@ -49,12 +56,23 @@ test "a batch that would leave a gap is ignored" {
 
 test "a backlog goes in several batches, and each vouches only for what it holds" {
   var outbox = outbox_with(List.filled_by(max_batch_size + 1, i => i + 1))
-  first = outbox.batch_for(1, 9000)
+  first = outbox.batches_for(1, 9000)[0]
   expect first.updates.size == max_batch_size and first.through == max_batch_size
 
   outbox.acknowledge(1, first.through)
-  second = outbox.batch_for(1, 9000)
+  second = only_batch(outbox, 1, 9000)
   expect times_of(second.updates) == [max_batch_size + 1] and second.through == 9000
+}
+
+test "with no acknowledgments, the oldest batch is always sent, and the rest by turns" {
+  size = max_batch_size
+  var outbox = outbox_with(List.filled_by(3 * size + 1, i => i + 1))
+  for later in [(size, 2 * size), (2 * size, 3 * size), (3 * size, 9000), (size, 2 * size)] {
+    for region in [1, 2] {
+      batches = outbox.batches_for(region, 9000)
+      expect batches.map(batch => (batch.after, batch.through)) == [(0, size), later]
+    }
+  }
 }
 
 test "with no other region to send them to, writes don't pile up" {

@@ -222,7 +222,7 @@ fn Shard.report(self) -> Report {
   }
 }
 
-fn Shard.batches(self) -> List<Envelope> {
+fn Shard.batches(edit self) -> List<Envelope> {
   claim every envelope in result {
     envelope is :message(from, _, :batch(batch))
       and from == @place
@@ -231,9 +231,14 @@ fn Shard.batches(self) -> List<Envelope> {
       and is_complete(batch, @outbox.written)
   }
 
-  @layout.regions_other_than(@place.region).map(region => {
-    Envelope.message(@place, Place { ..@place, region }, :batch(@outbox.batch_for(region, @clock)))
-  })
+  var envelopes = List<Envelope>()
+  for region in @layout.regions_other_than(@place.region) {
+    for batch in @outbox.batches_for(region, @clock) {
+      envelopes.push(:message(@place, Place { ..@place, region }, :batch(batch)))
+    }
+  }
+
+  envelopes
 }
 
 fn Shard.share(self, report: Report) -> List<Envelope> {

@@ -20,8 +20,9 @@ done
 "$PROGRAM" --regions 8 --shards 16 --clients 10 --keys 1000 --duration 2s --reads off > out
 "$PROGRAM" --shards 2 --keys 10000 --duration 2m --cut A:B@1s..2m --every 10s --reads off > out
 grep -q 'line   B at .*, 11[0-9]\.[0-9]*s behind, held by B[01], waiting on A' out
+grep -q '^120\.000s  line   A at 119\.' out
 
 # A backlog that takes longer to drain than a run with none is given to settle.
 "$PROGRAM" --regions 2 --shards 1 --clients 30 --keys 10000 --duration 2m --cut A:B@0s..2m \
-  --every 1h --reads off > out
+  --heartbeat 200ms --delay 10ms --loss 0 --every 1h --reads off > out
 grep -q '^1[3-9][0-9]\.[0-9]*s  done ' out

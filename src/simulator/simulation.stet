@@ -237,7 +237,7 @@ fn Simulation.calm_down(edit self) -> Entry {
 fn Simulation.check_settled(edit self) -> Entry? {
   if @audited.has_settled() { return :settled }
 
-  // A backlog drains by a batch for each round trip, and the rest needs just a few more of them.
+  // A backlog drains by at least a batch for each round trip, and the rest needs just a few more.
   slow_round_trip = @plan.conditions.delay * 4 + @plan.heartbeat * 2 + retry_interval
   if @now > @plan.duration + slow_round_trip * (@totals.writes / max_batch_size + 20) {
     fail Violation.never_settled
