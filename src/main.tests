@@ -28,6 +28,14 @@ test "a chosen crash holds every region back, and replaces the random outages" w
   })
 }
 
+test "an outage of the region with the fastest clock is blamed on that region" with scenarios {
+  outage = each("--crash A@1s..4s", "--cut A:B@1s..4s --cut A:C@1s..4s")
+  with_tool(() => {
+    output = run_command("--seed 3 --shards 1 --clients 0 --skew 5s --every 3s {outage}").stdout
+    expect output.contains("held by B0, waiting on A") and output.contains("by C0, waiting on A")
+  })
+}
+
 test "--reads all prints every read that the summary counts" with scenarios {
   with_tool(() => {
     output = run_command("--duration 500ms --reads all").stdout
