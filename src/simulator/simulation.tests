@@ -118,6 +118,54 @@ test "a line that's stuck on an outage never blames a healthy region" (
   expect stuck.holder == target and stuck.reason == :waiting_on(source.region)
 }
 
+type Skew = Int where 0 <= it <= 3600  // in seconds
+
+// Idle shards have nothing but heartbeats to move their clocks.
+fn idle_plan(seed: Int, layout: Layout, skew: Skew, outages: List<Outage>) -> Plan {
+  Plan {
+    ..quiet,
+    seed,
+    layout,
+    workload: Workload { ..quiet.workload, clients_per_region: 0 },
+    conditions: Conditions { ..quiet.conditions, skew: skew * 1s },
+    outages,
+  }
+}
+
+test "whichever clock is fastest, idle regions blame the one that they don't hear" (
+  seed: Int,
+  regions: Several,
+  shards: Few,
+  skew: Skew,
+  start_ms: StartMs,
+  is_crash: Bool,
+) {
+  shape = Layout { regions, shards }
+  for gone in 0..regions {
+    faults = shape.places().filter_map(place => {
+      if (place.region == gone) != is_crash { return none }
+      fault: Fault = if is_crash { :crash(place) } else { :cut(gone, place) }
+      Outage { fault, start: start_ms * 1ms, end: 1s }
+    })
+
+    for region, status in statuses_of(idle_plan(seed, shape, skew, faults))[1] {
+      if region != gone { expect status.reason == :waiting_on(gone) }
+    }
+  }
+}
+
+test "whatever a restart does to the clocks, heartbeats get every line moving again" (
+  seed: Int,
+  regions: Few,
+  shards: Few,
+  skew: Skew,
+) {
+  shape = Layout { regions, shards }
+  faults = shape.places().map(place => Outage { fault: :crash(place), start: 50ms, end: 100ms })
+  statuses = statuses_of(idle_plan(seed, shape, skew, faults))
+  for region in 0..regions { expect statuses[1][region].line > statuses[0][region].line }
+}
+
 test "overlapping outages are told as one" {
   faults =
     parse_cut("C:B1@100ms..500ms", quiet.layout) + parse_cut("C:B1@300ms..700ms", quiet.layout)
