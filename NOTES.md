@@ -36,6 +36,9 @@
 - A client whose operation needs a crashed shard waits, and asks again every 20 ms.
 - Shards follow the fastest clock that they hear of, so a line can read later than the simulated
   time. "Behind" is measured from the latest clock in any region.
+- If a restart sets the fastest clock back, the shards are ahead of all their own clocks, for up to
+  twice `--skew`. Meanwhile the lines move by microseconds, too little to print, and writes are
+  revealed as usual.
 - The line printed for a region is the furthest that any of its shards has reached. The holder is the
   shard that has reported least, as the best-informed running shard knows it.
 - `waiting on X` names the region that the holder has heard least from, and the last in the regions'
@@ -44,8 +47,7 @@
   older answer.
 - `which has reported no progress` is for a running holder whose report hasn't reached the
   best-informed shard since that shard last started. But if the holder's latest report says that it
-  has heard nothing from a region, the row names that region, and in a lone region, if it says that
-  its clock is still at 0, the row ends `by its own clock`.
+  has heard nothing from a region, the row names that region.
 - With one region, the line follows the slowest shard's clock.
 - Record k is on shard k modulo the number of shards.
 - Loss and repeats apply to every message, within a region too. A restart gives a shard a new clock

@@ -93,7 +93,9 @@ pub fn Shard.tick(edit self, now: Time) -> List<Envelope> {
   claim keeps_sessions(old self, [], self, result)
   claim keeps_truth(old self, [], self, result)
 
-  @clock = max(@clock, now)
+  // The clocks may all be standing at a reading that's ahead of their own. If they stayed on the
+  // line, it would stop, and a healthy region would look no different from a silent one.
+  @clock = max(@clock, max(now, @line + 1))
   report = @report()
   @reports.record(@place.shard, report)
 

@@ -82,7 +82,7 @@ test "a cluster hasn't settled while a write is still on its way" {
 const a0 = Place { region: 0, shard: 0 }
 const b0 = Place { region: 1, shard: 0 }
 
-// Client 0 is in region A, and client 1 is in B. Each line has reached 100.
+// Client 0 is in region A, and client 1 is in B. Each line has reached at least 100.
 fn running_cluster() -> Audited {
   var audited = Audited.new(Layout { regions: 2, shards: 2 }, 1)
   for place in audited.cluster.layout.places() { audited.tick(place, 100) }
@@ -172,10 +172,8 @@ test "a version that's dropped while a read needs it is caught" {
   _ = audited.deliver_latest()  // A0 opens the read, and sends itself the fetch.
   expect (copy audited).deliver_latest() succeeds
 
-  tamper(edit audited.cluster, a0, (edit shard) => force_horizon(edit shard, Snapshot {
-    local: 101,
-  }))
-
+  past_the_read = Snapshot { local: audited.cluster.shards[a0].clock + 1 }
+  tamper(edit audited.cluster, a0, (edit shard) => force_horizon(edit shard, past_the_read))
   expect audited.deliver_latest() fails :dropped_too_soon
 }
 
