@@ -73,7 +73,8 @@ pub fn Outbox.acknowledge(edit self, region: Region, through: Time) {
   claim @written == old @written and @latest == old @latest
 
   @acknowledged[region] = max(@acknowledged[region], through)
-  @pending.retain(write => @acknowledged.any((_, time) => time < write.time))
+  everywhere = @pending.partition_point(write => @acknowledged.all((_, time) => write.time <= time))
+  @pending.remove_range(0, everywhere)
 }
 
 fn Outbox.batch_after(self, after: Time, clock: Time) -> Batch {
