@@ -70,3 +70,25 @@ test "a trip between regions takes about the delay" {
   var network = network_with()
   for _ in 0..100 { expect 40ms <= network.travel_time(a_to_b) <= 180ms }
 }
+
+test "messages on one link take different times, so that they can overtake each other" {
+  var network = network_with()
+  (envelope, spread) = each((a_to_b, 15ms), (Envelope.message(a0, a0, :acknowledged(0)), 1ms))
+  var times = List<Duration>()
+  for _ in 0..100 { times.push(network.travel_time(envelope)) }
+  times.sort()
+  expect times[99] - times[0] > spread
+}
+
+test "a region's shards hear from another region at different speeds" {
+  conditions = Conditions { delay: 100ms, skew: 0s, loss: 0, repeats: 0 }
+  var network = Network.new(Layout { regions: 2, shards: 100 }, conditions, random.new(1))
+  var times = List<Duration>()
+  for shard in 0..100 {
+    envelope = Envelope.message(Place { ..a0, shard }, Place { ..b0, shard }, :acknowledged(0))
+    times.push(network.travel_time(envelope))
+  }
+
+  // Jitter alone would keep them all from 80ms to 120ms.
+  expect times.any(time => time < 65ms) and times.any(time => time > 135ms)
+}
