@@ -27,13 +27,15 @@ B1 is shard 1 of region B. `k0=u8#12` says that record 0 holds what client u8 wr
 operation, and `-` that the read saw no write. "At" gives the stable line. A read *withholds* a
 write if answering with each shard's newest version would have shown it without its cause.
 
-It exits with 0, with 1 if the run broke a rule, or with 2 for a wrong option.
+It exits with 0, with 1 if the run broke a rule, or with 2 for a wrong option. If it can't write its
+output, it exits with 101, or with 141 for a closed pipe.
 
 ## How it works
 
 - A shard stamps each write with a hybrid clock, above all that its client has seen, and resends it
   to the matching shard of each other region until it's acknowledged. Each batch says how far it's
-  complete, so an empty one is a heartbeat.
+  complete, so an empty one is a heartbeat. A backlog is sent by turns, without waiting for
+  acknowledgments, so a link that works in one direction keeps its receiver's line moving.
 - The shards of a region report how far they've heard from the other regions. The minimum is the
   line.
 - A read takes one snapshot, of the line and the local clock, and asks each shard for its records at
@@ -87,13 +89,14 @@ The audit traces dependencies and deliveries itself, and stops the run if:
 - the regions don't come to agree after the faults stop
 
 It remembers every write, with a count for each client, so memory grows with both: two simulated
-hours at the default size take about 90 s and 230 MB.
+hours at the default size take about 100 s and 230 MB.
 
 ## What's only tested
 
 Nothing is proved about progress. That the line advances, reads finish, queued writes are sent, old
 versions do get dropped and the regions catch up is tested, under random faults and against an
-adversary that picks every step.
+adversary that picks every step. So is that a read stays open until it finishes or its shard
+crashes, and that it has no records beyond one for each key.
 
 That the audit makes its checks, and that they catch what they should, is tested by planting faults
 in a cluster and in its replies.

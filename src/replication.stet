@@ -22,7 +22,8 @@ pub type Outbox {
   pub readonly latest: Time = 0,  // the time of the last write
   pub readonly pending: List<Version> = [],
   pub readonly acknowledged: Map<Region, Time>,
-  swept_through: Map<Region, Time> = Map(),  // where the sweep of each backlog has got to
+  // Where the sweep of each region's backlog has got to. It says nothing of what has arrived.
+  swept_through: Map<Region, Time> = Map(),
 }
   claim every write in @written { write.time <= @latest }
   claim every write in @written {
