@@ -27,8 +27,14 @@ B1 is shard 1 of region B. `k0=u8#12` says that record 0 holds what client u8 wr
 operation, and `-` that the read saw no write. "At" gives the stable line. A read *withholds* a
 write if answering with each shard's newest version would have shown it without its cause.
 
+A client sees its own write at once. The region's other clients see it within a heartbeat or so,
+once the shards' clocks and lines have caught up with each other. But while one of the region's
+shards is down, a write has no set time in which to reach them: it can take the whole outage, even
+for a record on a running shard.
+
 It exits with 0, with 1 if the run broke a rule, or with 2 for a wrong option. If it can't write its
-output, it exits with 101, or with 141 for a closed pipe.
+output, it exits with 101, or with 141 for a closed pipe. A run's size has no limit, and one that's
+too large for memory is stopped with exit code 102, unless the operating system kills it first.
 
 ## How it works
 
