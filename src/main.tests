@@ -358,3 +358,24 @@ test "a region that has just restarted has reported no progress" with scenarios 
       """,
   )
 }
+
+test "with every message repeated and lost, no more are lost than there were" with scenarios {
+  expect_output(
+    "--loss 100 --repeats 100 --every 4s --reads off",
+    """
+        1.257s  fault  C2 crashes
+        2.044s  repair C2 restarts
+        2.871s  fault  C0 stops hearing from A
+        3.561s  repair C0 hears from A again
+        4.000s  line   A at 0.000s, 4.089s behind, held by A0, waiting on C
+        4.000s  line   B at 0.000s, 4.089s behind, held by B0, waiting on C
+        4.000s  line   C at 0.000s, 4.089s behind, held by C0, waiting on B
+        4.000s  calm   the clients start nothing new, and no more messages are lost
+        4.200s  done   every region shows the same records, and has dropped its old versions
+
+      4 writes and 5 reads. Of 55,004 messages, 50,135 lost and 27,295 repeated.
+      No read showed an effect without its cause. With no line, 0 would have.
+      No line moved backward or passed an undelivered update.
+      """,
+  )
+}
