@@ -173,8 +173,21 @@ test "overlapping outages are told as one" {
   expect entries.count(entry => entry is :began(_) | :ended(_)) == 2
 }
 
-// For the summary's test.
+// For the summary's tests.
 pub fn with_totals(totals: Totals) -> Simulation { Simulation { ..Simulation.new(quiet), totals } }
+
+// A run that has just stopped losing messages. With no delay, hardly any are still on their way.
+pub fn calmed_run(loss: Percent, repeats: Percent, outage_count: Size) -> Simulation {
+  var rng = random.new(quiet.seed)
+  var simulation = Simulation.new(Plan {
+    ..quiet,
+    conditions: Conditions { delay: 0s, skew: 0s, loss, repeats },
+    outages: random_outages(outage_count, quiet.layout, quiet.duration, edit rng),
+  })
+
+  simulation.run_to(:calm)
+  simulation
+}
 
 // The next tests check that the faults which a run reports really happen to its cluster.
 

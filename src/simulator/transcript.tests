@@ -2,7 +2,8 @@ import /src/layout { Place }
 import /src/messages { Reading }
 import /src/store { Record }
 import /src/versions { Snapshot, Version }
-import ./simulation { Totals, with_totals }
+import ./network { Percent }
+import ./simulation { Totals, calmed_run, with_totals }
 
 const b1 = Place { region: 1, shard: 1 }
 
@@ -63,6 +64,31 @@ test "the summary gives each total its own place" {
     "No read showed an effect without its cause. With no line, 3 would have.",
     "No line moved backward or passed an undelivered update.",
   ]
+}
+
+// The number that the summary prints before this word.
+fn figure(simulation: Simulation, word: Str) -> Int {
+  digits = summary(simulation)[0].cut_text(" {word}").0.cut_last(' ').1 else panic("no figure")
+  digits.replace(",", "").to_int() else panic("not a number")
+}
+
+test "the summary never counts more messages lost, or repeated, than there were" (
+  loss: Percent,
+  repeats: Percent,
+  outage_count: u8,
+) {
+  simulation = calmed_run(loss, repeats, outage_count)
+  expect figure(simulation, "lost") <= figure(simulation, "messages")
+  expect figure(simulation, "repeated") <= figure(simulation, "messages")
+}
+
+test "with no outage, the summary's share of lost messages is about --loss" (
+  loss: Percent,
+  repeats: Percent,
+) {
+  simulation = calmed_run(loss, repeats, 0)
+  share = figure(simulation, "lost") * 100 / figure(simulation, "messages")
+  expect (share - loss).abs() <= 4
 }
 
 test "a sample starts afresh after each status" {
