@@ -15,6 +15,7 @@ None.
    records, even if nobody writes again.
 7. While a line is stuck because one region isn't reaching its running holder, and the others are,
    its row names that region, whatever is lost, repeated or reordered.
+8. The summary never counts more messages lost than there were messages.
 
 ## Other rules
 - A write depends on all that its client had read or written before it, and all that those writes
@@ -51,8 +52,8 @@ None.
   has heard nothing from a region, the row names that region.
 - With one region, the line follows the slowest shard's clock.
 - Record k is on shard k modulo the number of shards.
-- Loss and repeats apply to every message, within a region too. A lost repeat counts as a lost
-  message.
+- Loss and repeats apply to every message, within a region too. The summary counts each repeat as
+  one more message, and a lost repeat as a lost message.
 - A restart gives a shard a new clock error.
 - After `--duration`, clients start nothing new and nothing more is lost. The run goes on until the
   regions agree, and fails if that takes far longer than the backlog needs. An outage must end within

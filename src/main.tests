@@ -185,7 +185,7 @@ test "a cut link is blamed on its sender" with scenarios {
         4.000s  calm   the clients start nothing new, and no more messages are lost
         4.150s  done   every region shows the same records, and has dropped its old versions
 
-      446 writes and 468 reads. Of 40,152 messages, 4,329 lost and 782 repeated.
+      446 writes and 468 reads. Of 40,934 messages, 4,329 lost and 782 repeated.
       No read showed an effect without its cause. With no line, 8 would have.
       No line moved backward or passed an undelivered update.
       """,
@@ -207,7 +207,7 @@ test "a crash is blamed on the crashed shard's region" with scenarios {
         4.000s  calm   the clients start nothing new, and no more messages are lost
         4.150s  done   every region shows the same records, and has dropped its old versions
 
-      366 writes and 337 reads. Of 36,816 messages, 5,514 lost and 732 repeated.
+      366 writes and 337 reads. Of 37,548 messages, 5,514 lost and 732 repeated.
       No read showed an effect without its cause. With no line, 1 would have.
       No line moved backward or passed an undelivered update.
       """,
@@ -231,7 +231,7 @@ test "a crash is blamed rightly through heavy loss and repeats" with scenarios {
         4.000s  calm   the clients start nothing new, and no more messages are lost
         4.150s  done   every region shows the same records, and has dropped its old versions
 
-      346 writes and 305 reads. Of 69,233 messages, 34,685 lost and 41,165 repeated.
+      346 writes and 305 reads. Of 110,398 messages, 34,685 lost and 41,165 repeated.
       No read showed an effect without its cause. With no line, 1 would have.
       No line moved backward or passed an undelivered update.
       """,
@@ -253,7 +253,7 @@ test "a link that's cut from the start is blamed on its sender" with scenarios {
         4.000s  calm   the clients start nothing new, and no more messages are lost
         4.200s  done   every region shows the same records, and has dropped its old versions
 
-      412 writes and 480 reads. Of 40,678 messages, 4,766 lost and 837 repeated.
+      412 writes and 480 reads. Of 41,515 messages, 4,766 lost and 837 repeated.
       No read showed an effect without its cause. With no line, 1 would have.
       No line moved backward or passed an undelivered update.
       """,
@@ -275,7 +275,7 @@ test "a crash at the start is blamed on the crashed shard's region" with scenari
         4.000s  calm   the clients start nothing new, and no more messages are lost
         4.200s  done   every region shows the same records, and has dropped its old versions
 
-      279 writes and 317 reads. Of 35,814 messages, 5,838 lost and 702 repeated.
+      279 writes and 317 reads. Of 36,516 messages, 5,838 lost and 702 repeated.
       No read showed an effect without its cause. With no line, 1 would have.
       No line moved backward or passed an undelivered update.
       """,
@@ -301,7 +301,7 @@ test "a region that's cut off from the start waits on the other" with scenarios 
         4.000s  calm   the clients start nothing new, and no more messages are lost
         4.150s  done   every region shows the same records, and has dropped its old versions
 
-      287 writes and 296 reads. Of 19,077 messages, 4,633 lost and 351 repeated.
+      287 writes and 296 reads. Of 19,428 messages, 4,633 lost and 351 repeated.
       No read showed an effect without its cause. With no line, 0 would have.
       No line moved backward or passed an undelivered update.
       """,
@@ -327,7 +327,7 @@ test "of two regions that were never heard from, the last is named" with scenari
         4.000s  calm   the clients start nothing new, and no more messages are lost
         4.200s  done   every region shows the same records, and has dropped its old versions
 
-      280 writes and 318 reads. Of 56,644 messages, 10,510 lost and 1,136 repeated.
+      280 writes and 318 reads. Of 57,780 messages, 10,510 lost and 1,136 repeated.
       No read showed an effect without its cause. With no line, 2 would have.
       No line moved backward or passed an undelivered update.
       """,
@@ -352,7 +352,7 @@ test "a region that has just restarted has reported no progress" with scenarios 
         2.000s  calm   the clients start nothing new, and no more messages are lost
         2.200s  done   every region shows the same records, and has dropped its old versions
 
-      171 writes and 198 reads. Of 17,392 messages, 2,477 lost and 308 repeated.
+      171 writes and 198 reads. Of 17,700 messages, 2,477 lost and 308 repeated.
       No read showed an effect without its cause. With no line, 0 would have.
       No line moved backward or passed an undelivered update.
       """,
@@ -375,6 +375,61 @@ test "with every message repeated and lost, no more are lost than there were" wi
 
       4 writes and 5 reads. Of 55,004 messages, 50,135 lost and 27,295 repeated.
       No read showed an effect without its cause. With no line, 0 would have.
+      No line moved backward or passed an undelivered update.
+      """,
+  )
+}
+
+test "repeats don't raise the share of messages that are lost" with scenarios {
+  expect_output(
+    "--loss 30 --repeats 50 --outages 0 --every 4s --reads off",
+    """
+        4.000s  line   A at 3.939s, 0.150s behind, held by A0, waiting on C
+        4.000s  line   B at 3.939s, 0.150s behind, held by B2, waiting on A
+        4.000s  line   C at 3.939s, 0.150s behind, held by C0, waiting on A
+        4.000s  calm   the clients start nothing new, and no more messages are lost
+        4.200s  done   every region shows the same records, and has dropped its old versions
+
+      288 writes and 309 reads. Of 66,641 messages, 18,944 lost and 22,031 repeated.
+      No read showed an effect without its cause. With no line, 1 would have.
+      No line moved backward or passed an undelivered update.
+      """,
+  )
+}
+
+test "with every message repeated and none lost, about half are repeats" with scenarios {
+  expect_output(
+    "--loss 0 --repeats 100 --outages 0 --duration 1s --every 1s --reads off",
+    """
+        1.000s  line   A at 0.948s, 0.141s behind, held by A1, waiting on C
+        1.000s  line   B at 0.919s, 0.169s behind, held by B3, waiting on A
+        1.000s  line   C at 0.949s, 0.140s behind, held by C0, waiting on A
+        1.000s  calm   the clients start nothing new, and no more messages are lost
+        1.200s  done   every region shows the same records, and has dropped its old versions
+
+      131 writes and 137 reads. Of 30,484 messages, 0 lost and 15,038 repeated.
+      No read showed an effect without its cause. With no line, 0 would have.
+      No line moved backward or passed an undelivered update.
+      """,
+  )
+}
+
+test "with no repeats, the summary counts just the messages that were sent" with scenarios {
+  expect_output(
+    "--repeats 0 --every 4s --reads off",
+    """
+        1.257s  fault  C2 crashes
+        2.044s  repair C2 restarts
+        2.871s  fault  C0 stops hearing from A
+        3.561s  repair C0 hears from A again
+        4.000s  line   A at 3.949s, 0.140s behind, held by A0, waiting on C
+        4.000s  line   B at 3.919s, 0.170s behind, held by B2, waiting on A
+        4.000s  line   C at 3.919s, 0.169s behind, held by C0, waiting on A
+        4.000s  calm   the clients start nothing new, and no more messages are lost
+        4.150s  done   every region shows the same records, and has dropped its old versions
+
+      392 writes and 444 reads. Of 39,516 messages, 4,458 lost and 0 repeated.
+      No read showed an effect without its cause. With no line, 1 would have.
       No line moved backward or passed an undelivered update.
       """,
   )

@@ -174,7 +174,11 @@ test "overlapping outages are told as one" {
 }
 
 // For the summary's tests.
-pub fn with_totals(totals: Totals) -> Simulation { Simulation { ..Simulation.new(quiet), totals } }
+pub fn with_one_sent(totals: Totals) -> Simulation {
+  var simulation = Simulation { ..Simulation.new(quiet), totals }
+  simulation.audited.start(0, :read([0]))
+  simulation
+}
 
 // A run that has just stopped losing messages. With no delay, hardly any are still on their way.
 pub fn calmed_run(loss: Percent, repeats: Percent, outage_count: Size) -> Simulation {

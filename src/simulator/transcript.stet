@@ -35,10 +35,12 @@ pub fn Transcript.lines(edit self, now: Duration, entry: Entry) -> List<Text> {
 
 pub fn summary(simulation: Simulation) -> List<Text> {
   totals = simulation.totals
-  sent = simulation.audited.cluster.sent_count
+
+  // A repeat can be lost like any other message, so it counts as one.
+  messages = simulation.audited.cluster.sent_count + totals.repeated
   [
     "{totals.writes.with_noun("write", "writes")} and {totals.reads.with_noun("read", "reads")}. "
-      + "Of {sent.with_noun("message", "messages")}, {totals.lost.with_commas()} lost "
+      + "Of {messages.with_noun("message", "messages")}, {totals.lost.with_commas()} lost "
       + "and {totals.repeated.with_commas()} repeated.",
     "No read showed an effect without its cause. "
       + "With no line, {totals.protected_reads.with_commas()} would have.",

@@ -3,7 +3,7 @@ import /src/messages { Reading }
 import /src/store { Record }
 import /src/versions { Snapshot, Version }
 import ./network { Percent }
-import ./simulation { Totals, calmed_run, with_totals }
+import ./simulation { Totals, calmed_run, with_one_sent }
 
 const b1 = Place { region: 1, shard: 1 }
 
@@ -59,8 +59,8 @@ test "a cut names both ends of its link" {
 
 test "the summary gives each total its own place" {
   totals = Totals { writes: 1, reads: 2000, protected_reads: 3, lost: 4, repeated: 5 }
-  expect summary(with_totals(totals)) == [
-    "1 write and 2,000 reads. Of 0 messages, 4 lost and 5 repeated.",
+  expect summary(with_one_sent(totals)) == [
+    "1 write and 2,000 reads. Of 6 messages, 4 lost and 5 repeated.",
     "No read showed an effect without its cause. With no line, 3 would have.",
     "No line moved backward or passed an undelivered update.",
   ]
