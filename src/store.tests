@@ -43,3 +43,60 @@ test "a read behind the horizon is refused, even after a lower floor arrives" {
   expect store.value_at(19, 5) == "refused"
   expect store.value_at(25, 4) == "refused"
 }
+
+type Small = Int where 0 <= it <= 2
+type Tick = Int where 1 <= it <= 12
+
+// Versions may come in any order, and so may floors.
+type Step = add(key: Small, region: Small, time: Tick, needs_line: Tick) | collect(Tick, Tick)
+
+fn snapshot_at(local: Tick, line: Tick) -> Snapshot { Snapshot { local, line: min(line, local) } }
+
+// The plain way to do a store's job in region 0, which goes through all of its versions every time.
+data PlainStore { versions: List<Version> = [], horizon: Snapshot = Snapshot {} }
+
+fn PlainStore.newest(self, key: Key, snapshot: Snapshot) -> Version? {
+  @versions
+    .filter(version => version.key == key and snapshot.shows(version, 0))
+    .max_by(version => (version.time, version.region))
+}
+
+fn PlainStore.collect_garbage(edit self, floor: Snapshot) {
+  @horizon = @horizon.union(floor)
+  @versions = @versions.filter(version => {
+    @newest(version.key, @horizon) is not some(shown) or not shown.is_newer_than(version)
+  })
+}
+
+test "a store keeps, drops and shows just what a plain list would, at every step" (
+  steps: List<Step>,
+) {
+  var store = Store.new(0), plain = PlainStore {}
+  for step in steps {
+    match step {
+      :add(key, region, time, needs_line) => {
+        version = Version { key, value: "x", region, time, needs_line: needs_line % time }
+
+        // A shard never uses a time twice.
+        if plain.versions.any(had => (had.key, had.region, had.time) == (key, region, time)) {
+          continue
+        }
+
+        store.add(version)
+        plain.versions.push(version)
+      }
+      :collect(local, line) => {
+        store.collect_garbage(snapshot_at(local, line))
+        plain.collect_garbage(snapshot_at(local, line))
+      }
+    }
+
+    expect store.version_count() == plain.versions.size
+    for floor in [Snapshot {}, snapshot_at(6, 3), snapshot_at(12, 6), snapshot_at(12, 12)] {
+      snapshot = plain.horizon.union(floor)
+      for key in 0..3 {
+        expect store.read(key, snapshot) == Record { key, version: plain.newest(key, snapshot) }
+      }
+    }
+  }
+}
