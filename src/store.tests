@@ -100,3 +100,29 @@ test "a store keeps, drops and shows just what a plain list would, at every step
     }
   }
 }
+
+// Work that grows with the square of this is far beyond a test's limit on steps, on any machine.
+const long_outage = 200_000
+
+test "a heartbeat, a write or a read costs little, however many versions an outage holds back" {
+  keys = each(1, long_outage / 4)
+  var store = Store.new(0)
+
+  // The line is stuck, while region 2's writes go on arriving.
+  for time in 1..=long_outage {
+    store.add(Version { ..written("prompt", 2, time), key: time % keys })
+    store.collect_garbage(Snapshot { local: time, line: 0 })
+    expect store.read(time % keys, Snapshot { local: time, line: 0 })?.version is none
+  }
+
+  expect store.version_count() == long_outage
+
+  // Region 1's backlog arrives, and the line follows it.
+  for time in 1..=long_outage {
+    store.add(Version { ..written("late", 1, time), key: time % keys })
+    store.collect_garbage(Snapshot { local: long_outage, line: time })
+    expect store.read(time % keys, store.horizon)?.version?.time == time
+  }
+
+  expect store.version_count() == keys
+}
