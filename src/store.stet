@@ -1,5 +1,6 @@
 // One shard's versions. It answers reads at any snapshot that includes its horizon, and drops the
 // versions that no such read could return.
+import ./chain { Chain }
 import ./versions { Key, Region, Snapshot, Version }
 
 // What a read found for one key. The version is none if the snapshot shows no write to it.
@@ -32,26 +33,23 @@ pub type Store {
   pub readonly region: Region,
   pub readonly horizon: Snapshot = Snapshot {},
   pub readonly added: ProofOnly<List<Version>> = proof_only([]),  // including those since dropped
-  kept: Map<Key, List<Version>> = Map(),
+  kept: Map<Key, Chain> = Map(),
   // the keys with more than one version, which garbage collection visits
   crowded: Set<Key> = Set(),
 }
   claim every key, chain in @kept {
-    every version in chain { version.key == key and @added.has(version) }
+    every version: Version {
+      if chain.has(version) { version.key == key and @added.has(version) }
+    }
   }
   claim every version in @added {
     @kept.get(version.key) is some(chain) and accounts_for(chain, version, @horizon, @region)
   }
 
 // Whether the chain has the version, or else one that hides it from the horizon onward.
-spec fn accounts_for(
-  chain: [Version],
-  version: Version,
-  horizon: Snapshot,
-  region: Region,
-) -> Bool {
-  chain.has(version) or any newer in chain {
-    newer.is_newer_than(version) and horizon.shows(newer, region)
+spec fn accounts_for(chain: Chain, version: Version, horizon: Snapshot, region: Region) -> Bool {
+  chain.has(version) or any newer: Version {
+    chain.has(newer) and newer.is_newer_than(version) and horizon.shows(newer, region)
   }
 }
 
@@ -61,9 +59,13 @@ pub fn Store.add(edit self, version: Version) {
   claim @added == old @added + [version]
   claim @region == old @region and @horizon == old @horizon
 
-  edit chain = @kept.get_or_insert(version.key, [])
-  chain.push(version)
-  if chain.size > 1 { _ = @crowded.add(version.key) }
+  if edit @kept.get(version.key) is some(chain) {
+    chain.add(version)
+    _ = @crowded.add(version.key)
+  } else {
+    @kept[version.key] = Chain.new(version)
+  }
+
   @added = proof_only(@added + [version])
 }
 
@@ -78,7 +80,7 @@ pub fn Store.read(self, key: Key, snapshot: Snapshot) -> Record? {
 
   if not snapshot.includes(@horizon) { return none }
   chain = @kept.get(key) else return Record { key, version: none }
-  Record { key, version: newest_shown(chain, snapshot, @region) }
+  Record { key, version: chain.newest_shown(snapshot, @region) }
 }
 
 // Raises the horizon to include `floor`, and drops the versions that are now hidden for good.
@@ -88,28 +90,20 @@ pub fn Store.collect_garbage(edit self, floor: Snapshot) {
 
   @horizon = @horizon.union(floor)
   for key in @crowded { drop_hidden(edit @kept[key], @horizon, @region) }
-  @crowded.retain(key => @kept[key].size > 1)
+  @crowded.retain(key => @kept[key].size() > 1)
 }
 
-pub fn Store.version_count(self) -> Int { @kept.map((_, chain) => chain.size).sum() }
+pub fn Store.version_count(self) -> Int { @kept.map((_, chain) => chain.size()).sum() }
 
-fn drop_hidden(edit chain: List<Version>, horizon: Snapshot, region: Region) {
-  claim every version in chain { (old chain).has(version) }
-  claim every version in old chain { accounts_for(chain, version, horizon, region) }
-
-  oldest_needed = newest_shown(chain, horizon, region) else return
-  chain.retain(version => not oldest_needed.is_newer_than(version))
-}
-
-fn newest_shown(chain: [Version], snapshot: Snapshot, region: Region) -> Version? {
-  claim if result is some(found) { chain.has(found) and snapshot.shows(found, region) }
-  claim every version in chain {
-    if snapshot.shows(version, region) {
-      result is some(found) and not version.is_newer_than(found)
-    }
+fn drop_hidden(edit chain: Chain, horizon: Snapshot, region: Region) {
+  claim every version: Version {
+    if chain.has(version) { (old chain).has(version) }
   }
 
-  chain
-    .filter(version => snapshot.shows(version, region))
-    .max_by(version => (version.time, version.region))
+  claim every version: Version {
+    if (old chain).has(version) { accounts_for(chain, version, horizon, region) }
+  }
+
+  oldest_needed = chain.newest_shown(horizon, region) else return
+  chain.drop_older_than(oldest_needed)
 }
