@@ -19,11 +19,15 @@ pub spec fn Chain.has(self, version: Version) -> Bool {
 
 pub fn Chain.size(self) -> Int { 1 + @lanes.map((_, lane) => lane.size()).sum() }
 
-pub fn Chain.add(edit self, version: Version) {
+// One more version now has an older one to hide: this one, or else the one that was the oldest.
+// Returns the first snapshot at which it does, for a read in the region `reader`.
+pub fn Chain.add(edit self, version: Version, reader: Region) -> Snapshot {
   claim every other: Version { @has(other) == ((old self).has(other) or other == version) }
 
   newer = if @oldest.is_newer_than(version) { replace(edit @oldest, version) } else { copy version }
+  hides_from = newer.first_shown_at(reader)
   @lanes.get_or_insert(newer.region, Lane.new(newer.region)).add(newer)
+  hides_from
 }
 
 // The newest version that the snapshot shows to a read in the region `reader`.

@@ -1,6 +1,7 @@
 // One shard's versions. It answers reads at any snapshot that includes its horizon, and drops the
 // versions that no such read could return.
 import ./chain { Chain }
+import ./reminders { Reminders }
 import ./versions { Key, Region, Snapshot, Version }
 
 // What a read found for one key. The version is none if the snapshot shows no write to it.
@@ -34,8 +35,8 @@ pub type Store {
   pub readonly horizon: Snapshot = Snapshot {},
   pub readonly added: ProofOnly<List<Version>> = proof_only([]),  // including those since dropped
   kept: Map<Key, Chain> = Map(),
-  // the keys with more than one version, which garbage collection visits
-  crowded: Set<Key> = Set(),
+  // one for each version but its record's oldest, which is due when the horizon shows that version
+  reminders: Reminders = Reminders.new(),
 }
   claim every key, chain in @kept {
     every version: Version {
@@ -60,8 +61,7 @@ pub fn Store.add(edit self, version: Version) {
   claim @region == old @region and @horizon == old @horizon
 
   if edit @kept.get(version.key) is some(chain) {
-    chain.add(version)
-    _ = @crowded.add(version.key)
+    @reminders.add(version.key, chain.add(version, @region))
   } else {
     @kept[version.key] = Chain.new(version)
   }
@@ -89,8 +89,9 @@ pub fn Store.collect_garbage(edit self, floor: Snapshot) {
   claim @added == old @added and @region == old @region
 
   @horizon = @horizon.union(floor)
-  for key in @crowded { drop_hidden(edit @kept[key], @horizon, @region) }
-  @crowded.retain(key => @kept[key].size() > 1)
+  while @reminders.pop_due(@horizon) is some(key) {
+    drop_hidden(edit @kept[key], @horizon, @region)
+  }
 }
 
 pub fn Store.version_count(self) -> Int { @kept.map((_, chain) => chain.size()).sum() }

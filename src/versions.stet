@@ -34,6 +34,13 @@ pub fn Snapshot.shows(self, version: Version, region: Region) -> Bool {
   }
 }
 
+// The earliest snapshot at which a read in `region` may show the version.
+pub fn Version.first_shown_at(self, region: Region) -> Snapshot {
+  claim every snapshot: Snapshot { snapshot.shows(self, region) == snapshot.includes(result) }
+
+  Snapshot { local: @time, line: if @region == region { @needs_line } else { @time } }
+}
+
 pub fn Snapshot.includes(self, other: Snapshot) -> Bool {
   @local >= other.local and @line >= other.line
 }
