@@ -77,11 +77,13 @@ pub fn Audited.deliver(edit self, id: EnvelopeId, now: Time) -> Finished? {
 // Whether no client is waiting, and every region shows the newest write to every key and keeps
 // nothing else. That should come about by itself once the faults and the writes stop.
 pub fn Audited.has_settled(self) -> Bool {
+  if @cluster.shards.any((_, shard) => not shard.outbox.pending.is_empty()) { return false }
+  if @cluster.clients.any(client => client.pending is not none) { return false }
+
+  // This goes through every record, so it waits until the backlogs have drained.
   winners = @deliveries.winners
   kept = @cluster.shards.map((_, shard) => shard.store.version_count()).sum()
   if kept != winners.size * @cluster.layout.regions { return false }
-  if @cluster.shards.any((_, shard) => not shard.outbox.pending.is_empty()) { return false }
-  if @cluster.clients.any(client => client.pending is not none) { return false }
 
   for region in 0..@cluster.layout.regions {
     for key, winner in winners {
