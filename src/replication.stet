@@ -7,7 +7,10 @@ pub const max_batch_size = 500
 
 // All of the sender's writes that are later than `after`, up to and including `through`. A batch
 // with no updates is a heartbeat: it says that there were none.
-pub data Batch { after: Time, through: Time, updates: List<Version> }
+pub data Batch { after: Time, through: Time, updates: Frozen<List<Update>> }
+
+// An outage has the same writes sent again for every heartbeat, so they're shared and not copied.
+pub type Update = Frozen<Version>
 
 // Whether the batch tells the truth about a shard that has made these writes.
 pub spec fn is_complete(batch: Batch, writes: [Version]) -> Bool {
@@ -20,7 +23,7 @@ pub spec fn is_complete(batch: Batch, writes: [Version]) -> Bool {
 pub type Outbox {
   pub readonly written: ProofOnly<List<Version>> = proof_only([]),
   pub readonly latest: Time = 0,  // the time of the last write
-  pub readonly pending: List<Version> = [],
+  pub readonly pending: List<Update> = [],
   pub readonly acknowledged: Map<Region, Time>,
   // Where the sweep of each region's backlog has got to. It says nothing of what has arrived.
   swept_through: Map<Region, Time> = Map(),
@@ -47,7 +50,7 @@ pub fn Outbox.add(edit self, write: Version) {
   proved require write.time > @latest
   claim @written == old @written + [write] and @latest == write.time
 
-  if not @acknowledged.is_empty() { @pending.push(write) }
+  if not @acknowledged.is_empty() { @pending.push(Frozen.of(write)) }
   @latest = write.time
   @written = proof_only(@written + [write])
 }
@@ -86,7 +89,7 @@ fn Outbox.batch_after(self, after: Time, clock: Time) -> Batch {
   start = @pending.partition_point(write => write.time <= after)
   end = min(start + max_batch_size, @pending.size)
   through = if end < @pending.size { @pending[end - 1].time } else { clock }
-  Batch { after, through, updates: copy @pending[start..end] }
+  Batch { after, through, updates: Frozen.of(copy @pending[start..end]) }
 }
 
 // How far a shard has heard from each region. It has every write up to that time, with no gaps.
@@ -95,7 +98,7 @@ pub type Inbox { pub readonly heard: List<Time> }
 pub fn Inbox.new(regions: Size) -> Inbox { Inbox { heard: List.filled(regions, 0) } }
 
 // Returns the updates that are new. A batch that would leave a gap is ignored, and will be resent.
-pub fn Inbox.accept(edit self, from: Region, batch: Batch) -> List<Version> {
+pub fn Inbox.accept(edit self, from: Region, batch: Batch) -> List<Update> {
   before = @heard[from]
   if batch.after > before or batch.through <= before { return [] }
   @heard[from] = batch.through

@@ -17,12 +17,16 @@ fn only_batch(take outbox: Outbox, region: Region, clock: Time) -> Batch {
   batch
 }
 
-fn times_of(updates: [Version]) -> List<Time> { updates.map(update => update.time) }
+pub fn batch_of(after: Time, through: Time, writes: [Version]) -> Batch {
+  Batch { after, through, updates: Frozen.of(writes.map(write => Frozen.of(write))) }
+}
+
+fn times_of(updates: [Update]) -> List<Time> { updates.map(update => update.time) }
 
 test "an idle shard's heartbeat moves the receiver up to its clock" {
   var inbox = Inbox.new(3)
   heartbeat = only_batch(outbox_with([]), 1, 40)
-  expect heartbeat == Batch { after: 0, through: 40, updates: [] }
+  expect heartbeat == batch_of(0, 40, [])
   expect inbox.accept(0, heartbeat).is_empty()
   expect inbox.heard == [40, 0, 0]
 }
@@ -50,7 +54,7 @@ test "repeated and reordered batches deliver each write once" {
 
 test "a batch that would leave a gap is ignored" {
   var inbox = Inbox.new(3)
-  expect inbox.accept(0, Batch { after: 10, through: 30, updates: [written_at(20)] }).is_empty()
+  expect inbox.accept(0, batch_of(10, 30, [written_at(20)])).is_empty()
   expect inbox.heard[0] == 0
 }
 

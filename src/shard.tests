@@ -1,3 +1,4 @@
+import ./replication { batch_of }
 import ./reports { Progress }
 
 // The shard under test is a0. Its neighbor is a1, and its match in the other region is b0.
@@ -17,7 +18,7 @@ fn Shard.write(edit self, serial: Int, now: Time, seen: Snapshot = Snapshot {}) 
 }
 
 fn Shard.hear_heartbeat(edit self, through: Time) {
-  _ = @on_message(b0, :batch(Batch { after: 0, through, updates: [] }))
+  _ = @on_message(b0, :batch(batch_of(0, through, [])))
 }
 
 fn Shard.hear_report(edit self, heard: Time, floor: Snapshot = Snapshot {}) {
@@ -38,24 +39,21 @@ test "a repeated or overtaken write isn't applied again, even after a crash" {
   second = shard.write(2, now: 30)
   shard.restart()
   _ = shard.write(1, now: 40)
-  expect shard.outbox.pending == [first, second]
+  expect shard.outbox.pending == [Frozen.of(first), Frozen.of(second)]
 }
 
 test "an idle shard sends a heartbeat to each region, and a report to each neighbor" {
   var shard = new_shard()
   shard.hear_heartbeat(30)
   report = Report { progress: Progress { heard: 30, slowest: 1 }, floor: Snapshot { local: 50 } }
-  expect shard.tick(50) == [
-    :message(a0, b0, :batch(Batch { after: 0, through: 50, updates: [] })),
-    :message(a0, a1, :report(report)),
-  ]
+  expect shard.tick(50)
+    == [:message(a0, b0, :batch(batch_of(0, 50, []))), :message(a0, a1, :report(report))]
 }
 
 test "a shard acknowledges what it has heard with no gaps, and not all that a batch covers" {
   var shard = new_shard()
   shard.hear_heartbeat(30)
-  expect shard.on_message(b0, :batch(Batch { after: 40, through: 50, updates: [] }))
-    == [:message(a0, b0, :acknowledged(30))]
+  expect shard.on_message(b0, :batch(batch_of(40, 50, []))) == [:message(a0, b0, :acknowledged(30))]
 }
 
 test "the line is the least that any shard of the region has heard" {
@@ -97,7 +95,7 @@ fn Shard.answer(edit self, fetch: Fetch) -> Record? {
 test "a remote write that has arrived stays hidden until the line reaches it" {
   var shard = new_shard()
   remote = Version { key: 0, value: "far", region: 1, time: 25, needs_line: 0 }
-  _ = shard.on_message(b0, :batch(Batch { after: 0, through: 30, updates: [remote] }))
+  _ = shard.on_message(b0, :batch(batch_of(0, 30, [remote])))
   shard.hear_report(24)
   _ = shard.tick(50)
   expect shard.answer(shard.start_read(now: 50)) == Record { key: 0, version: none }

@@ -2,6 +2,7 @@
 // shards say that they've heard.
 import /src/layout { Layout, Place }
 import /src/messages { Reading }
+import /src/replication { Update }
 import /src/versions { Key, Region, Time, Version }
 import ./violation { Violation }
 
@@ -31,7 +32,7 @@ pub fn Deliveries.on_written(edit self, version: Version) {
   }
 }
 
-pub fn Deliveries.on_delivered(edit self, to: Place, updates: [Version]) {
+pub fn Deliveries.on_delivered(edit self, to: Place, updates: [Update]) {
   edit by_origin = @undelivered.get(to) else return
   for update in updates {
     edit times = by_origin.get(update.region) else continue

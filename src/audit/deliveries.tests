@@ -11,7 +11,7 @@ test "a line may not pass an update that another shard of its region is missing"
   deliveries.check_line(b0, 9)
   expect deliveries.check_line(b0, 10) fails :line_passed_update
 
-  deliveries.on_delivered(b1, [update])
+  deliveries.on_delivered(b1, [Frozen.of(update)])
   deliveries.on_written(update)  // The shard answers a repeat of the request.
   deliveries.check_line(b0, 10)
 }
@@ -23,7 +23,7 @@ test "an update is owed to every other region, and a repeat of an earlier one do
   deliveries.on_written(Version { ..first, value: "y", time: 20 })
 
   place = Place { region: each(1, 2), shard: 0 }
-  for _ in 0..2 { deliveries.on_delivered(place, [first]) }
+  for _ in 0..2 { deliveries.on_delivered(place, [Frozen.of(first)]) }
   deliveries.check_line(place, 19)
   expect deliveries.check_line(place, 20) fails :line_passed_update
 }
