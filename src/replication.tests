@@ -84,3 +84,16 @@ test "with no other region to send them to, writes don't pile up" {
   outbox.add(written_at(10))
   expect outbox.pending.is_empty()
 }
+
+// Work that grows with the square of this is far beyond a test's limit on steps, on any machine.
+const long_backlog = 1_000_000
+
+test "an acknowledgment costs little, however long the backlog for another region" {
+  var outbox = Outbox.new([1, 2])
+  for time in 1..=long_backlog {
+    outbox.add(written_at(time))
+    outbox.acknowledge(1, time)
+  }
+
+  expect outbox.pending.size == long_backlog
+}
