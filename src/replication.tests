@@ -97,3 +97,12 @@ test "an acknowledgment costs little, however long the backlog for another regio
 
   expect outbox.pending.size == long_backlog
 }
+
+test "an acknowledgment costs little while a long backlog drains" {
+  var outbox = outbox_with(List.filled_by(long_backlog, i => i + 1))
+  for time in 1..=long_backlog {
+    for region in [1, 2] { outbox.acknowledge(region, time) }
+  }
+
+  expect outbox.pending.is_empty()
+}
