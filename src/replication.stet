@@ -78,7 +78,9 @@ pub fn Outbox.acknowledge(edit self, region: Region, through: Time) {
 
   @acknowledged[region] = max(@acknowledged[region], through)
   everywhere = @pending.partition_point(write => @acknowledged.all((_, time) => write.time <= time))
-  @pending.remove_range(0, everywhere)
+
+  // Removing them moves the rest, so it waits until they're half of the list. No batch has them.
+  if everywhere * 2 >= @pending.size { @pending.remove_range(0, everywhere) }
 }
 
 fn Outbox.batch_after(self, after: Time, clock: Time) -> Batch {
