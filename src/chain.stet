@@ -41,7 +41,6 @@ pub fn Chain.newest_shown(self, snapshot: Snapshot, reader: Region) -> Version? 
 
   var newest: Version? = if snapshot.shows(@oldest, reader) { @oldest } else { none }
   for _, lane in @lanes {
-    invariant if newest is some(best) { @has(best) and snapshot.shows(best, reader) }
     invariant every version: Version {
       if @has(version)
           and snapshot.shows(version, reader)

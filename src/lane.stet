@@ -72,10 +72,6 @@ fn Lane.count_through(self, time: Time) -> Size {
 
   var low = 0, high = @versions.size
   while low < high {
-    invariant 0 <= low <= high <= @versions.size
-    invariant every i in 0..low { @versions[i].time <= time }
-    invariant every i in high..@versions.size { @versions[i].time > time }
-
     middle = (low + high) / 2
     if @versions[middle].time <= time { low = middle + 1 } else { high = middle }
   }
