@@ -16,18 +16,24 @@ instructions() {
   sed -n 's/^summary: //p' "$counts"
 }
 
-# Doubles the outage twice. The second doubling adds twice as much work as the first if it grows in
-# step, and four times as much if it grows with the square. The shortest run has to be long enough
-# for a backlog to fill its two batches, since each heartbeat costs more until then.
+expect_about_twice() {
+  percent=$(($1 * 100 / $2))
+  if [ "$percent" -gt "$3" ]; then
+    echo "$4: $percent%, which is over $3%" >&2
+    exit 1
+  fi
+}
+
+# Doubles the outage twice. Each heartbeat costs more until a backlog fills its two batches, so the
+# shortest run has to last that long, and it's a little less than half the work of the next.
 check() {
   short=$(instructions "$1" "$2")
   middle=$(instructions $(($1 * 2)) "$2")
   long=$(instructions $(($1 * 4)) "$2")
-  percent=$(((long - middle) * 100 / (middle - short)))
-  if [ "$percent" -gt 220 ]; then
-    echo "$2: the second doubling added $percent% of what the first did" >&2
-    exit 1
-  fi
+
+  # Work that grows with the square adds four times as much at the second doubling as at the first.
+  expect_about_twice $((long - middle)) $((middle - short)) 220 "$2: the second doubling's work"
+  expect_about_twice "$middle" "$short" 240 "$2: the work for twice the outage"
 }
 
 jobs=
