@@ -16,6 +16,7 @@ None.
 7. While a line is stuck because one region isn't reaching its running holder, and the others are,
    its row names that region, whatever is lost, repeated or reordered.
 8. The summary never counts more messages lost than there were messages.
+9. A run's time grows in step with the length of an outage, and not with its square.
 
 ## Other rules
 - A write depends on all that its client had read or written before it, and all that those writes
@@ -35,6 +36,10 @@ None.
 - A batch holds up to 500 writes, and a shard sends each region at most two for each heartbeat: the
   oldest that isn't acknowledged, and the rest of a backlog by turns. So a line falls behind a shard
   that takes writes faster than that, and lags a little more as a cut the other way goes on.
+- A heartbeat costs more as a backlog grows, until it fills those two batches. At the default size,
+  that's the first 80 s or so of an outage.
+- An old version is dropped at its shard's first heartbeat at which a newer one hides it from every
+  read that's open or still to come, as far as the shard has heard.
 - A client whose operation needs a crashed shard waits, and asks again every 20 ms.
 - Shards follow the fastest clock that they hear of, so a line can read later than the simulated
   time. "Behind" is measured from the latest clock in any region.

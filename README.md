@@ -25,7 +25,8 @@ The last of those prints these lines, among others:
 
 B1 is shard 1 of region B. `k0=u8#12` says that record 0 holds what client u8 wrote in its 12th
 operation, and `-` that the read saw no write. "At" gives the stable line. A read *withholds* a
-write if answering with each shard's newest version would have shown it without its cause.
+write if answering with each shard's newest version would have shown it without its cause. The
+summary at the end counts each repeat as one more message.
 
 A client sees its own write at once. The region's other clients see it within a heartbeat or so,
 once the shards' clocks and lines have caught up with each other. But while one of the region's
@@ -48,6 +49,8 @@ too large for memory is stopped with exit code 102, unless the operating system 
   that snapshot. It never waits for another region.
 - The reports also cover each shard's open reads. A version is dropped only when a newer one hides
   it from all of those, and from all later reads.
+- Versions and unsent writes pile up during an outage, so no heartbeat, read or acknowledgment goes
+  through them all. An outage that's twice as long takes about twice the time to simulate.
 
 Start with src/shard.stet and src/client.stet, which hold the nodes' rules and do no I/O.
 src/cluster.stet joins them, src/invariants/ has the proof, src/audit/ the run-time checks, and
@@ -95,18 +98,24 @@ The audit traces dependencies and deliveries itself, and stops the run if:
 - the regions don't come to agree after the faults stop
 
 It remembers every write, with a count for each client, so memory grows with both: two simulated
-hours at the default size take about 100 s and 230 MB.
+hours at the default size take about 35 s and 220 MB.
 
 ## What's only tested
 
 Nothing is proved about progress. That the line advances, reads finish, queued writes are sent, old
 versions do get dropped and the regions catch up is tested, under random faults and against an
 adversary that picks every step. So is that a read stays open until it finishes or its shard
-crashes, and that it has no records beyond one for each key.
+crashes, and that it has no records beyond one for each key. That old versions are dropped as soon
+as they can be is tested against a plain list.
+
+That a run's work grows in step with an outage is only tested, by counting and not by the clock. The
+store and the outbox are given outages so long that any more would pass a test's limit on steps.
+test/growth.sh counts the built program's instructions, and is skipped if valgrind isn't installed.
 
 That the audit makes its checks, and that they catch what they should, is tested by planting faults
 in a cluster and in its replies.
 
 The simulated network, the options and the output are only tested too. That includes naming the
-shard that holds a region back, choosing the report that says why, and that the crashes, skews,
-losses and repeats which a run reports really happen to its cluster.
+shard that holds a region back, choosing the report that says why, that the crashes, skews,
+losses and repeats which a run reports really happen to its cluster, and that the summary never has
+more messages lost than there were.
