@@ -17,6 +17,11 @@ None.
    its row names that region, whatever is lost, repeated or reordered.
 8. The summary never counts more messages lost than there were messages.
 9. A run's time grows in step with the length of an outage, and not with its square.
+10. Every step of a script runs exactly once, in its client's order, and never before its time.
+11. A held read answers from its first snapshot, however long it's held, unless the shard that runs
+    it crashes. It fetches no record before its `until`.
+12. A cause that a row names is one that the write really depended on, and that really hadn't
+    arrived.
 
 ## Other rules
 - A write depends on all that its client had read or written before it, and all that those writes
@@ -60,10 +65,21 @@ None.
 - Loss and repeats apply to every message, within a region too. The summary counts each repeat as
   one more message, and a lost repeat as a lost message.
 - A restart gives a shard a new clock error.
-- After `--duration`, clients start nothing new and nothing more is lost. The run goes on until the
-  regions agree, and fails if that takes far longer than the backlog needs. An outage must end within
-  `--duration`.
+- After `--duration`, drawn clients start nothing new and nothing more is lost. A script's waiting
+  steps still run, after the `calm` row. The run goes on until the regions agree, and fails if that
+  takes far longer than the backlog needs, counted from the last step if that's later. An outage must
+  end within `--duration`.
 - `--reads sample` prints, after each status, each region's first read that withholds a write, and
   its first that doesn't.
 - A length of time is at most 365 days, and there are fewer than 2^32 shards and clients, so that no
   number overflows. A run's size has no other limit, and memory runs out well before that many.
+- A script's times, `until` included, are simulated time, whatever the shards' clocks say.
+- In a script, a tab counts as a space, a line may be indented or end in CR LF, and a byte-order mark
+  is skipped. A comment takes a whole line. Case matters in all but a region, and `k07` is `k7`.
+- A held read has *begun* once its request has reached its shard. So one that only waited for a shard
+  that was down didn't begin again. One whose answer was lost, and whose shard then crashed, did.
+- A held read whose step starts after its `until` fetches at once, and still keeps its first snapshot.
+  A read with no `until` gets a newer one if its answer is lost.
+- `kept` waits for no client. It doesn't list a write whose step starts at the same time.
+- A withheld write's cause is a write to one of the records that were read. It *hasn't arrived* if the
+  region stores neither it nor a newer write to that record.
