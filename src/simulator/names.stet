@@ -13,6 +13,16 @@ pub fn shard_name(place: Place) -> Text { "{region_name(place.region)}{place.sha
 
 pub fn client_name(client: ClientId) -> Text { "u{client}" }
 
+// Case is ignored.
+pub fn region_named(name: Str, layout: Layout) -> Region? {
+  wanted = name.upper_ascii()
+  for region in 0..layout.regions {
+    if region_name(region) == wanted { return region }
+  }
+
+  none
+}
+
 // The shard with this name, or all the shards of the region with this name. Case is ignored.
 pub fn shards_named(name: Str, layout: Layout) -> List<Place> {
   wanted = name.upper_ascii()
@@ -21,6 +31,8 @@ pub fn shards_named(name: Str, layout: Layout) -> List<Place> {
 }
 
 expect [0, 25, 26, 27, 702].map(region => region_name(region)) == ["A", "Z", "AA", "AB", "AAA"]
+expect region_named("aB", Layout { regions: 28, shards: 2 }) == 27
+expect region_named(each("", "C", "B1"), Layout { regions: 2, shards: 2 }) is none
 expect shards_named("b1", Layout { regions: 2, shards: 2 }) == [Place { region: 1, shard: 1 }]
 expect shards_named("B", Layout { regions: 2, shards: 2 }).size == 2
 expect shards_named(each("", "C", "B2", "1"), Layout { regions: 2, shards: 2 }).is_empty()

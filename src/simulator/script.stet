@@ -1,0 +1,108 @@
+// A scenario that someone wrote by hand, with one step on each line.
+import time
+import /src/layout { Layout }
+import /src/messages { ClientId, Keys }
+import /src/versions { Key, Region }
+import ./names { region_named }
+
+// A step's position in the file, not counting the lines that are skipped.
+pub type StepId = Size
+
+pub data Step { time: Duration, action: Action }
+
+pub type Action = write(ClientId, Key, value: Text) | read(ClientId, Keys)
+
+// A client of the script, with its steps in order.
+pub data Actor { name: Text, region: Region, steps: List<StepId> = [] }
+
+pub type Script {
+  pub readonly steps: List<Step> = [],
+  pub readonly clients: List<Actor> = [],
+  by_name: Map<Text, ClientId> = Map(),
+}
+
+pub table Problem | message: LogLine {
+  no_such_form    | "expected TIME NAME@REGION write RECORD=VALUE, or TIME NAME@REGION read RECORD..."
+  bad_time        | "expected a time, such as 100ms or 1.5s"
+  bad_client      | "expected a name of letters and digits, an @ and a region, as in ann@A"
+  bad_record      | "expected a record, which is k and up to nine digits"
+  bad_value       | "expected = and a value of letters and digits after the record"
+  out_of_order    | "its time is before the previous step's"
+  past_duration   | "it has a time that's past --duration"
+  no_such_region  | "there's no such region"
+  changed_region  | "its client has appeared in another region"
+  no_records      | "it reads no record"
+  repeated_record | "it reads a record twice"
+}
+
+// Lines are counted from 1.
+pub data WrongLine { number: Int, problem: Problem }
+
+// The file is taken as bytes, since a comment may hold anything.
+pub fn parse_script(file: [u8], layout: Layout, duration: Duration) -> Script {
+  var script = Script {}
+  for index, line in (file.strip_prefix("\u{feff}") else file).split('\n').list() {
+    text = line.utf8_lossy()
+    if text.is_blank() or text.trim_start().starts_with("#") { continue }
+    script.add_step(text.words().list(), layout, duration) catch problem {
+      fail WrongLine { number: index + 1, problem }
+    }
+  }
+
+  script
+}
+
+fn Script.add_step(edit self, words: [Str], layout: Layout, duration: Duration) {
+  at = parse_time(words[0], duration)
+  if @steps.last() is some(previous) and at < previous.time { fail Problem.out_of_order }
+
+  action: Action = match words[1..] {
+    [who, "write", assignment] => {
+      (record, value) = assignment.cut('=')
+      key = parse_record(record)
+      if value is not some(word) or not is_word(word) { fail Problem.bad_value }
+      :write(@assign_next_step(who, layout), key, word)
+    }
+    [who, "read", ..] => :read(@assign_next_step(who, layout), parse_records(words[3..]))
+    else => fail Problem.no_such_form
+  }
+
+  @steps.push(Step { time: at, action })
+}
+
+// Gives the step that's being read to a client such as "ann@A", who may be new.
+fn Script.assign_next_step(edit self, who: Str, layout: Layout) -> ClientId {
+  (name, some(place)) = who.cut('@') else fail Problem.bad_client
+  if not is_word(name) { fail Problem.bad_client }
+  region = region_named(place, layout) else fail Problem.no_such_region
+
+  id = @by_name.get_or_insert(name, @clients.size)
+  if id == @clients.size { @clients.push(Actor { name, region }) }
+  if @clients[id].region != region { fail Problem.changed_region }
+  @clients[id].steps.push(@steps.size)
+  id
+}
+
+fn parse_time(word: Str, duration: Duration) -> Duration {
+  at = time.parse_duration(word) else fail Problem.bad_time
+  if at < 0s { fail Problem.bad_time }
+  if at > duration { fail Problem.past_duration }
+  at
+}
+
+fn parse_records(words: [Str]) -> Keys {
+  keys = words.map(word => parse_record(word))
+  if keys.is_empty() { fail Problem.no_records }
+  if Set.of(keys).size < keys.size { fail Problem.repeated_record }
+  keys
+}
+
+fn parse_record(word: Str) -> Key {
+  digits = word.strip_prefix("k") else fail Problem.bad_record
+  if digits.size > 9 { fail Problem.bad_record }
+  digits.parse_digits(10) else fail Problem.bad_record
+}
+
+fn is_word(text: Str) -> Bool {
+  not text.is_empty() and text.bytes.all(byte => byte.is_letter() or byte.is_digit())
+}
