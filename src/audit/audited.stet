@@ -2,7 +2,7 @@
 import /src/cluster { Cluster, EnvelopeId, Finished }
 import /src/layout { Layout, Place }
 import /src/messages { ClientId, Envelope, Operation }
-import /src/versions { Time }
+import /src/versions { Region, Time }
 import ./deliveries { Deliveries }
 import ./history { History }
 import ./violation { Violation }
@@ -18,10 +18,10 @@ spec fn a_check_failed() -> Bool {
   History.on_finish failed _ or Deliveries.check_line failed _ or Deliveries.check_reading failed _
 }
 
-pub fn Audited.new(layout: Layout, clients_per_region: Size) -> Audited {
-  count = layout.regions * clients_per_region
-  cluster = Cluster.new(layout, List.filled_by(count, id => id / clients_per_region))
-  history = History.new(count)
+// There's one client for each of `client_regions`, and its id is its position there.
+pub fn Audited.new(layout: Layout, client_regions: [Region]) -> Audited {
+  cluster = Cluster.new(layout, client_regions)
+  history = History.new(client_regions.size)
   Audited { cluster, history, deliveries: Deliveries.new(layout) }
 }
 

@@ -58,7 +58,7 @@ test "no schedule breaks a rule, and the regions then agree" (
   regions: Few,
   shards: Few,
 ) {
-  audited = Audited.new(Layout { regions, shards }, 2)
+  audited = Audited.new(Layout { regions, shards }, List.filled_by(regions * 2, id => id / 2))
   var adversary = Adversary { audited, rng: random.new(seed) }
   for _ in 0..3000 { adversary.step() }
   for _ in 0..8 { adversary.audited.run_calm_round() }
@@ -66,7 +66,7 @@ test "no schedule breaks a rule, and the regions then agree" (
 }
 
 test "a cluster hasn't settled while a write is still on its way" {
-  var audited = Audited.new(Layout { regions: 2, shards: 2 }, 1)
+  var audited = Audited.new(Layout { regions: 2, shards: 2 }, [0, 1])
   audited.start(0, :write(0, "x"))
   expect not audited.has_settled()
 
@@ -84,7 +84,7 @@ const b0 = Place { region: 1, shard: 0 }
 
 // Client 0 is in region A, and client 1 is in B. Each line has reached at least 100.
 fn running_cluster() -> Audited {
-  var audited = Audited.new(Layout { regions: 2, shards: 2 }, 1)
+  var audited = Audited.new(Layout { regions: 2, shards: 2 }, [0, 1])
   for place in audited.cluster.layout.places() { audited.tick(place, 100) }
   audited.run_calm_rounds()
   audited

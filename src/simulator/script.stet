@@ -2,7 +2,7 @@
 import time
 import /src/layout { Layout }
 import /src/messages { ClientId, Keys }
-import /src/versions { Key, Region }
+import /src/versions { Key, Region, Version }
 import ./names { region_named }
 
 // A step's position in the file, not counting the lines that are skipped.
@@ -51,6 +51,18 @@ pub fn parse_script(file: [u8], layout: Layout, duration: Duration) -> Script {
 
   script
 }
+
+// The client's next step, once it has started this many.
+pub fn Script.next_step(self, client: ClientId, started: Size) -> StepId? {
+  try @clients[client].steps.get(started)
+}
+
+// The audit tells writes apart by their values, and a script's may repeat. So each is stored with
+// its step's number, much as a drawn client's is.
+pub fn stored_value(value: Str, step: StepId) -> Text { "{value}#{step}" }
+
+// The value as the script has it.
+pub fn plain_value(version: Version) -> Str { version.value.cut('#').0 }
 
 fn Script.add_step(edit self, words: [Str], layout: Layout, duration: Duration) {
   at = parse_time(words[0], duration)

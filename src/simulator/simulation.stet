@@ -4,12 +4,13 @@ import /src/audit/audited { Audited }
 import /src/audit/violation { Violation }
 import /src/cluster { EnvelopeId, Finished }
 import /src/layout { Layout, Place }
-import /src/messages { ClientId, Envelope, Reading }
+import /src/messages { ClientId, Envelope, Operation, Reading }
 import /src/replication { max_batch_size }
 import /src/store { Record }
 import /src/versions { Region, Snapshot, Version }
 import ./network { Conditions, Network, Span }
 import ./outages { Fault, Outage }
+import ./script { Script, StepId, stored_value }
 import ./status { Status, status_of }
 import ./workload { Workload, think_time }
 
@@ -18,11 +19,13 @@ const settle_check_interval = 50ms
 
 pub type Interval = Span where it >= 1ms, "must be at least 1ms"
 
-// After `duration`, the clients and the faults stop, and the run goes on until the regions agree.
+// After `duration`, the drawn clients and the faults stop, and the run goes on until any script is
+// over and the regions agree.
 pub data Plan {
   seed: Int,
   layout: Layout,
   workload: Workload,
+  script: Script? = none,  // runs in place of the workload
   conditions: Conditions,
   outages: List<Outage>,
   duration: Interval,
@@ -31,11 +34,23 @@ pub data Plan {
 } where outages.all(outage => outage.end <= duration)
 
 // Something worth printing.
-pub type Entry = read(Read) | began(Fault) | ended(Fault) | statuses(List<Status>) | calm | settled
+pub type Entry =
+  | read(Read)
+  | step(FinishedStep)
+  | began(Fault)
+  | ended(Fault)
+  | statuses(List<Status>)
+  | calm
+  | settled
 
 // `withheld` is a write that the read would have shown without its cause, had each shard simply
 // answered with its newest version.
 pub data Read { client: ClientId, region: Region, reading: Reading, withheld: Version? }
+
+// `time` is the one that the script gives.
+pub data FinishedStep { id: StepId, time: Duration, answer: Answer }
+
+pub type Answer = wrote(by: Text, Version) | read(by: Text, Region, Reading)
 
 pub data Totals {
   writes: Int = 0,
@@ -50,6 +65,7 @@ type Event =
   | arrive(EnvelopeId)
   | arrive_again(EnvelopeId)
   | start_operation(ClientId)
+  | start_step(StepId)
   | retry(ClientId, serial: Int)
   | begin(Fault)
   | end(Fault)
@@ -67,17 +83,26 @@ pub type Simulation {
   rng: random.Rng,
   agenda: Heap<Scheduled> = Heap(),
   scheduled_count: Int = 0,
+  steps_left: Size,
+  last_step_finished: Duration = 0s,
   pub readonly audited: Audited,
   pub readonly now: Duration = 0s,
   pub readonly totals: Totals = Totals {},
 }
 
 pub fn Simulation.new(plan: Plan) -> Simulation {
+  client_regions = if plan.script is some(script) {
+    script.clients.map(client => client.region)
+  } else {
+    plan.workload.client_regions(plan.layout.regions)
+  }
+
   var simulation = Simulation {
     plan,
     network: Network.new(plan.layout, plan.conditions, random.stream(plan.seed, 1)),
     rng: random.stream(plan.seed, 2),
-    audited: Audited.new(plan.layout, plan.workload.clients_per_region),
+    steps_left: plan.script?.steps.size else 0,
+    audited: Audited.new(plan.layout, client_regions),
   }
 
   simulation.schedule_first_events()
@@ -119,9 +144,7 @@ fn Simulation.schedule_first_events(edit self) {
     @schedule(@rng.below(@plan.heartbeat.micros()) * 1us, :tick(place))
   }
 
-  for client in 0..@audited.cluster.clients.size {
-    @schedule(think_time(edit @rng), :start_operation(client))
-  }
+  for client in 0..@audited.cluster.clients.size { @schedule_next_operation(client) }
 
   @schedule(@plan.status_interval, :report_status)
   @schedule(@plan.duration, :calm_down)
@@ -132,10 +155,24 @@ fn Simulation.schedule(edit self, wait: Duration, event: Event) {
   @scheduled_count += 1
 }
 
+// The client must be idle.
+fn Simulation.schedule_next_operation(edit self, client: ClientId) {
+  script = @plan.script else {
+    @schedule(think_time(edit @rng), :start_operation(client))
+    return
+  }
+
+  id = script.next_step(client, @audited.cluster.clients[client].serial) else return
+  @schedule(max(script.steps[id].time - @now, 0s), :start_step(id))
+}
+
+fn Simulation.script(self) -> read Script { @plan.script else panic("only a script has steps") }
+
 fn Simulation.handle(edit self, event: Event) -> Entry? {
   match event {
     :tick(place) => @tick(place)
     :start_operation(client) => @start_operation(client)
+    :start_step(id) => @start_step(id)
     :retry(client, serial) => @retry(client, serial)
     :arrive(id) => return @arrive(id, repeat_after: @network.repeat_after())
     :arrive_again(id) => return @arrive(id, repeat_after: none)
@@ -156,7 +193,18 @@ fn Simulation.tick(edit self, place: Place) {
 
 fn Simulation.start_operation(edit self, client: ClientId) {
   if @now >= @plan.duration { return }
-  @audited.start(client, @plan.workload.next_operation(@audited.cluster.clients[client], edit @rng))
+  @start(client, @plan.workload.next_operation(@audited.cluster.clients[client], edit @rng))
+}
+
+fn Simulation.start_step(edit self, id: StepId) {
+  match @script().steps[id].action {
+    :write(client, key, value) => @start(client, :write(key, stored_value(value, id)))
+    :read(client, keys) => @start(client, :read(keys))
+  }
+}
+
+fn Simulation.start(edit self, client: ClientId, operation: Operation) {
+  @audited.start(client, operation)
   @schedule(retry_interval, :retry(client, @audited.cluster.clients[client].serial))
 }
 
@@ -187,7 +235,9 @@ fn Simulation.arrive(edit self, id: EnvelopeId, repeat_after: Duration?) -> Entr
 }
 
 fn Simulation.finish(edit self, finished: Finished) -> Entry? {
-  @schedule(think_time(edit @rng), :start_operation(finished.client))
+  @schedule_next_operation(finished.client)
+  if @plan.script is not none { return @finish_operation_step(finished) }
+
   :read(reading) = finished.outcome else {
     @totals.writes += 1
     return none
@@ -198,6 +248,24 @@ fn Simulation.finish(edit self, finished: Finished) -> Entry? {
   @totals.reads += 1
   if withheld is not none { @totals.protected_reads += 1 }
   :read(Read { client: finished.client, region, reading, withheld })
+}
+
+fn Simulation.finish_operation_step(edit self, finished: Finished) -> Entry {
+  actor = @script().clients[finished.client]
+  id = actor.steps[@audited.cluster.clients[finished.client].serial - 1]
+  answer: Answer = match finished.outcome {
+    :written(version) => :wrote(actor.name, version)
+    :read(reading) => :read(actor.name, actor.region, reading)
+  }
+
+  if answer is :read(_, _, _) { @totals.reads += 1 } else { @totals.writes += 1 }
+  @finish_step(id, answer)
+}
+
+fn Simulation.finish_step(edit self, id: StepId, take answer: Answer) -> Entry {
+  @steps_left -= 1
+  @last_step_finished = @now
+  :step(FinishedStep { id, time: @script().steps[id].time, answer })
 }
 
 // The same records as they would be read with no line at all.
@@ -235,11 +303,12 @@ fn Simulation.calm_down(edit self) -> Entry {
 }
 
 fn Simulation.check_settled(edit self) -> Entry? {
-  if @audited.has_settled() { return :settled }
+  if @steps_left == 0 and @audited.has_settled() { return :settled }
 
   // A backlog drains by at least a batch for each round trip, and the rest needs just a few more.
   slow_round_trip = @plan.conditions.delay * 4 + @plan.heartbeat * 2 + retry_interval
-  if @now > @plan.duration + slow_round_trip * (@totals.writes / max_batch_size + 20) {
+  quiet_since = max(@plan.duration, @last_step_finished)
+  if @now > quiet_since + slow_round_trip * (@totals.writes / max_batch_size + 20) {
     fail Violation.never_settled
   }
 

@@ -1,6 +1,7 @@
 import /src/audit/audited { force_line_at }
 import ./network { Percent }
 import ./outages { parse_crash, parse_cut, random_outages }
+import ./script { parse_script, plain_value }
 
 const quiet = Plan {
   seed: 1,
@@ -330,4 +331,64 @@ test "a run whose regions can't agree fails, a few seconds after the faults shou
   cut_for_good(edit simulation)
   expect simulation.run_until(10s) fails :never_settled
   expect simulation.now > 2s
+}
+
+// The rest run scripts.
+
+fn scripted(file: Str, plan: Plan = quiet) -> Plan {
+  Plan { ..plan, script: parse_script(file, plan.layout, plan.duration) }
+}
+
+data Row { at: Duration, step: FinishedStep }
+
+// The steps in the order that they finish.
+fn rows_of(plan: Plan) -> List<Row> {
+  var simulation = Simulation.new(plan), rows = List<Row>()
+  loop {
+    entry = simulation.next_entry()
+    if entry is :settled { return rows }
+    if entry is :step(step) { rows.push(Row { at: simulation.now, step }) }
+  }
+}
+
+test "a step waits for its time and for its own client, and for nobody else" {
+  file = "200ms ann@A write k1=x\n200ms ann@A write k0=y\n300ms al@A read k0\n900ms ann@A read k0"
+  rows =
+    rows_of(scripted(file, Plan { ..quiet, outages: parse_crash("A1@0s..600ms", quiet.layout) }))
+  expect rows.map(row => row.step.id) == [2, 0, 1, 3]
+  expect 300ms < rows[0].at < 310ms and 600ms < rows[1].at < 630ms
+  expect rows[2].at - rows[1].at <= 4ms and 900ms < rows[3].at < 910ms
+}
+
+test "a read is run by the shard of the first record that it lists" {
+  plan = Plan { ..quiet, conditions: Conditions { ..quiet.conditions, delay: 0s } }
+  first = each(0, 1)
+  var simulation = Simulation.new(scripted("0s ann@B read k{first} k{1 - first}", plan))
+  simulation.start_step(0)
+  expect simulation.audited.cluster.in_flight[0] is :request(to, _) and to.shard == first
+}
+
+test "steps still run when they've waited far past the duration, and each is counted" {
+  var simulation = Simulation.new(scripted("1s ann@A write k0=x\n1s ann@A read k0\n".repeat(1000)))
+
+  while simulation.next_entry() is not :settled {}
+  expect simulation.totals == Totals { writes: 1000, reads: 1000 }
+  expect simulation.now > 7s
+}
+
+test "a run hasn't settled between a client's steps" {
+  var simulation = Simulation.new(scripted("1s ann@A read k0"))
+  expect simulation.audited.has_settled() and simulation.check_settled() is none
+}
+
+test "a script whose step can't finish fails" {
+  var simulation = Simulation.new(scripted("1s ann@B read k1"))
+  simulation.network.begin(:crash(b1))
+  expect simulation.run_until(10s) fails :never_settled
+}
+
+test "the same value may be written again, by any client" {
+  file = "0s ann@A write k0=x\n0s ann@A write k0=x\n0s bob@B write k0=x\n1s cy@C read k0"
+  :read(_, _, reading) = rows_of(scripted(file))[3].step.answer else panic("it's a read")
+  expect reading.records[0].version is some(version) and plain_value(version) == "x"
 }

@@ -1,8 +1,10 @@
 // Turns a run into text.
-import /src/versions { Region, Time }
+import /src/store { Record }
+import /src/versions { Region, Time, Version }
 import ./names { client_name, region_name, shard_name }
 import ./outages { Fault }
-import ./simulation { Entry, Read, Simulation }
+import ./script { plain_value }
+import ./simulation { Answer, Entry, Read, Simulation }
 import ./status { Status }
 
 pub type ReadsShown = all | sample | off
@@ -20,6 +22,7 @@ pub fn Transcript.new(reads_shown: ReadsShown) -> Transcript { Transcript { read
 pub fn Transcript.lines(edit self, now: Duration, entry: Entry) -> List<Text> {
   texts: List<Text> = match entry {
     :read(read) => if @wants(read) { [describe_read(read)] } else { [] }
+    :step(step) => [describe_step(step.answer)]
     :began(fault) => [describe_start(fault)]
     :ended(fault) => [describe_end(fault)]
     :statuses(statuses) => {
@@ -61,16 +64,32 @@ fn Transcript.wants(edit self, read: Read) -> Bool {
 }
 
 fn describe_read(read: Read) -> Text {
-  records = read.reading.records
-    .sorted_by(record => record.key)
-    .map(record => { "k{record.key}={record.version?.value else "-"}" })
+  records = describe_records(read.reading.records, version => version.value)
   var text = "read   {region_name(read.region)} at {seconds(read.reading.snapshot.line)} "
-    + "by {client_name(read.client)}: {records.join(" ")}"
+    + "by {client_name(read.client)}: {records}"
   if read.withheld is some(version) {
     text += "  (withholds k{version.key}={version.value}, whose cause hasn't arrived)"
   }
 
   text
+}
+
+fn describe_step(answer: Answer) -> Text {
+  match answer {
+    :wrote(by, version) => "write  {region_name(version.region)} by {by}: {describe_write(version)}"
+    :read(by, region, reading) =>
+      "read   {region_name(region)} at {seconds(reading.snapshot.line)} by {by}: "
+        + describe_records(reading.records, version => plain_value(version))
+  }
+}
+
+fn describe_write(version: Version) -> Text { "k{version.key}={plain_value(version)}" }
+
+fn describe_records(records: [Record], value_of: fn(Version) -> Text) -> Text {
+  records
+    .sorted_by(record => record.key)
+    .map(record => "k{record.key}={record.version.map(value_of) else "-"}")
+    .join(" ")
 }
 
 fn describe_status(region: Region, status: Status) -> Text {

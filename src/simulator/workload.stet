@@ -3,10 +3,15 @@ import random
 import /src/client { Client }
 import /src/layout { Count }
 import /src/messages { Operation }
-import /src/versions { Key }
+import /src/versions { Key, Region }
 import ./names { client_name }
 
 pub data Workload { clients_per_region: Size, keys: Count, keys_per_read: Count }
+
+// Each client's region, by its id.
+pub fn Workload.client_regions(self, regions: Count) -> List<Region> {
+  List.filled_by(regions * @clients_per_region, id => id / @clients_per_region)
+}
 
 // A write's value names its client and its serial number, so no two are the same.
 pub fn Workload.next_operation(self, client: Client, edit rng: random.Rng) -> Operation {
