@@ -5,6 +5,7 @@ import random
 import /src/layout { Count, Layout }
 import /src/simulator/network { Conditions, Percent, Span }
 import /src/simulator/outages { Outage, parse_crash, parse_cut, random_outages }
+import /src/simulator/script { Script, parse_script }
 import /src/simulator/simulation { Interval, Plan, Simulation }
 import /src/simulator/transcript { ReadsShown, Transcript, seconds, summary }
 import /src/simulator/workload { Workload }
@@ -16,9 +17,9 @@ data Options {
   duration: Interval = 4s,  // how long the clients and faults go on, in simulated time
   regions: Count = 3,  // they're named A, B, C and so on
   shards: Count = 4,  // in each region, named A0, A1 and so on
-  clients: Size = 3,  // in each region
-  keys: Count = 8,  // how many records there are
-  read_size: Count = 3,  // how many records each read asks for
+  clients: Size? = none,  // in each region (3 by default)
+  keys: Count? = none,  // how many records there are (8 by default)
+  read_size: Count? = none,  // how many records each read asks for (3 by default)
   heartbeat: Interval = 10ms,  // how often a shard sends its batches and reports
   delay: Span = 60ms,  // the average trip between regions
   skew: Span = 100ms,  // how far each shard's clock may be off
@@ -26,18 +27,28 @@ data Options {
   repeats: Percent = 2,  // the percentage of messages that arrive twice
   crash: List<Text>,  // take a shard or region down, as in B1@1s..2s
   cut: List<Text>,  // cut the link from a region to a shard or region, as in A:B1@1s..2s
-  outages: u32?,  // random crashes and cuts: 2 by default, or none with --crash or --cut
+  outages: u32?,  // random crashes and cuts: 2 by default, or none with --crash, --cut or --script
   every: Interval = 500ms,  // how often to print each region's line
-  reads: ReadsShown = :sample,  // which reads to print
+  reads: ReadsShown? = none,  // which reads to print (sample by default)
+  script: cli.File? = none,  // run this file's steps in place of the drawn clients
 }
+  where script is none
+      or (clients is none and keys is none and read_size is none and reads is none),
+    "--script can't be used with --clients, --keys, --read-size or --reads"
 
 Options is cli.Cli {
   crash as "--crash OUTAGE", cut as "--cut OUTAGE", reads as "--reads"
 }
 
 fn Options.plan(self) -> Plan {
+  workload = Workload {
+    clients_per_region: @clients else 3,
+    keys: @keys else 8,
+    keys_per_read: @read_size else 3,
+  }
+
   // A Map holds no more entries than this.
-  if i128(@regions) * max(@shards, @clients) > u32.max_value() {
+  if i128(@regions) * max(@shards, workload.clients_per_region) > u32.max_value() {
     fail invalid("there are too many shards or clients to simulate")
   }
 
@@ -45,9 +56,10 @@ fn Options.plan(self) -> Plan {
   Plan {
     seed: @seed,
     layout: shape,
-    workload: Workload { clients_per_region: @clients, keys: @keys, keys_per_read: @read_size },
+    workload,
     conditions: Conditions { delay: @delay, skew: @skew, loss: @loss, repeats: @repeats },
     outages: @all_outages(shape),
+    script: if @script is some(file) { read_script(file.path(), shape, @duration) } else { none },
     duration: @duration,
     heartbeat: @heartbeat,
     status_interval: @every,
@@ -69,8 +81,15 @@ fn Options.all_outages(self, shape: Layout) -> List<Outage> {
   }
 
   var rng = random.new(@seed)
-  count = @outages else if chosen.is_empty() { 2 } else { 0 }
+  count = @outages else if chosen.is_empty() and @script is none { 2 } else { 0 }
   chosen + random_outages(count, shape, @duration, edit rng)
+}
+
+fn read_script(path: Path, shape: Layout, duration: Duration) -> Script {
+  file = io.read(path) catch e { fail invalid("--script: {e}") }
+  parse_script(file, shape, duration) catch wrong {
+    fail invalid("--script: line {wrong.number}: {wrong.problem.message}")
+  }
 }
 
 fn invalid(message: LogLine) -> cli.Error { cli.invalid("stableline", message) }
@@ -103,5 +122,5 @@ fn main() -> u8 {
 
   options = cli.read<Options>("stableline") catch e { return cli.report(e) }
   plan = options.plan() catch e { return cli.report(e) }
-  run_to_end(Simulation.new(plan), options.reads)
+  run_to_end(Simulation.new(plan), options.reads else :sample)
 }

@@ -1,4 +1,4 @@
-import server/scenarios { CommandResult, run_command }
+import server/scenarios { CommandResult, run_command, write_file }
 import /src/layout { Place }
 import /src/simulator/simulation { cut_for_good }
 
@@ -433,4 +433,77 @@ test "with no repeats, the summary counts just the messages that were sent" with
       No line moved backward or passed an undelivered update.
       """,
   )
+}
+
+// The rest run scripts.
+
+fn run_script(arguments: Str, steps: Str) -> CommandResult {
+  write_file("steps.txt", steps)
+  run_command("--script steps.txt {arguments}")
+}
+
+fn expect_refusal(result: CommandResult, complaint: Str) {
+  expect result.exit_code == 2 and result.stdout == "" and result.stderr.contains(complaint)
+}
+
+test "a script's rows come among the others, and the summary counts them" with scenarios {
+  with_tool(() => {
+    result = run_script(
+      "--regions 2 --shards 2 --duration 1s --crash A1@0s..200ms",
+      "100ms ann@A write k1=photo\n600ms bob@B read k1 k0\n",
+    )
+
+    rows = """
+        0.000s  fault  A1 crashes
+        0.200s  repair A1 restarts
+        0.201s  write  A by ann: k1=photo
+        0.500s  line   A at 0.420s, 0.134s behind, held by A0, waiting on B
+        0.500s  line   B at 0.445s, 0.110s behind, held by B0, waiting on A
+        0.625s  read   B at 0.555s by bob: k0=- k1=photo
+        1.000s  calm   the clients start nothing new, and no more messages are lost
+        1.000s  line   A at 0.910s, 0.144s behind, held by A0, waiting on B
+        1.000s  line   B at 0.965s, 0.090s behind, held by B0, waiting on A
+        1.050s  done   every region shows the same records, and has dropped its old versions
+
+      1 write and 1 read. Of 1,169 messages, 151 lost and 23 repeated.
+      No read showed an effect without its cause. With no line, 0 would have.
+      No line moved backward or passed an undelivered update.
+      """
+
+    expect result == CommandResult { exit_code: 0, stdout: "{rows}\n" }
+  })
+}
+
+test "a script has no random outages unless --outages asks" with scenarios {
+  with_tool(() => {
+    expect run_script("--duration 200ms", "").stdout.count("  fault  ") == 0
+    expect run_script("--duration 200ms --outages 1", "").stdout.count("  fault  ") == 1
+  })
+}
+
+test "a script is refused with an option for drawn clients, even at its default" with scenarios {
+  option = each("--clients 3", "--keys 8", "--read-size 3", "--reads sample")
+  with_tool(() => expect_refusal(run_script(option, ""), "--script can't be used with"))
+}
+
+test "a script that can't be read is refused" with scenarios {
+  with_tool(() => {
+    expect_refusal(run_command("--script missing.txt"), "no such file")
+    write_file("folder/steps.txt", "")
+    expect_refusal(run_command("--script folder"), "folder")
+  })
+}
+
+test "a script's first wrong line is named, with what's wrong" with scenarios {
+  with_tool(() => {
+    steps = """
+      # There are only three regions.
+      1s ann@A write k0=x
+
+      2s dee@D read k0
+      1s ann@A read k0 k0
+      """
+
+    expect_refusal(run_script("", steps), "line 4: there's no such region")
+  })
 }
