@@ -7,7 +7,7 @@ import /src/simulator/network { Conditions, Percent, Span }
 import /src/simulator/outages { Outage, parse_crash, parse_cut, random_outages }
 import /src/simulator/script { Script, parse_script }
 import /src/simulator/simulation { Interval, Plan, Simulation }
-import /src/simulator/transcript { ReadsShown, Transcript, seconds, summary }
+import /src/simulator/transcript { Brief, ReadsShown, Transcript, seconds, summary }
 import /src/simulator/workload { Workload }
 
 // Simulates sharded regions that reveal remote writes only below a stable line. Prints their reads,
@@ -31,9 +31,10 @@ data Options {
   every: Interval = 500ms,  // how often to print each region's line
   reads: ReadsShown? = none,  // which reads to print (sample by default)
   script: cli.File? = none,  // run this file's steps in place of the drawn clients
+  brief: Bool = false,  // print only the script's rows, in the file's order
 }
-  where script is none
-      or (clients is none and keys is none and read_size is none and reads is none),
+  where script is not none or not brief, "--brief needs --script",
+    script is none or (clients is none and keys is none and read_size is none and reads is none),
     "--script can't be used with --clients, --keys, --read-size or --reads"
 
 Options is cli.Cli {
@@ -106,9 +107,20 @@ fn print_run(edit run: Simulation, reads_shown: ReadsShown) {
   for line in summary(run) { Console.print(line) }
 }
 
+fn print_briefly(edit run: Simulation) {
+  var brief = Brief.new()
+  loop {
+    entry = run.next_entry()
+    for line in brief.lines(entry) { Console.print(line) }
+    if entry is :settled { break }
+  }
+}
+
 // Returns the exit code.
-fn run_to_end(take run: Simulation, reads_shown: ReadsShown) -> u8 {
-  print_run(edit run, reads_shown) catch violation {
+fn run_to_end(take run: Simulation, reads_shown: ReadsShown, is_brief: Bool = false) -> u8 {
+  {
+    if is_brief { print_briefly(edit run) } else { print_run(edit run, reads_shown) }
+  } catch violation {
     return io.report(1, "stableline: at {seconds(run.now.micros())}, {violation.description}")
   }
 
@@ -122,5 +134,5 @@ fn main() -> u8 {
 
   options = cli.read<Options>("stableline") catch e { return cli.report(e) }
   plan = options.plan() catch e { return cli.report(e) }
-  run_to_end(Simulation.new(plan), options.reads else :sample)
+  run_to_end(Simulation.new(plan), options.reads else :sample, options.brief)
 }

@@ -151,6 +151,7 @@ table Mistake   | arguments: Str                | complaint: Str {
   local_cut     | "--cut A:A1@1s..2s"           | "expected a region, a colon and a shard or region elsewhere"
   too_many      | "--clients 72057594037927936" | "too many shards or clients"
   many_outages  | "--outages 72057594037927936" | "--outages"
+  only_brief    | "--brief"                     | "--brief needs --script"
   late_outage   | "--crash A0@1s..5s"           | "an outage has to end within --duration, which is 4s"
 }
 
@@ -505,5 +506,34 @@ test "a script's first wrong line is named, with what's wrong" with scenarios {
       """
 
     expect_refusal(run_script("", steps), "line 4: there's no such region")
+  })
+}
+
+fn expect_brief(arguments: Str, steps: Str, rows: Str) {
+  with_tool(() => {
+    expect run_script("--brief {arguments}", "{steps}\n")
+      == CommandResult { exit_code: 0, stdout: "{rows}\n" }
+  })
+}
+
+test "--brief prints only the steps' rows, in the file's order and at its times" with scenarios {
+  expect_brief(
+    "--crash A1@0s..1s --duration 1s",
+    """
+      100ms ann@A write k1=late
+      200ms al@A write k0=prompt
+      200ms al@A read k0
+      """,
+    """
+        0.100s  write  A by ann: k1=late
+        0.200s  write  A by al: k0=prompt
+        0.200s  read   A by al: k0=prompt
+      """,
+  )
+}
+
+test "--brief prints nothing for a script with no steps" with scenarios {
+  with_tool(() => {
+    expect run_script("--brief --duration 100ms", "# none") == CommandResult { exit_code: 0 }
   })
 }

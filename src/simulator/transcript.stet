@@ -3,7 +3,7 @@ import /src/store { Record }
 import /src/versions { Region, Time, Version }
 import ./names { client_name, region_name, shard_name }
 import ./outages { Fault }
-import ./script { plain_value }
+import ./script { StepId, plain_value }
 import ./simulation { Answer, Entry, Read, Simulation }
 import ./status { Status }
 
@@ -22,7 +22,7 @@ pub fn Transcript.new(reads_shown: ReadsShown) -> Transcript { Transcript { read
 pub fn Transcript.lines(edit self, now: Duration, entry: Entry) -> List<Text> {
   texts: List<Text> = match entry {
     :read(read) => if @wants(read) { [describe_read(read)] } else { [] }
-    :step(step) => [describe_step(step.answer)]
+    :step(step) => [describe_step(step.answer, shows_line: true)]
     :began(fault) => [describe_start(fault)]
     :ended(fault) => [describe_end(fault)]
     :statuses(statuses) => {
@@ -33,7 +33,26 @@ pub fn Transcript.lines(edit self, now: Duration, entry: Entry) -> List<Text> {
     :settled => ["done   every region shows the same records, and has dropped its old versions"]
   }
 
-  texts.map(text => "{seconds(now.micros()).pad_start(8)}  {text}")
+  texts.map(text => row(now, text))
+}
+
+// Only a script's rows, in the file's order and with the file's times.
+pub type Brief { next: StepId = 0, waiting: Map<StepId, Text> = Map() }
+
+pub fn Brief.new() -> Brief { Brief {} }
+
+// The lines to print for an entry. A step's row waits for those of all the steps before it.
+pub fn Brief.lines(edit self, entry: Entry) -> List<Text> {
+  :step(step) = entry else return []
+  @waiting[step.id] = row(step.time, describe_step(step.answer, shows_line: false))
+
+  var ready = List<Text>()
+  while @waiting.swap_remove(@next) is some(line) {
+    ready.push(line)
+    @next += 1
+  }
+
+  ready
 }
 
 pub fn summary(simulation: Simulation) -> List<Text> {
@@ -53,6 +72,8 @@ pub fn summary(simulation: Simulation) -> List<Text> {
 
 // To the millisecond, rounded down.
 pub fn seconds(time: Time) -> Text { "{time / 1_000_000}.{(time / 1000 % 1000).zero_pad(3)}s" }
+
+fn row(time: Duration, text: Str) -> Text { "{seconds(time.micros()).pad_start(8)}  {text}" }
 
 // Between two statuses, a sample has each region's first plain read, and its first that withheld.
 fn Transcript.wants(edit self, read: Read) -> Bool {
@@ -74,12 +95,14 @@ fn describe_read(read: Read) -> Text {
   text
 }
 
-fn describe_step(answer: Answer) -> Text {
+fn describe_step(answer: Answer, shows_line: Bool) -> Text {
   match answer {
     :wrote(by, version) => "write  {region_name(version.region)} by {by}: {describe_write(version)}"
-    :read(by, region, reading) =>
-      "read   {region_name(region)} at {seconds(reading.snapshot.line)} by {by}: "
-        + describe_records(reading.records, version => plain_value(version))
+    :read(by, region, reading) => {
+      line = if shows_line { " at {seconds(reading.snapshot.line)}" } else { "" }
+      records = describe_records(reading.records, version => plain_value(version))
+      "read   {region_name(region)}{line} by {by}: {records}"
+    }
   }
 }
 

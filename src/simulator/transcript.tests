@@ -3,7 +3,7 @@ import /src/messages { Reading }
 import /src/store { Record }
 import /src/versions { Snapshot, Version }
 import ./network { Percent }
-import ./simulation { Totals, calmed_run, with_one_sent }
+import ./simulation { FinishedStep, Totals, calmed_run, with_one_sent }
 
 const b1 = Place { region: 1, shard: 1 }
 
@@ -104,4 +104,16 @@ test "a sample starts afresh after each status" {
   var counts = List<Int>()
   for entry in entries { counts.push(transcript.lines(0s, entry).size) }
   expect counts == [1, 0, 1, 1, 0, 1]
+}
+
+fn write_step(id: StepId) -> Entry {
+  :step(FinishedStep { id, time: id * 1s, answer: :wrote("ann", written(id, "x#{id}")) })
+}
+
+test "a brief row waits for those before it in the file, and has the file's time" {
+  var brief = Brief.new()
+  expect brief.lines(each(:calm, read_in(0), write_step(3))).is_empty()
+  expect brief.lines(write_step(1)).is_empty()
+  expect brief.lines(write_step(0))
+    == ["  0.000s  write  A by ann: k0=x", "  1.000s  write  A by ann: k1=x"]
 }
