@@ -1,5 +1,5 @@
-// The versions of one record. A chain grows for as long as an outage lasts, so nothing here goes
-// through all of it, or moves it.
+// The versions of one record. A chain grows for as long as an outage lasts, so no read, write or
+// heartbeat goes through all of it, or moves it.
 import ./lane { Lane }
 import ./versions { Region, Snapshot, Version }
 
@@ -18,6 +18,17 @@ pub spec fn Chain.has(self, version: Version) -> Bool {
 }
 
 pub fn Chain.size(self) -> Int { 1 + @lanes.map((_, lane) => lane.size()).sum() }
+
+// Oldest first.
+pub fn Chain.versions(self) -> List<Version> {
+  var versions: List<Version> = [@oldest]
+  for _, lane in @lanes {
+    for version in lane.versions { versions.push(version) }
+  }
+
+  versions.sort_with((a, b) => b.is_newer_than(a))
+  versions
+}
 
 // One more version now has an older one to hide: this one, or else the one that was the oldest.
 // Returns the first snapshot at which it does, for a read in the region `reader`.

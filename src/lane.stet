@@ -3,7 +3,7 @@
 // front.
 import ./versions { Region, Snapshot, Time, Version }
 
-pub type Lane { pub readonly region: Region, versions: Deque<Version> = Deque() }
+pub type Lane { pub readonly region: Region, pub readonly versions: Deque<Version> = Deque() }
   claim every version in @versions { version.region == @region }
   claim every i in 0..@versions.size {
     every j in 0..i { @versions[j].time <= @versions[i].time }

@@ -537,3 +537,87 @@ test "--brief prints nothing for a script with no steps" with scenarios {
     expect run_script("--brief --duration 100ms", "# none") == CommandResult { exit_code: 0 }
   })
 }
+
+test "a client waits for a crashed shard, while its neighbor carries on" with scenarios {
+  expect_brief(
+    "--crash A1@0s..4s",
+    """
+      1s ann@A write k1=first
+      1s ann@A write k0=second
+      2s al@A read k0
+      2s al@A write k2=mine
+      2s al@A read k0 k2
+      3s kept k0
+      4s ann@A read k0 k1
+      """,
+    """
+        1.000s  write  A by ann: k1=first
+        1.000s  write  A by ann: k0=second
+        2.000s  read   A by al: k0=-
+        2.000s  write  A by al: k2=mine
+        2.000s  read   A by al: k0=- k2=mine
+        3.000s  kept   k0: A=- B=- C=-
+        4.000s  read   A by ann: k0=second k1=first
+      """,
+  )
+}
+
+test "regions that wrote apart come to agree, and a value may repeat" with scenarios {
+  expect_brief(
+    "--regions 2 --shards 2 --duration 5s --cut A:B@0s..3s --cut B:A@0s..3s",
+    """
+      500ms ann@A write k0=tea
+      500ms ann@A write k999999999=on
+      500ms ann@A write k999999999=off
+      500ms ann@A write k999999999=on
+      1.5s bob@B write k0=coffee
+      2.5s ann@A read k0 k999999999
+      2.5s bob@B read k0 k999999999
+      2.5s kept k0
+      4s ann@A read k0 k999999999
+      4s bob@B read k0 k999999999
+      4s kept k999999999
+      """,
+    """
+        0.500s  write  A by ann: k0=tea
+        0.500s  write  A by ann: k999999999=on
+        0.500s  write  A by ann: k999999999=off
+        0.500s  write  A by ann: k999999999=on
+        1.500s  write  B by bob: k0=coffee
+        2.500s  read   A by ann: k0=tea k999999999=on
+        2.500s  read   B by bob: k0=coffee k999999999=-
+        2.500s  kept   k0: A=tea B=coffee
+        4.000s  read   A by ann: k0=coffee k999999999=on
+        4.000s  read   B by bob: k0=coffee k999999999=on
+        4.000s  kept   k999999999: A=on B=on
+      """,
+  )
+}
+
+test "kept lists hidden versions too, oldest first, even on a shard that's down" with scenarios {
+  expect_brief(
+    "--shards 2 --duration 2s --cut C:B@0s..2s --crash B0@1500ms..2s",
+    """
+      100ms bob@B write k0=one
+      500ms ann@A write k0=two
+      900ms ann@A write k0=three
+      1.8s kept k0
+      1.8s kept k1
+      """,
+    """
+        0.100s  write  B by bob: k0=one
+        0.500s  write  A by ann: k0=two
+        0.900s  write  A by ann: k0=three
+        1.800s  kept   k0: A=three B=one,two,three C=three
+        1.800s  kept   k1: A=- B=- C=-
+      """,
+  )
+}
+
+test "kept is printed at its time, and isn't counted as a read" with scenarios {
+  with_tool(() => {
+    output = run_script("--duration 1s", "1s ann@A write k0=x\n1s kept k0").stdout
+    expect output.contains("\n  1.000s  kept   k0: A=- B=- C=-\n")
+    expect output.contains("\n1 write and 0 reads. ")
+  })
+}

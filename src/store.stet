@@ -96,6 +96,9 @@ pub fn Store.collect_garbage(edit self, floor: Snapshot) {
 
 pub fn Store.version_count(self) -> Int { @kept.map((_, chain) => chain.size()).sum() }
 
+// All that it keeps of the record, revealed or not, oldest first.
+pub fn Store.versions_of(self, key: Key) -> List<Version> { @kept.get(key)?.versions() else [] }
+
 fn drop_hidden(edit chain: Chain, horizon: Snapshot, region: Region) {
   claim every version: Version {
     if chain.has(version) { (old chain).has(version) }

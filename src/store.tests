@@ -92,6 +92,13 @@ test "a store keeps, drops and shows just what a plain list would, at every step
     }
 
     expect store.version_count() == plain.versions.size
+    for key in 0..3 {
+      expect store.versions_of(key)
+        == plain.versions
+          .filter(version => version.key == key)
+          .sorted_by(version => (version.time, version.region))
+    }
+
     for floor in [Snapshot {}, snapshot_at(6, 3), snapshot_at(12, 6), snapshot_at(12, 12)] {
       snapshot = plain.horizon.union(floor)
       for key in 0..3 {

@@ -10,7 +10,7 @@ pub type StepId = Size
 
 pub data Step { time: Duration, action: Action }
 
-pub type Action = write(ClientId, Key, value: Text) | read(ClientId, Keys)
+pub type Action = write(ClientId, Key, value: Text) | read(ClientId, Keys) | kept(Key)
 
 // A client of the script, with its steps in order.
 pub data Actor { name: Text, region: Region, steps: List<StepId> = [] }
@@ -22,7 +22,7 @@ pub type Script {
 }
 
 pub table Problem | message: LogLine {
-  no_such_form    | "expected TIME NAME@REGION write RECORD=VALUE, or TIME NAME@REGION read RECORD..."
+  no_such_form    | "expected a time, and then a step like ann@A write k0=x, ann@A read k0 k1 or kept k0"
   bad_time        | "expected a time, such as 100ms or 1.5s"
   bad_client      | "expected a name of letters and digits, an @ and a region, as in ann@A"
   bad_record      | "expected a record, which is k and up to nine digits"
@@ -76,6 +76,7 @@ fn Script.add_step(edit self, words: [Str], layout: Layout, duration: Duration) 
       :write(@assign_next_step(who, layout), key, word)
     }
     [who, "read", ..] => :read(@assign_next_step(who, layout), parse_records(words[3..]))
+    ["kept", record] => :kept(parse_record(record))
     else => fail Problem.no_such_form
   }
 

@@ -16,6 +16,12 @@ test "each step has its time, and belongs to its client" {
   ]
 }
 
+test "kept has no client, though a client may have that name" {
+  script = parsed("1s kept k3\n1s kept@B read k3")
+  expect script.steps.map(step => step.action) == [:kept(3), :read(0, [3])]
+  expect script.clients == [Actor { name: "kept", region: 1, steps: [1] }]
+}
+
 test "blank lines, comments and extra spaces change nothing" {
   file = each(
     "\n  \n# 1s bob@B read k0\n  #\n1s ann@A read k0\n\n",
@@ -42,6 +48,9 @@ table Mistake      | line: Str                   | problem: Problem {
   capital_verb     | "2s ann@A READ k0"          | :no_such_form
   two_writes       | "2s ann@A write k0=x k1=y"  | :no_such_form
   spaced_write     | "2s ann@A write k0 = x"     | :no_such_form
+  kept_nothing     | "2s kept"                   | :no_such_form
+  kept_twice       | "2s kept k0 k1"             | :no_such_form
+  kept_by_client   | "2s ann@A kept k0"          | :no_such_form
   no_time          | "ann@A read k0"             | :bad_time
   no_unit          | "2 ann@A read k0"           | :bad_time
   negative_time    | "-2s ann@A read k0"         | :bad_time
@@ -58,6 +67,7 @@ table Mistake      | line: Str                   | problem: Problem {
   signed_record    | "2s ann@A read k+1"         | :bad_record
   capital_record   | "2s ann@A write K0=x"       | :bad_record
   trailing_comment | "2s ann@A read k0 # why"    | :bad_record
+  kept_no_record   | "2s kept 0"                 | :bad_record
   no_value         | "2s ann@A write k0"         | :bad_value
   empty_value      | "2s ann@A write k0="        | :bad_value
   dash_value       | "2s ann@A write k0=-"       | :bad_value

@@ -7,7 +7,7 @@ import /src/layout { Layout, Place }
 import /src/messages { ClientId, Envelope, Operation, Reading }
 import /src/replication { max_batch_size }
 import /src/store { Record }
-import /src/versions { Region, Snapshot, Version }
+import /src/versions { Key, Region, Snapshot, Version }
 import ./network { Conditions, Network, Span }
 import ./outages { Fault, Outage }
 import ./script { Script, StepId, stored_value }
@@ -50,7 +50,10 @@ pub data Read { client: ClientId, region: Region, reading: Reading, withheld: Ve
 // `time` is the one that the script gives.
 pub data FinishedStep { id: StepId, time: Duration, answer: Answer }
 
-pub type Answer = wrote(by: Text, Version) | read(by: Text, Region, Reading)
+pub type Answer =
+  | wrote(by: Text, Version)
+  | read(by: Text, Region, Reading)
+  | kept(Key, by_region: List<List<Version>>)
 
 pub data Totals {
   writes: Int = 0,
@@ -146,6 +149,11 @@ fn Simulation.schedule_first_events(edit self) {
 
   for client in 0..@audited.cluster.clients.size { @schedule_next_operation(client) }
 
+  for id in 0..@steps_left {
+    step = @script().steps[id]
+    if step.action is :kept(_) { @schedule(step.time, :start_step(id)) }
+  }
+
   @schedule(@plan.status_interval, :report_status)
   @schedule(@plan.duration, :calm_down)
 }
@@ -172,8 +180,8 @@ fn Simulation.handle(edit self, event: Event) -> Entry? {
   match event {
     :tick(place) => @tick(place)
     :start_operation(client) => @start_operation(client)
-    :start_step(id) => @start_step(id)
     :retry(client, serial) => @retry(client, serial)
+    :start_step(id) => return @start_step(id)
     :arrive(id) => return @arrive(id, repeat_after: @network.repeat_after())
     :arrive_again(id) => return @arrive(id, repeat_after: none)
     :begin(fault) => return @begin(fault)
@@ -196,11 +204,21 @@ fn Simulation.start_operation(edit self, client: ClientId) {
   @start(client, @plan.workload.next_operation(@audited.cluster.clients[client], edit @rng))
 }
 
-fn Simulation.start_step(edit self, id: StepId) {
+fn Simulation.start_step(edit self, id: StepId) -> Entry? {
   match @script().steps[id].action {
     :write(client, key, value) => @start(client, :write(key, stored_value(value, id)))
     :read(client, keys) => @start(client, :read(keys))
+    :kept(key) => return @finish_step(id, :kept(key, @stored_versions(key)))
   }
+
+  none
+}
+
+// By region. A shard that's down still has its disk.
+fn Simulation.stored_versions(self, key: Key) -> List<List<Version>> {
+  List.filled_by(@plan.layout.regions, region => {
+    @audited.cluster.shards[@plan.layout.home_of(key, region)].store.versions_of(key)
+  })
 }
 
 fn Simulation.start(edit self, client: ClientId, operation: Operation) {

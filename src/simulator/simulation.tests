@@ -364,7 +364,7 @@ test "a read is run by the shard of the first record that it lists" {
   plan = Plan { ..quiet, conditions: Conditions { ..quiet.conditions, delay: 0s } }
   first = each(0, 1)
   var simulation = Simulation.new(scripted("0s ann@B read k{first} k{1 - first}", plan))
-  simulation.start_step(0)
+  _ = simulation.start_step(0)
   expect simulation.audited.cluster.in_flight[0] is :request(to, _) and to.shard == first
 }
 

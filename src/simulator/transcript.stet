@@ -103,7 +103,16 @@ fn describe_step(answer: Answer, shows_line: Bool) -> Text {
       records = describe_records(reading.records, version => plain_value(version))
       "read   {region_name(region)}{line} by {by}: {records}"
     }
+    :kept(key, by_region) => {
+      lists = List.filled_by(by_region.size, region => describe_kept(region, by_region[region]))
+      "kept   k{key}: {lists.join(" ")}"
+    }
   }
+}
+
+fn describe_kept(region: Region, versions: [Version]) -> Text {
+  values = versions.map(version => plain_value(version)).join(",")
+  "{region_name(region)}={if versions.is_empty() { "-" } else { values }}"
 }
 
 fn describe_write(version: Version) -> Text { "k{version.key}={plain_value(version)}" }
