@@ -621,3 +621,76 @@ test "kept is printed at its time, and isn't counted as a read" with scenarios {
     expect output.contains("\n1 write and 0 reads. ")
   })
 }
+
+test "a read names the write that it withholds, and its cause" with scenarios {
+  expect_brief(
+    "--cut A:B0@0s..2s",
+    """
+      # Ann makes her album private, and then adds a photo.
+      100ms ann@A write k0=private
+      100ms ann@A write k1=photo
+      100ms ann@A read k1 k0
+
+      1.5s bob@B read k0 k1
+      1.5s cy@c  read k0 k1
+      1.5s kept k0
+      1.5s kept k1
+      3s bob@B read k0 k1
+      """,
+    """
+        0.100s  write  A by ann: k0=private
+        0.100s  write  A by ann: k1=photo
+        0.100s  read   A by ann: k0=private k1=photo
+        1.500s  read   B by bob: k0=- k1=-  (withholds k1=photo, whose cause k0=private hasn't arrived)
+        1.500s  read   C by cy: k0=private k1=photo
+        1.500s  kept   k0: A=private B=- C=private
+        1.500s  kept   k1: A=photo B=photo C=photo
+        3.000s  read   B by bob: k0=private k1=photo
+      """,
+  )
+}
+
+test "of several withheld writes and causes, a read names the lowest and then the newest"
+    with scenarios {
+  expect_brief(
+    "--duration 6s --cut A:C@0s..4s",
+    """
+      100ms ann@A write k10=title
+      100ms ann@A write k3=draft
+      100ms ann@A write k3=question
+      1s bob@B read k3
+      1s bob@B write k7=answer
+      1s bob@B write k5=thanks
+      2s ann@A write k3=edited
+      3s cy@C read k10 k7 k5 k3
+      3s cy@C read k7 k10
+      3s cy@C read k5 k7
+      5s cy@C read k10 k7 k5 k3
+      """,
+    """
+        0.100s  write  A by ann: k10=title
+        0.100s  write  A by ann: k3=draft
+        0.100s  write  A by ann: k3=question
+        1.000s  read   B by bob: k3=question
+        1.000s  write  B by bob: k7=answer
+        1.000s  write  B by bob: k5=thanks
+        2.000s  write  A by ann: k3=edited
+        3.000s  read   C by cy: k3=- k5=- k7=- k10=-  (withholds k5=thanks, whose cause k3=question hasn't arrived)
+        3.000s  read   C by cy: k7=- k10=-  (withholds k7=answer, whose cause k10=title hasn't arrived)
+        3.000s  read   C by cy: k5=- k7=-
+        5.000s  read   C by cy: k3=edited k5=thanks k7=answer k10=title
+      """,
+  )
+}
+
+test "the summary counts a script's reads that withheld a write" with scenarios {
+  with_tool(() => {
+    steps = "0s ann@A write k0=x\n0s ann@A write k1=x\n900ms bob@B read k0 k1\n900ms bob@B read k1"
+    output = run_script("--duration 1s --cut A:B0@0s..1s", steps).stdout
+    expect output.contains(
+      "s  read   B at 0.000s by bob: k0=- k1=-  (withholds k1=x, whose cause k0=x hasn't arrived)\n"
+    )
+
+    expect output.contains("2 writes and 2 reads.") and output.contains("no line, 1 would have.")
+  })
+}

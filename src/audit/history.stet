@@ -15,6 +15,9 @@ data Write { key: Key, past: Past, version: Version? = none }
 
 data Session { past: Past, writes: List<Write> = [], operation: Operation? = none }
 
+// A write, and one that it depends on.
+pub data Dependency { effect: Version, cause: Version }
+
 pub type History {
   sessions: List<Session>,
   by_value: Map<Text, WriteId> = Map(),
@@ -55,6 +58,30 @@ pub fn History.effect_without_cause(self, records: [Record]) -> Version? {
   }
 
   none
+}
+
+// The same, with the write that isn't reflected. Given a choice, it takes the effect with the
+// lowest key, then the cause with the lowest, and then the newest such cause.
+pub fn History.broken_dependency(self, records: [Record]) -> Dependency? {
+  by_key = records.sorted_by(record => record.key)
+  effect = try @effect_without_cause(by_key)
+  id = @identify(effect)
+  past = @sessions[id.client].writes[id.number].past
+  stale = by_key.first_where(record => not @reflects(record, past)) else panic("none is stale")
+  cause = @newest_write(stale.key, past) else panic("a record is stale, with no write to miss")
+  Dependency { effect, cause }
+}
+
+fn History.newest_write(self, key: Key, past: [Size]) -> Version? {
+  var newest: Version? = none
+  for writer, numbers in try @numbers_by_key.get(key) {
+    count = numbers.partition_point(number => number < past[writer])
+    if count == 0 { continue }
+    last = @version_of(writer, numbers[count - 1])
+    if newest is not some(best) or last.is_newer_than(best) { newest = last }
+  }
+
+  newest
 }
 
 fn History.check_read(edit self, client: ClientId, keys: [Key], records: [Record]) {

@@ -97,3 +97,26 @@ test "a client that has seen an effect must go on to see its cause" {
     records: stale,
   })) fails :went_back
 }
+
+fn record(key: Key, time: Int?) -> Record {
+  Record { key, version: time.map(found => version(key, found)) }
+}
+
+test "a broken dependency has the lowest effect, its lowest cause, and the newest of those" {
+  var history = History.new(3)
+  history.write(0, version(0, 10))
+  history.write(0, version(0, 30))
+  history.write(1, version(0, 20))
+  history.write(1, version(1, 40))
+  history.read(2, version(0, 30), version(1, 40))
+  history.write(2, version(3, 50))
+  history.write(2, version(2, 60))
+  history.write(0, version(0, 70))  // Nothing depends on this one.
+
+  effects = [record(3, 50), record(2, 60)]
+  expect history.broken_dependency(effects + [record(1, none), record(0, each(none, 10, 20))])
+    == Dependency { effect: version(2, 60), cause: version(0, 30) }
+  expect history.broken_dependency(effects + [record(1, none), record(0, each(30, 70))])
+    == Dependency { effect: version(2, 60), cause: version(1, 40) }
+  expect history.broken_dependency(effects + [record(1, 40), record(0, 30)]) is none
+}

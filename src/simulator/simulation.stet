@@ -1,6 +1,7 @@
 // Runs an audited cluster in simulated time. The same plan always gives the same run.
 import random
 import /src/audit/audited { Audited }
+import /src/audit/history { Dependency }
 import /src/audit/violation { Violation }
 import /src/cluster { EnvelopeId, Finished }
 import /src/layout { Layout, Place }
@@ -52,8 +53,11 @@ pub data FinishedStep { id: StepId, time: Duration, answer: Answer }
 
 pub type Answer =
   | wrote(by: Text, Version)
-  | read(by: Text, Region, Reading)
+  | read(ScriptedRead)
   | kept(Key, by_region: List<List<Version>>)
+
+// `withheld` is as in a Read, along with the cause that hasn't arrived.
+pub data ScriptedRead { by: Text, region: Region, reading: Reading, withheld: Dependency? }
 
 pub data Totals {
   writes: Int = 0,
@@ -61,6 +65,11 @@ pub data Totals {
   protected_reads: Int = 0,  // those that withheld a write
   lost: Int = 0,
   repeated: Int = 0,
+}
+
+fn Totals.count_read(edit self, has_withheld: Bool) {
+  @reads += 1
+  if has_withheld { @protected_reads += 1 }
 }
 
 type Event =
@@ -263,8 +272,7 @@ fn Simulation.finish(edit self, finished: Finished) -> Entry? {
 
   region = @audited.cluster.clients[finished.client].region
   withheld = @audited.history.effect_without_cause(@newest_records(region, reading.records))
-  @totals.reads += 1
-  if withheld is not none { @totals.protected_reads += 1 }
+  @totals.count_read(has_withheld: withheld is not none)
   :read(Read { client: finished.client, region, reading, withheld })
 }
 
@@ -273,10 +281,18 @@ fn Simulation.finish_operation_step(edit self, finished: Finished) -> Entry {
   id = actor.steps[@audited.cluster.clients[finished.client].serial - 1]
   answer: Answer = match finished.outcome {
     :written(version) => :wrote(actor.name, version)
-    :read(reading) => :read(actor.name, actor.region, reading)
+    :read(reading) => {
+      withheld = @audited.history.broken_dependency(@newest_records(actor.region, reading.records))
+      :read(ScriptedRead { by: actor.name, region: actor.region, reading, withheld })
+    }
   }
 
-  if answer is :read(_, _, _) { @totals.reads += 1 } else { @totals.writes += 1 }
+  if answer is :read(read) {
+    @totals.count_read(has_withheld: read.withheld is not none)
+  } else {
+    @totals.writes += 1
+  }
+
   @finish_step(id, answer)
 }
 

@@ -389,6 +389,6 @@ test "a script whose step can't finish fails" {
 
 test "the same value may be written again, by any client" {
   file = "0s ann@A write k0=x\n0s ann@A write k0=x\n0s bob@B write k0=x\n1s cy@C read k0"
-  :read(_, _, reading) = rows_of(scripted(file))[3].step.answer else panic("it's a read")
-  expect reading.records[0].version is some(version) and plain_value(version) == "x"
+  :read(read) = rows_of(scripted(file))[3].step.answer else panic("it's a read")
+  expect read.reading.records[0].version is some(version) and plain_value(version) == "x"
 }

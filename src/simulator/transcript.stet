@@ -4,7 +4,7 @@ import /src/versions { Region, Time, Version }
 import ./names { client_name, region_name, shard_name }
 import ./outages { Fault }
 import ./script { StepId, plain_value }
-import ./simulation { Answer, Entry, Read, Simulation }
+import ./simulation { Answer, Entry, Read, ScriptedRead, Simulation }
 import ./status { Status }
 
 pub type ReadsShown = all | sample | off
@@ -98,16 +98,24 @@ fn describe_read(read: Read) -> Text {
 fn describe_step(answer: Answer, shows_line: Bool) -> Text {
   match answer {
     :wrote(by, version) => "write  {region_name(version.region)} by {by}: {describe_write(version)}"
-    :read(by, region, reading) => {
-      line = if shows_line { " at {seconds(reading.snapshot.line)}" } else { "" }
-      records = describe_records(reading.records, version => plain_value(version))
-      "read   {region_name(region)}{line} by {by}: {records}"
-    }
+    :read(read) => describe_scripted_read(read, shows_line)
     :kept(key, by_region) => {
       lists = List.filled_by(by_region.size, region => describe_kept(region, by_region[region]))
       "kept   k{key}: {lists.join(" ")}"
     }
   }
+}
+
+fn describe_scripted_read(read: ScriptedRead, shows_line: Bool) -> Text {
+  line = if shows_line { " at {seconds(read.reading.snapshot.line)}" } else { "" }
+  records = describe_records(read.reading.records, version => plain_value(version))
+  var text = "read   {region_name(read.region)}{line} by {read.by}: {records}"
+  if read.withheld is some(broken) {
+    text += "  (withholds {describe_write(broken.effect)}, "
+      + "whose cause {describe_write(broken.cause)} hasn't arrived)"
+  }
+
+  text
 }
 
 fn describe_kept(region: Region, versions: [Version]) -> Text {
