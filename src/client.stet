@@ -1,6 +1,6 @@
 // The rules that one client follows. It stays in one region, and does one operation at a time.
 import ./layout { Layout }
-import ./messages { ClientId, Envelope, Operation, Outcome, Reply, Request, versions_in }
+import ./messages { ClientId, Envelope, Hold, Operation, Outcome, Reply, Request, versions_in }
 import ./versions { Region, Snapshot, Version }
 
 pub type Client {
@@ -10,6 +10,7 @@ pub type Client {
   pub readonly seen: Snapshot = Snapshot {},
   pub readonly serial: Size = 0,
   pub readonly pending: Operation? = none,
+  pub readonly hold: Hold = :never_held,  // of the pending operation, or else the last
   // all that it has read or written
   pub readonly observed: ProofOnly<List<Version>> = proof_only([]),
 }
@@ -21,11 +22,18 @@ pub fn Client.new(id: ClientId, layout: Layout, region: Region) -> Client {
   Client { id, layout, region }
 }
 
-pub fn Client.start(edit self, operation: Operation) {
+pub fn Client.start(edit self, operation: Operation, hold: Hold = :never_held) {
   require @pending is none
 
   @serial += 1
   @pending = operation
+  @hold = hold
+}
+
+pub fn Client.release(edit self) {
+  require @hold is :holding
+
+  @hold = :released
 }
 
 // The request for the pending operation, if any. It's safe to send any number of times.
@@ -41,7 +49,7 @@ pub fn Client.request(self) -> Envelope? {
     :read(keys) => keys[0]
   }
 
-  request = Request { client: @id, serial: @serial, seen: @seen, operation }
+  request = Request { client: @id, serial: @serial, seen: @seen, operation, hold: @hold }
   :request(@layout.home_of(key, @region), request)
 }
 

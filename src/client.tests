@@ -33,3 +33,16 @@ test "a late or repeated reply is ignored" {
   expect client.on_reply(read_reply(1, local: 40, line: 20)) is none
   expect client.seen == Snapshot { local: 30, line: 20 }
 }
+
+test "a request says whether its read is on hold" {
+  var client = new_client()
+  client.start(:read([0]), :holding)
+  expect client.request() is some(:request(_, Request { serial: 1, hold: :holding, .. }))
+
+  client.release()
+  expect client.request() is some(:request(_, Request { serial: 1, hold: :released, .. }))
+
+  _ = client.on_reply(read_reply(1, local: 30, line: 20))
+  client.start(:read([0]))
+  expect client.request() is some(:request(_, Request { serial: 2, hold: :never_held, .. }))
+}

@@ -11,7 +11,7 @@ import ./invariants/readings {
 }
 import ./invariants/sessions { envelope_fits, shard_fits }
 import ./layout { Layout, Place }
-import ./messages { ClientId, Envelope, Operation, Outcome, answers, versions_in }
+import ./messages { ClientId, Envelope, Hold, Operation, Outcome, answers, versions_in }
 import ./shard { Shard }
 import ./versions { Region, Time, Version }
 
@@ -90,8 +90,14 @@ pub fn Cluster.new(layout: Layout, client_regions: [Region]) -> Cluster {
 }
 
 // The client must be idle.
-pub fn Cluster.start(edit self, client: ClientId, operation: Operation) {
-  @clients[client].start(operation)
+pub fn Cluster.start(edit self, client: ClientId, operation: Operation, hold: Hold = :never_held) {
+  @clients[client].start(operation, hold)
+  @send_request(client)
+}
+
+// The client must be holding a read.
+pub fn Cluster.release(edit self, client: ClientId) {
+  @clients[client].release()
   @send_request(client)
 }
 

@@ -25,9 +25,19 @@ pub data Fetch { client: ClientId, snapshot: Snapshot, key: Key }
 pub type Operation = write(Key, Text) | read(Keys)
 pub type Keys = List<Key> where it.size > 0
 
-// A client numbers its operations, and sends the same request until it's answered. `seen` shows
-// every write that the client has made or read.
-pub data Request { client: ClientId, serial: Int, seen: Snapshot, operation: Operation }
+// A held read takes its snapshot as usual, but fetches nothing until its client releases it. The
+// client says when, since a shard's clock may be far off.
+pub type Hold = never_held | holding | released
+
+// A client numbers its operations, and sends the same request until it's answered, but for the
+// release of a hold. `seen` shows every write that the client has made or read.
+pub data Request {
+  client: ClientId,
+  serial: Int,
+  seen: Snapshot,
+  operation: Operation,
+  hold: Hold = :never_held,
+}
 
 pub data Reply { serial: Int, outcome: Outcome }
 

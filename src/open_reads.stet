@@ -1,31 +1,46 @@
 // The reads that a shard is running for its clients. Each stays open, and holds back garbage
 // collection, until it has a record for every key.
-import ./messages { ClientId, Fetch, Reading, Reply }
+import ./messages { ClientId, Fetch, Hold, Reading, Reply }
 import ./store { Record }
 import ./versions { Key, Snapshot }
 
 pub data OpenRead {
   serial: Int,
   snapshot: Snapshot,
+  hold: Hold,
   missing: List<Key>,
   records: List<Record> = [],
 }
 
 // A client makes one request at a time, so it needs only one entry.
-pub type OpenReads { pub readonly by_client: Map<ClientId, OpenRead> }
+pub type OpenReads {
+  pub readonly by_client: Map<ClientId, OpenRead>,
+  // The reply to each client's last held read. If it's lost, running the read again would give it
+  // another snapshot.
+  pub readonly held_replies: Map<ClientId, Reply> = Map(),
+}
 
 pub fn OpenReads.new() -> OpenReads { OpenReads { by_client: Map() } }
 
-// Returns the fetches to send. A repeat of a request that's still open changes nothing.
+// Returns the fetches to send. A repeat of a request that's still open can only release it.
 pub fn OpenReads.open(
   edit self,
   client: ClientId,
   serial: Int,
   snapshot: Snapshot,
   keys: [Key],
+  hold: Hold = :never_held,
 ) -> List<Fetch> {
-  if @by_client.get(client) is some(current) and current.serial >= serial { return [] }
-  read = OpenRead { serial, snapshot, missing: copy keys }
+  if edit @by_client.get(client) is some(current) and current.serial >= serial {
+    if current.serial > serial or current.hold is not :holding or hold is not :released {
+      return []
+    }
+
+    current.hold = :released
+    return current.fetches(client)
+  }
+
+  read = OpenRead { serial, snapshot, hold, missing: copy keys }
   @by_client[client] = read
   read.fetches(client)
 }
@@ -33,17 +48,21 @@ pub fn OpenReads.open(
 // Adds a record to the client's read. If that was the last one, closes it and returns the reply.
 pub fn OpenReads.fill(edit self, client: ClientId, snapshot: Snapshot, record: Record) -> Reply? {
   edit read = try @by_client.get(client)
+
+  // A late record for the client's previous read may be at the same snapshot.
+  if read.hold is :holding { return none }
   if read.snapshot != snapshot or not read.missing.has(record.key) { return none }
   read.missing.retain(key => key != record.key)
   read.records.push(record)
   if not read.missing.is_empty() { return none }
 
   reply = Reply { serial: read.serial, outcome: :read(Reading { snapshot, records: read.records }) }
+  if read.hold is :released { @held_replies[client] = reply }
   _ = @by_client.swap_remove(client)
   reply
 }
 
-// The fetches that are still unanswered.
+// The fetches that are still unanswered, for the reads that aren't on hold.
 pub fn OpenReads.all_fetches(self) -> List<Fetch> {
   claim every fetch in result { @by_client.get(fetch.client)?.snapshot == fetch.snapshot }
 
@@ -63,5 +82,6 @@ pub fn OpenReads.floor(self, current: Snapshot) -> Snapshot {
 }
 
 fn OpenRead.fetches(self, client: ClientId) -> List<Fetch> {
+  if @hold is :holding { return [] }
   @missing.map(key => Fetch { client, snapshot: @snapshot, key })
 }

@@ -4,7 +4,7 @@
 import ./invariants/knowledge { is_well_addressed, keeps_truth }
 import ./invariants/sessions { keeps_sessions }
 import ./layout { Layout, Place }
-import ./messages { ClientId, Envelope, Fetch, Message, Reply, Request }
+import ./messages { ClientId, Envelope, Fetch, Hold, Message, Reply, Request }
 import ./open_reads { OpenReads }
 import ./replication { Batch, Inbox, Outbox, is_complete }
 import ./reports { Report, Reports, progress_of }
@@ -22,6 +22,7 @@ pub type Shard {
   pub readonly outbox: Outbox,
   pub readonly inbox: Inbox,
   pub readonly last_writes: Map<ClientId, Reply> = Map(),
+  pub readonly last_released_serials: Map<ClientId, Int> = Map(),
 
   // These are lost in a crash.
   pub readonly reports: Reports,
@@ -69,6 +70,7 @@ pub spec fn Shard.is_blank(self) -> Bool {
     and every _, time in @outbox.acknowledged { time == 0 }
     and @last_writes.is_empty()
     and @reads.by_client.is_empty()
+    and @reads.held_replies.is_empty()
     and every time in @inbox.heard { time == 0 }
     and every report in @reports.by_shard { report is none }
 }
@@ -192,7 +194,24 @@ fn Shard.on_write(edit self, request: Request, key: Key, value: Str) -> List<Env
 }
 
 fn Shard.on_read(edit self, request: Request, keys: [Key]) -> List<Envelope> {
-  @send_fetches(@reads.open(request.client, request.serial, @snapshot(), keys))
+  if @reads.held_replies.get(request.client) is some(last) and last.serial >= request.serial {
+    return [:reply(@place, request.client, last)]
+  }
+
+  hold = @note_hold(request)
+  @send_fetches(@reads.open(request.client, request.serial, @snapshot(), keys, hold))
+}
+
+// A release outlasts a crash. Otherwise a late copy of the first request could open the read again
+// when its client had moved on, and it would hold back garbage collection for good.
+fn Shard.note_hold(edit self, request: Request) -> Hold {
+  if request.hold is :never_held { return :never_held }
+  if @last_released_serials.get(request.client) is some(last) and last >= request.serial {
+    return :released
+  }
+
+  if request.hold is :released { @last_released_serials[request.client] = request.serial }
+  request.hold
 }
 
 fn Shard.on_fetch(edit self, from: Place, fetch: Fetch) -> List<Envelope> {

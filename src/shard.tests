@@ -1,3 +1,4 @@
+import ./messages { Reading }
 import ./replication { batch_of }
 import ./reports { Progress }
 
@@ -125,6 +126,76 @@ test "an old version is kept while a read is open, and dropped once it closes" {
   _ = shard.on_message(a0, :fetched(fetch, record))
   _ = shard.tick(110)
   expect shard.store.version_count() == 1 and shard.answer(fetch) is none
+}
+
+fn Shard.ask(edit self, serial: Int, hold: Hold, now: Time) -> List<Envelope> {
+  @on_request(Request { client: 1, serial, seen: Snapshot {}, operation: :read([0]), hold }, now)
+}
+
+// Delivers the one fetch of a read to the shard itself, and then the record. Returns the reply.
+fn Shard.finish_read(edit self, sent: [Envelope]) -> List<Envelope> {
+  [:message(_, _, :fetch(fetch))] = sent else panic("nothing was fetched")
+  @on_message(a0, :fetched(fetch, @answer(fetch) else panic("the version was dropped")))
+}
+
+fn reading_in(sent: [Envelope]) -> Reading {
+  [:reply(_, _, Reply { outcome: :read(reading), .. })] = sent else panic("there's no reply")
+  reading
+}
+
+test "a held read fetches nothing until it's released, and then answers from its snapshot" {
+  var shard = new_shard()
+  first = shard.write(1, now: 10)
+  expect shard.ask(1, :holding, now: 20).is_empty()
+  _ = shard.write(2, now: 30)
+  shard.hear_report(0, floor: Snapshot { local: 100 })
+  expect not shard.tick(100).any(sent => sent is :message(_, _, :fetch(_)))
+  expect shard.ask(1, :holding, now: 110).is_empty()
+
+  fetches = shard.ask(1, :released, now: 120)
+  expect shard.ask(1, each(:holding, :released), now: 130).is_empty()
+  expect reading_in(shard.finish_read(fetches))
+    == Reading { snapshot: Snapshot { local: 20 }, records: [Record { key: 0, version: first }] }
+}
+
+test "a held read whose reply is lost gets the same one again, and holds back nothing" {
+  var shard = new_shard()
+  reply = shard.finish_read(shard.ask(2, :released, now: 10))
+  _ = shard.write(1, now: 20)
+  _ = shard.ask(1, each(Hold.all), now: 30)  // a late copy of an earlier request
+  expect shard.ask(2, each(:holding, :released), now: 40) == reply
+  expect shard.reads.by_client.is_empty()
+  expect reading_in(shard.finish_read(shard.ask(3, :never_held, now: 50))).snapshot.local == 50
+}
+
+test "a late record for an earlier read doesn't finish a held one at the same snapshot" {
+  var shard = new_shard()
+  fetches = shard.ask(1, :never_held, now: 10)
+  _ = shard.finish_read(fetches)
+  _ = shard.ask(2, :holding, now: 10)
+  expect shard.finish_read(fetches).is_empty()
+}
+
+test "a late release of an earlier read doesn't release a held one" {
+  var shard = new_shard()
+  _ = shard.ask(2, :holding, now: 10)
+  expect shard.ask(1, :released, now: 20).is_empty() and shard.reads.all_fetches().is_empty()
+}
+
+test "a held read begins again after a crash, even if it had been answered" {
+  var shard = new_shard()
+  _ = shard.ask(1, :holding, now: 10)
+  if each(true, false) { _ = shard.finish_read(shard.ask(1, :released, now: 20)) }
+  shard.restart()
+  expect reading_in(shard.finish_read(shard.ask(1, :released, now: 30))).snapshot.local == 30
+}
+
+test "a late request to hold a read that was released can't hold it for good after a crash" {
+  var shard = new_shard()
+  _ = shard.finish_read(shard.ask(1, :released, now: 10))
+  shard.restart()
+  _ = shard.finish_read(shard.ask(1, :holding, now: 20))
+  expect shard.reads.by_client.is_empty()
 }
 
 // Breaks the shard, as a bug might, so that other tests can check that the audit notices.

@@ -99,6 +99,7 @@ pub spec fn shard_is_true(shard: Shard, subject: Shard) -> Bool {
     and was_truly_acknowledged(shard, subject)
     and (subject.place.region != region or reads_above(subject, shard.store.horizon))
     and every _, reply in shard.last_writes { reply_is_true(reply, shard.place, subject) }
+    and every _, reply in shard.reads.held_replies { reply_is_true(reply, shard.place, subject) }
     and every version in shard.store.added { is_genuine(version, subject) }
     and every _, read in shard.reads.by_client {
       records_are_true(read.records, read.snapshot, region, subject)

@@ -17,6 +17,8 @@ pub spec fn envelope_fits(envelope: Envelope, client: Client) -> Bool {
 pub spec fn shard_fits(shard: Shard, client: Client) -> Bool {
   region = shard.place.region
   (shard.last_writes.get(client.id) is not some(reply) or reply_fits(reply, region, client))
+    and (shard.reads.held_replies.get(client.id) is not some(held)
+      or reply_fits(held, region, client))
     and (shard.reads.by_client.get(client.id) is not some(read) or read_fits(read, region, client))
 }
 
