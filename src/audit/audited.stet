@@ -1,21 +1,26 @@
 // A cluster whose every step is checked. A step that breaks a rule fails with a Violation.
 import /src/cluster { Cluster, EnvelopeId, Finished }
 import /src/layout { Layout, Place }
-import /src/messages { ClientId, Envelope, Operation }
+import /src/messages { ClientId, Envelope, Hold, Operation, Request }
 import /src/versions { Region, Time }
 import ./deliveries { Deliveries }
 import ./history { History }
+import ./holds { Holds }
 import ./violation { Violation }
 
 pub type Audited {
   pub readonly cluster: Cluster,
   pub readonly history: History,
   pub readonly deliveries: Deliveries,
+  pub readonly holds: Holds = Holds.new(),
 }
 
 // A check is no use if its failure is swallowed, so each step claims to pass it on.
 spec fn a_check_failed() -> Bool {
-  History.on_finish failed _ or Deliveries.check_line failed _ or Deliveries.check_reading failed _
+  History.on_finish failed _
+    or Deliveries.check_line failed _
+    or Deliveries.check_reading failed _
+    or Holds.check_reading failed _
 }
 
 // There's one client for each of `client_regions`, and its id is its position there.
@@ -25,9 +30,15 @@ pub fn Audited.new(layout: Layout, client_regions: [Region]) -> Audited {
   Audited { cluster, history, deliveries: Deliveries.new(layout) }
 }
 
-pub fn Audited.start(edit self, client: ClientId, operation: Operation) {
+pub fn Audited.start(edit self, client: ClientId, operation: Operation, hold: Hold = :never_held) {
   @history.on_start(client, operation)
-  @cluster.start(client, operation)
+  @holds.on_start(client, hold)
+  @cluster.start(client, operation, hold)
+}
+
+pub fn Audited.release(edit self, client: ClientId) {
+  @holds.on_release(client)
+  @cluster.release(client)
 }
 
 pub fn Audited.send_request(edit self, client: ClientId) { @cluster.send_request(client) }
@@ -45,6 +56,7 @@ pub fn Audited.crash(edit self, place: Place) {
   claim if succeeds { not a_check_failed() }
 
   @cluster.crash(place)
+  @holds.on_crash(place)
   @check_line(place)
 }
 
@@ -62,13 +74,20 @@ pub fn Audited.deliver(edit self, id: EnvelopeId, now: Time) -> Finished? {
   }
 
   if envelope is :message(_, to, :batch(batch)) { @deliveries.on_delivered(to, batch.updates) }
-  if envelope is :request(to, _) { @check_line(to) }
+  if envelope is :request(to, request) {
+    @check_line(to)
+    if @is_for_latest_held_read(request) {
+      @holds.on_request(request.client, to, @cluster.shards[to].snapshot())
+    }
+  }
+
   if @is_for_open_read(envelope) and not was_answered { fail Violation.dropped_too_soon }
 
   done = try finished
   @history.on_finish(done.client, done.outcome)
   if envelope is :reply(from, _, _) and done.outcome is :read(reading) {
     @deliveries.check_reading(from, reading)
+    @holds.check_reading(done.client, reading)
   }
 
   done
@@ -97,6 +116,10 @@ pub fn Audited.has_settled(self) -> Bool {
 
 fn Audited.check_line(edit self, place: Place) {
   @deliveries.check_line(place, @cluster.shards[place].line)
+}
+
+fn Audited.is_for_latest_held_read(self, request: Request) -> Bool {
+  request.hold is not :never_held and request.serial == @cluster.clients[request.client].serial
 }
 
 fn Audited.is_for_open_read(self, envelope: Envelope) -> Bool {

@@ -7,7 +7,7 @@ import /src/shard { force_horizon, force_line, force_version }
 import /src/store { Record }
 import /src/versions { Key, Snapshot, Version }
 
-type Adversary { audited: Audited, rng: random.Rng, writes: Int = 0 }
+type Adversary { audited: Audited, rng: random.Rng, holds_reads: Bool, writes: Int = 0 }
 
 fn Adversary.step(edit self) {
   layout = @audited.cluster.layout
@@ -23,13 +23,16 @@ fn Adversary.step(edit self) {
 
 fn Adversary.prompt_client(edit self) {
   client = @rng.below(@audited.cluster.clients.size)
-  if @audited.cluster.clients[client].pending is not none {
+  if @audited.cluster.clients[client].hold is :holding and @rng.chance(0.3) {
+    @audited.release(client)
+  } else if @audited.cluster.clients[client].pending is not none {
     @audited.send_request(client)
   } else if @rng.chance(0.5) {
     @writes += 1
     @audited.start(client, :write(@rng.below(3), "v{@writes}"))
   } else {
-    @audited.start(client, :read([@rng.below(3), @rng.below(3), @rng.below(3)]))
+    hold = if @holds_reads { Hold.all[@rng.below(3)] } else { Hold.never_held }
+    @audited.start(client, :read([@rng.below(3), @rng.below(3), @rng.below(3)]), hold)
   }
 }
 
@@ -57,10 +60,15 @@ test "no schedule breaks a rule, and the regions then agree" (
   seed: u32,
   regions: Few,
   shards: Few,
+  holds_reads: Bool,
 ) {
   audited = Audited.new(Layout { regions, shards }, List.filled_by(regions * 2, id => id / 2))
-  var adversary = Adversary { audited, rng: random.new(seed) }
+  var adversary = Adversary { audited, rng: random.new(seed), holds_reads }
   for _ in 0..3000 { adversary.step() }
+  for client in copy adversary.audited.cluster.clients {
+    if client.hold is :holding { adversary.audited.release(client.id) }
+  }
+
   for _ in 0..8 { adversary.audited.run_calm_round() }
   expect adversary.audited.has_settled()
 }
@@ -107,8 +115,12 @@ fn Audited.write(edit self, key: Key, value: Str) -> Version {
 // Client 1 reads keys 0 and 1, and gets this answer from B0.
 fn Audited.forge_read(edit self, line: Time, first: Version?, second: Version?) {
   @start(1, :read([0, 1]))
+  @forge_answer(Snapshot { local: line, line }, first, second)
+}
+
+fn Audited.forge_answer(edit self, snapshot: Snapshot, first: Version?, second: Version?) {
   records: List<Record> = [Record { key: 0, version: first }, Record { key: 1, version: second }]
-  reading = Reading { snapshot: Snapshot { local: line, line }, records }
+  reading = Reading { snapshot, records }
   reply = Reply { serial: @cluster.clients[1].serial, outcome: :read(reading) }
   _ = @deliver(forge(edit @cluster, :reply(b0, 1, reply)), 0)
 }
@@ -175,6 +187,40 @@ test "a version that's dropped while a read needs it is caught" {
   past_the_read = Snapshot { local: audited.cluster.shards[a0].clock + 1 }
   tamper(edit audited.cluster, a0, (edit shard) => force_horizon(edit shard, past_the_read))
   expect audited.deliver_latest() fails :dropped_too_soon
+}
+
+// Client 1 holds a read of keys 0 and 1, which B0 opens. Returns its snapshot.
+fn Audited.hold_read(edit self) -> Snapshot {
+  @start(1, :read([0, 1]), :holding)
+  _ = @deliver_latest()
+  @cluster.shards[b0].snapshot()
+}
+
+test "a held read that's answered before its release is caught" {
+  var audited = running_cluster()
+  snapshot = audited.hold_read()
+  expect (copy audited).forge_answer(snapshot, none, none) fails :answered_on_hold
+
+  audited.release(1)
+  expect audited.forge_answer(snapshot, none, none) succeeds
+}
+
+test "a held read that takes another snapshot is caught, unless its own shard crashed" {
+  var audited = running_cluster()
+  _ = audited.hold_read()
+  crashed = each(a0, b0, Place { region: 1, shard: 1 })
+  audited.crash(crashed)
+  audited.tick(b0, 1000)
+  audited.release(1)
+  _ = audited.deliver_latest()
+  expect audited.holds.began_again(1) == (crashed == b0)
+
+  later = audited.cluster.shards[b0].snapshot()
+  if crashed == b0 {
+    expect audited.forge_answer(later, none, none) succeeds
+  } else {
+    expect audited.forge_answer(later, none, none) fails :changed_snapshot
+  }
 }
 
 type LooseEnd = waiting_client | old_version | hidden_write | other_write

@@ -10,5 +10,7 @@ pub table Violation    | description: LogLine {
   line_passed_update   | "a stable line passed an undelivered update"
   shown_above_line     | "a read showed a remote write above the stable line"
   dropped_too_soon     | "an open read was refused its version"
+  answered_on_hold     | "a held read was answered before its time"
+  changed_snapshot     | "a held read took another snapshot, though its shard hadn't crashed"
   never_settled        | "the regions didn't come to agree after the faults stopped"
 }
