@@ -10,7 +10,10 @@ pub type StepId = Size
 
 pub data Step { time: Duration, action: Action }
 
-pub type Action = write(ClientId, Key, value: Text) | read(ClientId, Keys) | kept(Key)
+pub type Action =
+  | write(ClientId, Key, value: Text)
+  | read(ClientId, Keys, until: Duration?)
+  | kept(Key)
 
 // A client of the script, with its steps in order.
 pub data Actor { name: Text, region: Region, steps: List<StepId> = [] }
@@ -29,6 +32,7 @@ pub table Problem | message: LogLine {
   bad_value       | "expected = and a value of letters and digits after the record"
   out_of_order    | "its time is before the previous step's"
   past_duration   | "it has a time that's past --duration"
+  early_until     | "until isn't later than its time"
   no_such_region  | "there's no such region"
   changed_region  | "its client has appeared in another region"
   no_records      | "it reads no record"
@@ -75,7 +79,12 @@ fn Script.add_step(edit self, words: [Str], layout: Layout, duration: Duration) 
       if value is not some(word) or not is_word(word) { fail Problem.bad_value }
       :write(@assign_next_step(who, layout), key, word)
     }
-    [who, "read", ..] => :read(@assign_next_step(who, layout), parse_records(words[3..]))
+    [who, "read", .., "until", end] => {
+      until = parse_time(end, duration)
+      if until <= at { fail Problem.early_until }
+      :read(@assign_next_step(who, layout), parse_records(words[3..words.size - 2]), until)
+    }
+    [who, "read", ..] => :read(@assign_next_step(who, layout), parse_records(words[3..]), none)
     ["kept", record] => :kept(parse_record(record))
     else => fail Problem.no_such_form
   }

@@ -6,7 +6,7 @@ test "each step has its time, and belongs to its client" {
   script = parsed("0s ann@A write k0=x\n1.5s bob@c read k999999999 k07\n4s ann@a write k1=x")
   expect script.steps == [
     Step { time: 0s, action: :write(0, 0, "x") },
-    Step { time: 1500ms, action: :read(1, [999_999_999, 7]) },
+    Step { time: 1500ms, action: :read(1, [999_999_999, 7], none) },
     Step { time: 4s, action: :write(0, 1, "x") },
   ]
 
@@ -16,9 +16,14 @@ test "each step has its time, and belongs to its client" {
   ]
 }
 
+test "a read may be held up to the duration, and past the next step's time" {
+  expect parsed("1s ann@A read k1 k0 until 4s\n2s ann@A read k0").steps.map(step => step.action)
+    == [:read(0, [1, 0], 4s), :read(0, [0], none)]
+}
+
 test "kept has no client, though a client may have that name" {
   script = parsed("1s kept k3\n1s kept@B read k3")
-  expect script.steps.map(step => step.action) == [:kept(3), :read(0, [3])]
+  expect script.steps.map(step => step.action) == [:kept(3), :read(0, [3], none)]
   expect script.clients == [Actor { name: "kept", region: 1, steps: [1] }]
 }
 
@@ -29,7 +34,7 @@ test "blank lines, comments and extra spaces change nothing" {
     "\u{feff}1s ann@A read k0\r\n\r\n",
   )
 
-  expect parsed(file).steps == [Step { time: 1s, action: :read(0, [0]) }]
+  expect parsed(file).steps == [Step { time: 1s, action: :read(0, [0], none) }]
 }
 
 test "a script may have no steps" { expect parsed(each("", "\n", "# nothing")).steps.is_empty() }
@@ -42,39 +47,48 @@ test "bytes that aren't UTF-8 are only wrong in a step" {
   }
 }
 
-table Mistake      | line: Str                   | problem: Problem {
-  only_a_time      | "2s"                        | :no_such_form
-  no_verb          | "2s ann@A"                  | :no_such_form
-  capital_verb     | "2s ann@A READ k0"          | :no_such_form
-  two_writes       | "2s ann@A write k0=x k1=y"  | :no_such_form
-  spaced_write     | "2s ann@A write k0 = x"     | :no_such_form
-  kept_nothing     | "2s kept"                   | :no_such_form
-  kept_twice       | "2s kept k0 k1"             | :no_such_form
-  kept_by_client   | "2s ann@A kept k0"          | :no_such_form
-  no_time          | "ann@A read k0"             | :bad_time
-  no_unit          | "2 ann@A read k0"           | :bad_time
-  negative_time    | "-2s ann@A read k0"         | :bad_time
-  too_early        | "999ms bob@B read k0"       | :out_of_order
-  too_late         | "4000001us ann@A read k0"   | :past_duration
-  no_region        | "2s ann read k0"            | :bad_client
-  no_name          | "2s @A read k0"             | :bad_client
-  odd_name         | "2s a_n@A read k0"          | :bad_client
-  unknown_region   | "2s dee@D read k0"          | :no_such_region
-  shard_for_region | "2s ann@A0 read k0"         | :no_such_region
-  moved            | "2s ann@B write k0=x"       | :changed_region
-  no_digits        | "2s ann@A read k"           | :bad_record
-  ten_digits       | "2s ann@A read k0000000001" | :bad_record
-  signed_record    | "2s ann@A read k+1"         | :bad_record
-  capital_record   | "2s ann@A write K0=x"       | :bad_record
-  trailing_comment | "2s ann@A read k0 # why"    | :bad_record
-  kept_no_record   | "2s kept 0"                 | :bad_record
-  no_value         | "2s ann@A write k0"         | :bad_value
-  empty_value      | "2s ann@A write k0="        | :bad_value
-  dash_value       | "2s ann@A write k0=-"       | :bad_value
-  marked_value     | "2s ann@A write k0=x#1"     | :bad_value
-  accented_value   | "2s ann@A write k0=é"       | :bad_value
-  reads_nothing    | "2s ann@A read"             | :no_records
-  reads_twice      | "2s ann@A read k7 k1 k07"   | :repeated_record
+table Mistake      | line: Str                            | problem: Problem {
+  only_a_time      | "2s"                                 | :no_such_form
+  no_verb          | "2s ann@A"                           | :no_such_form
+  capital_verb     | "2s ann@A READ k0"                   | :no_such_form
+  two_writes       | "2s ann@A write k0=x k1=y"           | :no_such_form
+  spaced_write     | "2s ann@A write k0 = x"              | :no_such_form
+  kept_nothing     | "2s kept"                            | :no_such_form
+  kept_twice       | "2s kept k0 k1"                      | :no_such_form
+  kept_by_client   | "2s ann@A kept k0"                   | :no_such_form
+  no_time          | "ann@A read k0"                      | :bad_time
+  no_unit          | "2 ann@A read k0"                    | :bad_time
+  negative_time    | "-2s ann@A read k0"                  | :bad_time
+  too_early        | "999ms bob@B read k0"                | :out_of_order
+  too_late         | "4000001us ann@A read k0"            | :past_duration
+  no_region        | "2s ann read k0"                     | :bad_client
+  no_name          | "2s @A read k0"                      | :bad_client
+  odd_name         | "2s a_n@A read k0"                   | :bad_client
+  unknown_region   | "2s dee@D read k0"                   | :no_such_region
+  shard_for_region | "2s ann@A0 read k0"                  | :no_such_region
+  moved            | "2s ann@B write k0=x"                | :changed_region
+  no_digits        | "2s ann@A read k"                    | :bad_record
+  ten_digits       | "2s ann@A read k0000000001"          | :bad_record
+  signed_record    | "2s ann@A read k+1"                  | :bad_record
+  capital_record   | "2s ann@A write K0=x"                | :bad_record
+  trailing_comment | "2s ann@A read k0 # why"             | :bad_record
+  kept_no_record   | "2s kept 0"                          | :bad_record
+  no_value         | "2s ann@A write k0"                  | :bad_value
+  empty_value      | "2s ann@A write k0="                 | :bad_value
+  dash_value       | "2s ann@A write k0=-"                | :bad_value
+  marked_value     | "2s ann@A write k0=x#1"              | :bad_value
+  accented_value   | "2s ann@A write k0=é"                | :bad_value
+  bare_until       | "2s ann@A read k0 until"             | :bad_record
+  until_first      | "2s ann@A read until 3s k0"          | :bad_record
+  until_twice      | "2s ann@A read k0 until 3s until 4s" | :bad_record
+  until_no_time    | "2s ann@A read k0 until k1"          | :bad_time
+  until_now        | "2s ann@A read k0 until 2000ms"      | :early_until
+  until_earlier    | "2s ann@A read k0 until 1s"          | :early_until
+  until_too_late   | "2s ann@A read k0 until 4001ms"      | :past_duration
+  held_write       | "2s ann@A write k0=x until 3s"       | :no_such_form
+  holds_nothing    | "2s ann@A read until 3s"             | :no_records
+  reads_nothing    | "2s ann@A read"                      | :no_records
+  reads_twice      | "2s ann@A read k7 k1 k07"            | :repeated_record
 }
 
 test "the first wrong line is refused, counting those that are skipped" {

@@ -5,7 +5,7 @@ import /src/audit/history { Dependency }
 import /src/audit/violation { Violation }
 import /src/cluster { EnvelopeId, Finished }
 import /src/layout { Layout, Place }
-import /src/messages { ClientId, Envelope, Operation, Reading }
+import /src/messages { ClientId, Envelope, Hold, Operation, Reading }
 import /src/replication { max_batch_size }
 import /src/store { Record }
 import /src/versions { Key, Region, Snapshot, Version }
@@ -57,7 +57,13 @@ pub type Answer =
   | kept(Key, by_region: List<List<Version>>)
 
 // `withheld` is as in a Read, along with the cause that hasn't arrived.
-pub data ScriptedRead { by: Text, region: Region, reading: Reading, withheld: Dependency? }
+pub data ScriptedRead {
+  by: Text,
+  region: Region,
+  reading: Reading,
+  withheld: Dependency?,
+  began_again: Bool,
+}
 
 pub data Totals {
   writes: Int = 0,
@@ -78,6 +84,7 @@ type Event =
   | arrive_again(EnvelopeId)
   | start_operation(ClientId)
   | start_step(StepId)
+  | release(ClientId)
   | retry(ClientId, serial: Int)
   | begin(Fault)
   | end(Fault)
@@ -189,6 +196,7 @@ fn Simulation.handle(edit self, event: Event) -> Entry? {
   match event {
     :tick(place) => @tick(place)
     :start_operation(client) => @start_operation(client)
+    :release(client) => @audited.release(client)
     :retry(client, serial) => @retry(client, serial)
     :start_step(id) => return @start_step(id)
     :arrive(id) => return @arrive(id, repeat_after: @network.repeat_after())
@@ -216,7 +224,12 @@ fn Simulation.start_operation(edit self, client: ClientId) {
 fn Simulation.start_step(edit self, id: StepId) -> Entry? {
   match @script().steps[id].action {
     :write(client, key, value) => @start(client, :write(key, stored_value(value, id)))
-    :read(client, keys) => @start(client, :read(keys))
+    :read(client, keys, none) => @start(client, :read(keys))
+    :read(client, keys, some(until)) if until <= @now => @start(client, :read(keys), :released)
+    :read(client, keys, some(until)) => {
+      @start(client, :read(keys), :holding)
+      @schedule(until - @now, :release(client))
+    }
     :kept(key) => return @finish_step(id, :kept(key, @stored_versions(key)))
   }
 
@@ -230,8 +243,8 @@ fn Simulation.stored_versions(self, key: Key) -> List<List<Version>> {
   })
 }
 
-fn Simulation.start(edit self, client: ClientId, operation: Operation) {
-  @audited.start(client, operation)
+fn Simulation.start(edit self, client: ClientId, operation: Operation, hold: Hold = :never_held) {
+  @audited.start(client, operation, hold)
   @schedule(retry_interval, :retry(client, @audited.cluster.clients[client].serial))
 }
 
@@ -283,7 +296,8 @@ fn Simulation.finish_operation_step(edit self, finished: Finished) -> Entry {
     :written(version) => :wrote(actor.name, version)
     :read(reading) => {
       withheld = @audited.history.broken_dependency(@newest_records(actor.region, reading.records))
-      :read(ScriptedRead { by: actor.name, region: actor.region, reading, withheld })
+      began_again = @audited.holds.began_again(finished.client)
+      :read(ScriptedRead { by: actor.name, region: actor.region, reading, withheld, began_again })
     }
   }
 

@@ -392,3 +392,14 @@ test "the same value may be written again, by any client" {
   :read(read) = rows_of(scripted(file))[3].step.answer else panic("it's a read")
   expect read.reading.records[0].version is some(version) and plain_value(version) == "x"
 }
+
+test "a read is held until its simulated time, however far off the clocks are" (seed: Int) {
+  plan = Plan { ..quiet, seed, conditions: Conditions { ..quiet.conditions, skew: 1h } }
+  [row] = rows_of(scripted("100ms ann@A read k0 k1 until 600ms", plan)) else panic("there's one")
+  expect 600ms < row.at <= 608ms
+}
+
+test "a held read that starts after its until goes ahead at once" {
+  rows = rows_of(scripted("0s ann@A read k0 until 500ms\n0s ann@A read k0 until 100ms"))
+  expect 500ms < rows[0].at < rows[1].at <= 516ms
+}

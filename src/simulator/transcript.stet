@@ -115,6 +115,7 @@ fn describe_scripted_read(read: ScriptedRead, shows_line: Bool) -> Text {
       + "whose cause {describe_write(broken.cause)} hasn't arrived)"
   }
 
+  if read.began_again { text += "  (began again)" }
   text
 }
 
