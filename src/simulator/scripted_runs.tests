@@ -1,0 +1,171 @@
+// Draws scripts and faults, and checks each row against the script and a plain list of
+// dependencies.
+import random
+import /src/audit/history { Dependency }
+import /src/layout { Layout }
+import /src/store { Record }
+import /src/versions { Key, Region, Version }
+import ./names { region_name }
+import ./network { Conditions, Percent }
+import ./outages { random_outages }
+import ./script { Script, StepId, parse_script }
+import ./simulation { FinishedStep, Plan, ScriptedRead, Simulation }
+import ./workload { Workload }
+
+// Few records and values, and many steps at the same time, so that the clients get in each other's
+// way.
+fn draw_script(regions: Int, edit rng: random.Rng) -> Text {
+  var file = "", ms = 0
+  while ms <= 1000 {
+    client = rng.below(6)
+    who = "c{client}@{region_name(client % regions)}"
+    var keys: List<Text> = ["k0", "k1", "k2", "k3"]
+    rng.shuffle(edit keys)
+    read = "{who} read {keys.first_items(rng.between(1, 4)).join(" ")}"
+    step = match rng.below(10) {
+      0 => "kept {keys[0]}"
+      1 if ms < 1000 => "{read} until {min(ms + rng.between(1, 300), 1000)}ms"
+      2..=5 => read
+      else => "{who} write {keys[0]}=v{rng.below(2)}"
+    }
+
+    file += "{ms}ms {step}\n"
+    if rng.chance(0.4) { ms += rng.below(10) * 5 }
+  }
+
+  file
+}
+
+// Writes are known by their steps.
+data Model {
+  plan: Plan,
+  script: Script,
+  finished: Set<StepId> = Set(),
+  past: Map<StepId, Set<StepId>> = Map(),  // all that the step's client had seen before it
+  versions: Map<StepId, Version> = Map(),
+}
+
+fn step_of(version: Version) -> StepId {
+  version.value.cut('#').1?.parse_digits(10) else panic("the value has no step")
+}
+
+fn Model.past_of(self, id: StepId) -> Set<StepId> { @past.get(id) else Set() }
+
+fn Model.check(edit self, run: Simulation, row: FinishedStep) {
+  step = @script.steps[row.id]
+  expect @finished.add(row.id) and row.time == step.time and run.now >= step.time
+  match (step.action, row.answer) {
+    (:kept(key), :kept(listed, _)) => expect listed == key and run.now == step.time
+    (:write(client, key, _), :wrote(_, version)) => {
+      expect version.key == key and step_of(version) == row.id
+      @move_on(client, row.id, [version])
+    }
+    (:read(client, keys, until), :read(read)) => {
+      expect read.reading.records.map(record => record.key).sorted() == keys.sorted()
+      expect run.now > (until else step.time)
+      if read.began_again {
+        expect until is not none and @runner_crashed(keys[0], read, row, run)
+      }
+
+      @check_withheld(run, read, keys)
+      @move_on(client, row.id, read.reading.records.filter_map(record => record.version))
+    }
+    else => panic("the row is for another kind of step")
+  }
+}
+
+// Checks that the step finished in its client's order, and passes its past on to the next.
+fn Model.move_on(edit self, client: Size, id: StepId, seen: [Version]) {
+  steps = @script.clients[client].steps
+  expect steps.all(other => @finished.has(other) == (other <= id))
+
+  var past = @past_of(id)
+  for version in seen {
+    @versions[step_of(version)] = version
+    past.add(step_of(version))
+    past.add_all(@past_of(step_of(version)))
+  }
+
+  if steps.first_where(other => other > id) is some(next) { @past[next] = past }
+}
+
+fn Model.runner_crashed(
+  self,
+  first: Key,
+  read: ScriptedRead,
+  row: FinishedStep,
+  run: Simulation,
+) -> Bool {
+  @plan.outages.any(outage => {
+    outage.fault == :crash(@plan.layout.home_of(first, read.region))
+      and row.time < outage.start
+      and outage.end <= run.now
+  })
+}
+
+fn Model.check_withheld(self, run: Simulation, read: ScriptedRead, keys: [Key]) {
+  newest = keys.filter_map(key => {
+    run.audited.cluster.shards[@plan.layout.home_of(key, read.region)].store.versions_of(key).last()
+  })
+
+  var choices = List<Dependency>()
+  for effect in newest {
+    for id in @past_of(step_of(effect)) {
+      cause = @versions[id]
+      is_reflected =
+        newest.any(stored => stored.key == cause.key and not cause.is_newer_than(stored))
+      if keys.has(cause.key) and not is_reflected { choices.push(Dependency { effect, cause }) }
+    }
+  }
+
+  expect read.withheld == choices.min_by(choice => {
+    (choice.effect.key, choice.cause.key, -choice.cause.time, -choice.cause.region)
+  })
+
+  // Whatever the rule for choosing, the row must not blame a write that the region has.
+  broken = read.withheld else return
+  home = run.audited.cluster.shards[@plan.layout.home_of(broken.cause.key, read.region)]
+  expect broken.cause.region != read.region
+    and home.inbox.heard[broken.cause.region] < broken.cause.time
+}
+
+type Few = Int where 1 <= it <= 3
+
+test "every step runs once, in order and on time, and names a true cause" (
+  seed: Int,
+  regions: Few,
+  shards: Few,
+  loss: Percent,
+  repeats: Percent,
+  skew_ms: u16,
+) {
+  var rng = random.new(seed)
+  layout = Layout { regions, shards }
+  script = parse_script(draw_script(regions, edit rng), layout, 1s)
+  plan = Plan {
+    seed,
+    layout,
+    workload: Workload { clients_per_region: 1, keys: 1, keys_per_read: 1 },
+    script,
+    conditions: Conditions { delay: 40ms, skew: Int(skew_ms) * 1ms, loss, repeats },
+    outages: random_outages(6, layout, 1s, edit rng),
+    duration: 1s,
+    heartbeat: 10ms,
+    status_interval: 5ms,
+  }
+
+  var run = Simulation.new(plan), model = Model { plan, script }
+  loop {
+    entry = run.next_entry()
+    if entry is :settled { break }
+    if entry is :step(row) { model.check(run, row) }
+    for id, client in run.audited.cluster.clients {
+      started = script.clients[id].steps[..client.serial]
+      expect started.all(step => script.steps[step].time <= run.now)
+    }
+  }
+
+  expect model.finished.size == script.steps.size
+  expect run.totals.writes == script.steps.count(step => step.action is :write(_, _, _))
+  expect run.totals.reads == script.steps.count(step => step.action is :read(_, _, _))
+}
