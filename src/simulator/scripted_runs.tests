@@ -7,7 +7,7 @@ import /src/store { Record }
 import /src/versions { Key, Region, Version }
 import ./names { region_name }
 import ./network { Conditions, Percent }
-import ./outages { random_outages }
+import ./outages { Outage, parse_cut, random_outages }
 import ./script { Script, StepId, parse_script }
 import ./simulation { FinishedStep, Plan, ScriptedRead, Simulation }
 import ./workload { Workload }
@@ -129,9 +129,51 @@ fn Model.check_withheld(self, run: Simulation, read: ScriptedRead, keys: [Key]) 
     and home.inbox.heard[broken.cause.region] < broken.cause.time
 }
 
+// Returns the reads.
+fn check_drawn_script(
+  seed: Int,
+  layout: Layout,
+  conditions: Conditions,
+  outages: List<Outage>,
+) -> List<ScriptedRead> {
+  var rng = random.stream(seed, 3)
+  script = parse_script(draw_script(layout.regions, edit rng), layout, 1s)
+  plan = Plan {
+    seed,
+    layout,
+    workload: Workload { clients_per_region: 1, keys: 1, keys_per_read: 1 },
+    script,
+    conditions,
+    outages,
+    duration: 1s,
+    heartbeat: 10ms,
+    status_interval: 5ms,
+  }
+
+  var run = Simulation.new(plan), model = Model { plan, script }, reads = List<ScriptedRead>()
+  loop {
+    entry = run.next_entry()
+    if entry is :settled { break }
+    if entry is :step(row) {
+      model.check(run, row)
+      if row.answer is :read(read) { reads.push(read) }
+    }
+
+    for id, client in run.audited.cluster.clients {
+      started = script.clients[id].steps[..client.serial]
+      expect started.all(step => script.steps[step].time <= run.now)
+    }
+  }
+
+  expect model.finished.size == script.steps.size
+  expect run.totals.writes == script.steps.count(step => step.action is :write(_, _, _))
+  expect run.totals.reads == reads.size
+  reads
+}
+
 type Few = Int where 1 <= it <= 3
 
-test "every step runs once, in order and on time, and names a true cause" (
+test "every step runs once, in order and on time, whatever the faults" (
   seed: Int,
   regions: Few,
   shards: Few,
@@ -141,31 +183,21 @@ test "every step runs once, in order and on time, and names a true cause" (
 ) {
   var rng = random.new(seed)
   layout = Layout { regions, shards }
-  script = parse_script(draw_script(regions, edit rng), layout, 1s)
-  plan = Plan {
-    seed,
-    layout,
-    workload: Workload { clients_per_region: 1, keys: 1, keys_per_read: 1 },
-    script,
-    conditions: Conditions { delay: 40ms, skew: Int(skew_ms) * 1ms, loss, repeats },
-    outages: random_outages(6, layout, 1s, edit rng),
-    duration: 1s,
-    heartbeat: 10ms,
-    status_interval: 5ms,
+  conditions = Conditions { delay: 40ms, skew: Int(skew_ms) * 1ms, loss, repeats }
+  _ = check_drawn_script(seed, layout, conditions, random_outages(6, layout, 1s, edit rng))
+}
+
+// Drawn outages seldom make a read withhold anything, so these are chosen to.
+test "a row names a write's true cause, through the other regions' writes too" {
+  layout = Layout { regions: 3, shards: 4 }
+  conditions = Conditions { delay: 10ms, skew: 20ms, loss: 10, repeats: 10 }
+  cuts = parse_cut("A:C1@0s..1s", layout)
+    + parse_cut("A:C2@0s..1s", layout)
+    + parse_cut("B:C1@200ms..1s", layout)
+  var withheld = List<Dependency>()
+  for seed in 0..20 {
+    withheld += check_drawn_script(seed, layout, conditions, cuts).filter_map(read => read.withheld)
   }
 
-  var run = Simulation.new(plan), model = Model { plan, script }
-  loop {
-    entry = run.next_entry()
-    if entry is :settled { break }
-    if entry is :step(row) { model.check(run, row) }
-    for id, client in run.audited.cluster.clients {
-      started = script.clients[id].steps[..client.serial]
-      expect started.all(step => script.steps[step].time <= run.now)
-    }
-  }
-
-  expect model.finished.size == script.steps.size
-  expect run.totals.writes == script.steps.count(step => step.action is :write(_, _, _))
-  expect run.totals.reads == script.steps.count(step => step.action is :read(_, _, _))
+  expect withheld.size >= 20 and withheld.any(broken => broken.effect.region != broken.cause.region)
 }
