@@ -63,10 +63,12 @@ pub fn Audited.crash(edit self, place: Place) {
 pub fn Audited.deliver(edit self, id: EnvelopeId, now: Time) -> Finished? {
   claim if succeeds { not a_check_failed() }
 
-  envelope = @cluster.in_flight[id]
   next_id = @cluster.sent_count
   finished = @cluster.deliver(id, now)
   was_answered = @cluster.sent_count > next_id
+
+  // It's still in flight. A call that edits all of `self` from here on would have it copied.
+  envelope = @cluster.in_flight[id]
 
   if @cluster.in_flight.get(next_id) is some(:reply(_, _, reply))
       and reply.outcome is :written(version) {
@@ -75,7 +77,7 @@ pub fn Audited.deliver(edit self, id: EnvelopeId, now: Time) -> Finished? {
 
   if envelope is :message(_, to, :batch(batch)) { @deliveries.on_delivered(to, batch.updates) }
   if envelope is :request(to, request) {
-    @check_line(to)
+    @deliveries.check_line(to, @cluster.shards[to].line)
     if @is_for_latest_held_read(request) {
       @holds.on_request(request.client, to, @cluster.shards[to].snapshot())
     }
