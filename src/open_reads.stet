@@ -19,6 +19,9 @@ pub type OpenReads {
   // another snapshot.
   pub readonly held_replies: Map<ClientId, Reply> = Map(),
 }
+  claim every client, read in @by_client {
+    if @held_replies.get(client) is some(reply) { reply.serial < read.serial }
+  }
 
 pub fn OpenReads.new() -> OpenReads { OpenReads { by_client: Map() } }
 
@@ -31,6 +34,8 @@ pub fn OpenReads.open(
   keys: [Key],
   hold: Hold = :never_held,
 ) -> List<Fetch> {
+  proved require if @held_replies.get(client) is some(reply) { reply.serial < serial }
+
   if edit @by_client.get(client) is some(current) and current.serial >= serial {
     if current.serial > serial or current.hold is not :holding or hold is not :released {
       return []
@@ -65,6 +70,7 @@ pub fn OpenReads.fill(edit self, client: ClientId, snapshot: Snapshot, record: R
 // The fetches that are still unanswered, for the reads that aren't on hold.
 pub fn OpenReads.all_fetches(self) -> List<Fetch> {
   claim every fetch in result { @by_client.get(fetch.client)?.snapshot == fetch.snapshot }
+  claim every fetch in result { @by_client[fetch.client].hold is not :holding }
 
   var fetches = List<Fetch>()
   for client, read in @by_client { fetches += read.fetches(client) }

@@ -1,6 +1,7 @@
 // The rules that one shard follows. It uses no network and no clock of its own: each call is given
 // what happened, and returns the messages to send. Its `keeps_…` claims are its part of the proof
 // about the whole cluster, which the files in invariants/ explain.
+import ./invariants/holds { is_pinned, keeps_holding, keeps_snapshots }
 import ./invariants/knowledge { is_well_addressed, keeps_truth }
 import ./invariants/sessions { keeps_sessions }
 import ./layout { Layout, Place }
@@ -41,6 +42,12 @@ pub type Shard {
       and @store.added.has(write)
   }
   claim every _, read in @reads.by_client { read.snapshot.line <= @line }
+  claim every _, reply in @last_writes { reply.outcome is :written(_) }
+  claim every client, read in @reads.by_client {
+    if read.hold is :holding and @last_released_serials.get(client) is some(last) {
+      last < read.serial
+    }
+  }
   claim every method { @place == old @place and @layout == old @layout }
   claim every method {
     every client, last in old @last_writes { @has_applied(client, last.serial) }
@@ -80,6 +87,14 @@ pub spec fn Shard.has_applied(self, client: ClientId, serial: Int) -> Bool {
   @last_writes.get(client) is some(last) and last.serial >= serial
 }
 
+// Whether it knows of no read by that client with the request's serial number, or a later one.
+spec fn Shard.is_new(self, request: Request) -> Bool {
+  (@reads.by_client.get(request.client) is not some(read) or read.serial < request.serial)
+    and (@reads.held_replies.get(request.client) is not some(reply)
+      or reply.serial < request.serial)
+    and (@last_released_serials.get(request.client) is not some(last) or last < request.serial)
+}
+
 pub fn Shard.restart(edit self) {
   claim @outbox.written == old @outbox.written
   claim keeps_sessions(old self, [], self, [])
@@ -94,6 +109,8 @@ pub fn Shard.tick(edit self, now: Time) -> List<Envelope> {
   claim @outbox.written == old @outbox.written
   claim keeps_sessions(old self, [], self, result)
   claim keeps_truth(old self, [], self, result)
+  claim keeps_snapshots(old @reads, none, @reads, result)
+  claim keeps_holding(old @reads, none, @reads, result)
 
   // The clocks may all be standing at a reading that's ahead of their own. If they stayed on the
   // line, it would stop, and a healthy region would look no different from a silent one.
@@ -113,6 +130,8 @@ pub fn Shard.on_message(edit self, from: Place, message: Message) -> List<Envelo
   claim @outbox.written == old @outbox.written
   claim keeps_sessions(old self, [], self, result)
   claim keeps_truth(old self, [:message(from, @place, message)], self, result)
+  claim keeps_snapshots(old @reads, none, @reads, result)
+  claim keeps_holding(old @reads, none, @reads, result)
 
   match message {
     :batch(batch) => @on_batch(from, batch)
@@ -148,8 +167,20 @@ pub fn Shard.on_request(edit self, request: Request, now: Time) -> List<Envelope
     @outbox.written == old @outbox.written
   }
 
+  // A held read that's new here takes the newest snapshot, and fetches nothing if it's on hold.
+  claim if request.operation is :read(_)
+      and request.hold is not :never_held
+      and (old self).is_new(request) {
+    is_pinned(@reads, request.client, request.serial, @snapshot())
+      and if request.hold is :holding {
+        @reads.by_client[request.client].hold is :holding and result.is_empty()
+      }
+  }
+
   claim keeps_sessions(old self, [:request(@place, request)], self, result)
   claim keeps_truth(old self, [:request(@place, request)], self, result)
+  claim keeps_snapshots(old @reads, request, @reads, result)
+  claim keeps_holding(old @reads, request, @reads, result)
 
   @clock = max(@clock, now)
   @catch_up(request.seen)
@@ -198,20 +229,16 @@ fn Shard.on_read(edit self, request: Request, keys: [Key]) -> List<Envelope> {
     return [:reply(@place, request.client, last)]
   }
 
-  hold = @note_hold(request)
-  @send_fetches(@reads.open(request.client, request.serial, @snapshot(), keys, hold))
-}
-
-// A release outlasts a crash. Otherwise a late copy of the first request could open the read again
-// when its client had moved on, and it would hold back garbage collection for good.
-fn Shard.note_hold(edit self, request: Request) -> Hold {
-  if request.hold is :never_held { return :never_held }
-  if @last_released_serials.get(request.client) is some(last) and last >= request.serial {
-    return :released
+  // A release outlasts a crash. Otherwise a late copy of the first request could open the read
+  // again when its client had moved on, and it would hold back garbage collection for good.
+  was_released = @last_released_serials.get(request.client) is some(last) and last >= request.serial
+  hold: Hold = if request.hold is :holding and was_released { :released } else { request.hold }
+  fetches = @reads.open(request.client, request.serial, @snapshot(), keys, hold)
+  if hold is :released and not was_released {
+    @last_released_serials[request.client] = request.serial
   }
 
-  if request.hold is :released { @last_released_serials[request.client] = request.serial }
-  request.hold
+  @send_fetches(fetches)
 }
 
 fn Shard.on_fetch(edit self, from: Place, fetch: Fetch) -> List<Envelope> {
@@ -224,6 +251,8 @@ fn Shard.on_fetch(edit self, from: Place, fetch: Fetch) -> List<Envelope> {
 }
 
 fn Shard.on_fetched(edit self, fetch: Fetch, record: Record) -> List<Envelope> {
+  claim keeps_snapshots(old @reads, none, @reads, result)
+
   reply = @reads.fill(fetch.client, fetch.snapshot, record) else return []
   [:reply(@place, fetch.client, reply)]
 }
