@@ -51,8 +51,8 @@ None.
 - If a restart sets the fastest clock back, the shards are ahead of all their own clocks, for up to
   twice `--skew`. Meanwhile the lines move by microseconds, too little to print, and writes are
   revealed as usual.
-- The line printed for a region is the furthest that any of its shards has reached. The holder is the
-  shard that has reported least, as the best-informed running shard knows it.
+- The line printed for a region is the furthest that any of its shards has reached. The holder is
+  the shard that has reported least, as the best-informed running shard knows it.
 - `waiting on X` names the region that the holder has heard least from, and the last in the regions'
   order if several tie. Having heard nothing counts as least. It goes by the holder's latest report
   that any running shard has, the holder included, so a late or repeated report never brings back an
@@ -67,19 +67,21 @@ None.
 - A restart gives a shard a new clock error.
 - After `--duration`, drawn clients start nothing new and nothing more is lost. A script's waiting
   steps still run, after the `calm` row. The run goes on until the regions agree, and fails if that
-  takes far longer than the backlog needs, counted from the last step if that's later. An outage must
-  end within `--duration`.
+  takes far longer than the backlog needs, counted from the last step if that's later. An outage
+  must end within `--duration`.
 - `--reads sample` prints, after each status, each region's first read that withholds a write, and
   its first that doesn't.
 - A length of time is at most 365 days, and there are fewer than 2^32 shards and clients, so that no
   number overflows. A run's size has no other limit, and memory runs out well before that many.
 - A script's times, `until` included, are simulated time, whatever the shards' clocks say.
-- In a script, a tab counts as a space, a line may be indented or end in CR LF, and a byte-order mark
-  is skipped. A comment takes a whole line. Case matters in all but a region, and `k07` is `k7`.
-- A held read has *begun* once its request has reached its shard. So one that only waited for a shard
-  that was down didn't begin again. One whose answer was lost, and whose shard then crashed, did.
-- A held read whose step starts after its `until` fetches at once, and still keeps its first snapshot.
-  A read with no `until` gets a newer one if its answer is lost.
+- In a script, a tab counts as a space, a line may be indented or end in CR LF, and a byte-order
+  mark is skipped. A comment takes a whole line. Case matters in all but a region, and `k07` is
+  `k7`.
+- A held read has *begun* once its request has reached its shard. So one that only waited for a
+  shard that was down didn't begin again. One whose answer was lost, and whose shard then crashed,
+  did.
+- A held read whose step starts after its `until` fetches at once, and still keeps its first
+  snapshot. A read with no `until` gets a newer one if its answer is lost.
 - `kept` waits for no client. It doesn't list a write whose step starts at the same time.
-- A withheld write's cause is a write to one of the records that were read. It *hasn't arrived* if the
-  region stores neither it nor a newer write to that record.
+- A withheld write's cause is a write to one of the records that were read. It *hasn't arrived* if
+  the region stores neither it nor a newer write to that record.

@@ -33,9 +33,62 @@ once the shards' clocks and lines have caught up with each other. But while one 
 shards is down, a write has no set time in which to reach them: it can take the whole outage, even
 for a record on a running shard.
 
-It exits with 0, with 1 if the run broke a rule, or with 2 for a wrong option. If it can't write its
-output, it exits with 101, or with 141 for a closed pipe. A run's size has no limit, and one that's
-too large for memory is stopped with exit code 102, unless the operating system kills it first.
+It exits with 0, with 1 if the run broke a rule, or with 2 for a wrong option or script. If it can't
+write its output, it exits with 101, or with 141 for a closed pipe. A run's size has no limit, and
+one that's too large for memory is stopped with exit code 102, unless the operating system kills it
+first.
+
+## Running your own scenario
+
+`--script FILE` runs the file's steps in place of the drawn clients, with no random outages unless
+`--outages` asks. With this in album.txt:
+
+    # Ann makes her album private, and then adds a photo.
+    100ms ann@A write k0=private
+    100ms ann@A write k1=photo
+    1s bob@B read k0 k1
+    1s kept k0
+
+    # Bea's read stays open while the album changes again.
+    3s bea@B read k1 k0 until 5s
+    3.5s ann@A write k0=public
+    4.5s kept k0
+    6s kept k0
+
+`tmp/main --script album.txt --brief --cut A:B0@0s..2s --duration 6s` prints:
+
+      0.100s  write  A by ann: k0=private
+      0.100s  write  A by ann: k1=photo
+      1.000s  read   B by bob: k0=- k1=-  (withholds k1=photo, whose cause k0=private hasn't arrived)
+      1.000s  kept   k0: A=private B=- C=private
+      3.000s  read   B by bea: k0=private k1=photo
+      3.500s  write  A by ann: k0=public
+      4.500s  kept   k0: A=public B=private,public C=public
+      6.000s  kept   k0: A=public B=public C=public
+
+Each line is one step, but blank lines and those beginning with `#` are skipped. Times and regions
+are written as in the options. Names and values are ASCII letters and digits, and values may repeat.
+A record is `k` and up to nine digits.
+
+- A step starts at its time, or when its client's previous step finishes, if that's later. It runs
+  even if that takes it past `--duration`.
+- A read is run by the shard of the first record that it lists.
+- `until` holds a read open. It takes its snapshot as usual, but fetches no record before that time.
+  If the shard that runs it crashes, it begins again once that shard is back, and its row ends with
+  `(began again)`.
+- `kept` lists the record's versions that each region stores, oldest first, revealed or not, even on
+  a shard that's down.
+- What a read withholds is judged when it finishes. Given a choice, its row names the withheld write
+  with the lowest record number, then its missing cause with the lowest, and then the newest.
+
+`--brief` prints only the steps' rows, in the file's order and with the file's times, so that runs
+can be compared. Without it, each row comes among the others when its step finishes, a read gives
+its line, and the summary counts the reads and writes.
+
+A script can't be used with `--clients`, `--keys`, `--read-size` or `--reads`. It's refused at its
+first wrong line, with that line's number. Steps must be in order of time, every time must be within
+`--duration`, and `until` must be later than its step's. A client stays in one region, and a read
+lists at least one record, and none twice.
 
 ## How it works
 
@@ -49,12 +102,14 @@ too large for memory is stopped with exit code 102, unless the operating system 
   that snapshot. It never waits for another region.
 - The reports also cover each shard's open reads. A version is dropped only when a newer one hides
   it from all of those, and from all later reads.
+- A held read stays open until its client releases it. Its shard then keeps the reply, so that a
+  request that's sent again gets the same one.
 - Versions and unsent writes pile up during an outage, so no heartbeat, read or acknowledgment goes
   through them all. An outage that's twice as long takes about twice the time to simulate.
 
 Start with src/shard.stet and src/client.stet, which hold the nodes' rules and do no I/O.
 src/cluster.stet joins them, src/invariants/ has the proof, src/audit/ the run-time checks, and
-src/simulator/ the network and the output. NOTES.md lists the rules and the choices made.
+src/simulator/ the network, scripts and the output. NOTES.md lists the rules and the choices made.
 
 ## What's proved
 
@@ -82,8 +137,14 @@ Two steps behind `waiting on X` are proved too. From how far a shard has heard, 
 region that it has heard least from, and the last of them in a tie. And given two such reports from
 one shard, in either order, the receiver keeps the answer of the one that was made later.
 
-So is the path from the audit to the exit code. If one of the audit's checks fails, the command
-exits with 1, and it prints its summary only after the audit has found the regions settled.
+A shard's handling of a held read is proved one step at a time. A new one takes the shard's newest
+snapshot. From then until the shard crashes or gets a later request from that client, the read keeps
+that snapshot, and any answer that the shard sends for it is from that one. While it's on hold, the
+shard neither fetches for it nor answers it. That the client's answer is from that snapshot is
+checked on each run, and releasing the read at its `until` is only tested.
+
+The path from the audit to the exit code is proved too. If one of the audit's checks fails, the
+command exits with 1, and it prints its summary only after the audit has found the regions settled.
 
 ## What's checked on each run
 
@@ -95,10 +156,12 @@ The audit traces dependencies and deliveries itself, and stops the run if:
   stamped before its cause
 - a line moves backward or passes an undelivered update, as of a shard's next tick, request or crash
 - an open read is refused its version
+- a held read is answered before its release, or from another snapshot when its shard hasn't crashed
 - the regions don't come to agree after the faults stop
 
 It remembers every write, with a count for each client, so memory grows with both: two simulated
-hours at the default size take about 35 s and 220 MB.
+hours at the default size take about 35 s and 220 MB. Each client has such counts too, so a script
+with 5,000 clients needs 200 MB or more, and one with 20,000 needs 3 GB.
 
 ## What's only tested
 
@@ -114,6 +177,10 @@ test/growth.sh counts the built program's instructions, and is skipped if valgri
 
 That the audit makes its checks, and that they catch what they should, is tested by planting faults
 in a cluster and in its replies.
+
+Scripts are only tested. Drawn ones are run under drawn faults, to check that every step runs once,
+in its client's order and never before its time. The write and the cause that a row names are
+compared with a plain list of dependencies, and with how far the cause's shard has really heard.
 
 The simulated network, the options and the output are only tested too. That includes naming the
 shard that holds a region back, choosing the report that says why, that the crashes, skews,
