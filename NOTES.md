@@ -1,7 +1,10 @@
 # Notes
 
 ## Open questions about the spec
-None.
+- What if a client moves away from a region that's down or cut off, having made or read a write that
+  its new region can't show yet? The ticket doesn't say. Serving it at once would break rule 1, 3 or
+  5, so its move waits for the new region's line to reach that write, which can take the whole
+  outage. If you'd rather it gave up its own writes and carried on, rules 1 and 5 have to change.
 
 ## Rules that must always hold
 1. A read never shows an effect without its cause: if it includes a write, it reflects every write
@@ -10,7 +13,7 @@ None.
 3. The stable line never passes an update that some shard of the region hasn't received, and no
    remote write is shown above the line.
 4. An old version is kept while any open read still needs it.
-5. A client always sees its own writes, and never sees a record go back in time.
+5. A client always sees its own writes, and never sees a record go back in time, wherever it moves.
 6. No accepted write is lost or applied twice. Once the faults stop, every region shows the same
    records, even if nobody writes again.
 7. While a line is stuck because one region isn't reaching its running holder, and the others are,
@@ -22,10 +25,11 @@ None.
     it crashes. It fetches no record before its `until`.
 12. A cause that a row names is one that the write really depended on, and that really hadn't
     arrived.
+13. Every read and write of a script is served by the region that its line names.
 
 ## Other rules
 - A write depends on all that its client had read or written before it, and all that those writes
-  depended on. A client stays in one region.
+  depended on, in whichever regions the client has been.
 - A read *reflects* a write if it returns that write, or one that replaced it. Of two writes to a
   record, the later timestamp wins, and then the later region.
 - A shard's versions, unsent writes, clock, line and how far it has heard survive a crash, each
@@ -85,3 +89,12 @@ None.
 - `kept` waits for no client. It doesn't list a write whose step starts at the same time.
 - A withheld write's cause is a write to one of the records that were read. It *hasn't arrived* if
   the region stores neither it nor a newer write to that record.
+- A move finishes once a running shard of the new region has a line that shows every write that the
+  client has made or read. Any one shard will do, and the region that it leaves isn't asked. With
+  the whole new region down, even a client that has seen nothing waits.
+- Only the writes that a client has seen hold up its move, and not how lately it read. One that was
+  made in the new region needs only the line that its writer had seen.
+- A line that's stuck holds up a move whichever region it's waiting on, even if the client's writes
+  have all arrived.
+- After a move, a client's read may give an earlier line than its last one did, since each region
+  has its own.
