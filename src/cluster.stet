@@ -91,6 +91,8 @@ pub fn Cluster.new(layout: Layout, client_regions: [Region]) -> Cluster {
 
 // The client must be idle.
 pub fn Cluster.start(edit self, client: ClientId, operation: Operation, hold: Hold = :never_held) {
+  require if operation is :move(to) { to < @layout.regions }
+
   @clients[client].start(operation, hold)
   @send_request(client)
 }
@@ -103,9 +105,7 @@ pub fn Cluster.release(edit self, client: ClientId) {
 
 // Sends the client's request again, if it's still waiting.
 pub fn Cluster.send_request(edit self, client: ClientId) {
-  if @clients[client].request() is some(envelope) {
-    post(edit @in_flight, edit @sent_count, [envelope])
-  }
+  post(edit @in_flight, edit @sent_count, @clients[client].requests())
 }
 
 pub fn Cluster.tick(edit self, place: Place, now: Time) {

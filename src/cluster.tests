@@ -88,6 +88,52 @@ test "two writes to one record at the same time end the same way in both regions
   for client in 0..2 { expect cluster.read_both(client) == "second -" }
 }
 
+// Whether the client's move finishes now, without a word to any region but its new one.
+fn Cluster.lets_in(edit self, client: ClientId) -> Bool {
+  @send_request(client)
+  region = @clients[client].region
+  expect @in_flight.all((_, envelope) => envelope is :request(to, _) and to.region == region)
+  @flush(0, _ => false).size == 1
+}
+
+test "a move waits until the new region shows what its client wrote or read" {
+  var cluster = Cluster.new(Layout { regions: 3, shards: 2 }, [0, 1])
+  cluster.write(0, album, "locked")
+  cluster.gossip(100, is_from_first_to_last)
+  expect cluster.read_both(1) == "locked -"
+
+  client = each(0, 1)
+  cluster.start(client, :move(2))
+  expect not cluster.lets_in(client)
+
+  cluster.gossip(200, _ => false)
+  expect cluster.lets_in(client) and cluster.read_both(client) == "locked -"
+}
+
+test "a move doesn't wait for the time of a read, or for writes that its client never saw" {
+  var cluster = Cluster.new(Layout { regions: 3, shards: 2 }, [0, 0])
+  cluster.write(0, album, "locked")
+  cluster.gossip(100, _ => false)
+  cluster.gossip(200, is_from_first_to_last)
+  expect cluster.read_both(0) == "locked -"
+
+  cluster.write(1, photo, "party")
+  cluster.start(0, :move(2))
+  expect cluster.lets_in(0) and cluster.read_both(0) == "locked -"
+}
+
+test "a client can go back to its own writes, though the line there has never moved" {
+  var cluster = Cluster.new(Layout { regions: 3, shards: 2 }, [2])
+  cluster.write(0, album, "locked")
+  cluster.gossip(100, is_from_first_to_last)
+  for region in [1, 2] {
+    cluster.start(0, :move(region))
+    expect cluster.lets_in(0) and cluster.read_both(0) == "locked -"
+  }
+
+  expect cluster.shards[Place { region: 2, shard: 0 }].line == 0
+}
+
 type OneOfThree = Int where 0 <= it < 3
 data Link { from: OneOfThree, to: OneOfThree }
 

@@ -126,6 +126,7 @@ pub spec fn follows_all(outcome: Outcome, observed: [Version]) -> Bool {
   match outcome {
     :written(effect) => every cause in observed { may_depend_on(effect, cause) }
     :read(reading) => every version in observed { all_reflect(reading.records, version) }
+    :moved(_) => true
   }
 }
 

@@ -22,7 +22,7 @@ pub type Message =
 
 pub data Fetch { client: ClientId, snapshot: Snapshot, key: Key }
 
-pub type Operation = write(Key, Text) | read(Keys)
+pub type Operation = write(Key, Text) | read(Keys) | move(to: Region)
 pub type Keys = List<Key> where it.size > 0
 
 // A held read takes its snapshot as usual, but fetches nothing until its client releases it. The
@@ -30,7 +30,8 @@ pub type Keys = List<Key> where it.size > 0
 pub type Hold = never_held | holding | released
 
 // A client numbers its operations, and sends the same request until it's answered, but for the
-// release of a hold. `seen` shows every write that the client has made or read.
+// release of a hold. `seen` shows every write that the client has made or read. The region has
+// reached its line already, unless this is a move, which asks whether it has.
 pub data Request {
   client: ClientId,
   serial: Int,
@@ -41,7 +42,8 @@ pub data Request {
 
 pub data Reply { serial: Int, outcome: Outcome }
 
-pub type Outcome = written(Version) | read(Reading)
+// A move is answered with the line of the shard that lets the client in.
+pub type Outcome = written(Version) | read(Reading) | moved(line: Time)
 
 // One record for each key that was asked for, all at the same snapshot, in no set order.
 pub data Reading { snapshot: Snapshot, records: List<Record> }
@@ -50,6 +52,7 @@ pub spec fn versions_in(outcome: Outcome) -> [Version] {
   match outcome {
     :written(version) => [version]
     :read(reading) => reading.records.filter_map(record => record.version)
+    :moved(_) => []
   }
 }
 
@@ -70,6 +73,7 @@ pub spec fn answers(
     :read(keys) => outcome is :read(reading)
       and reading.snapshot.includes(seen)
       and has_each_key(reading.records, [], keys)
+    :move(to) => outcome is :moved(line) and to == region and line >= seen.line
   }
 }
 

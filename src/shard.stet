@@ -183,10 +183,13 @@ pub fn Shard.on_request(edit self, request: Request, now: Time) -> List<Envelope
   claim keeps_holding(old @reads, request, @reads, result)
 
   @clock = max(@clock, now)
-  @catch_up(request.seen)
+
+  // A client on the move brings a line that this region may not have reached.
+  if request.operation is not :move(_) { @catch_up(request.seen) }
   match request.operation {
     :write(key, value) => @on_write(request, key, value)
     :read(keys) => @on_read(request, keys)
+    :move(_) => @on_move(request)
   }
 }
 
@@ -239,6 +242,12 @@ fn Shard.on_read(edit self, request: Request, keys: [Key]) -> List<Envelope> {
   }
 
   @send_fetches(fetches)
+}
+
+// Until the line shows all that the client has seen, there's no answer, and the client asks again.
+fn Shard.on_move(self, request: Request) -> List<Envelope> {
+  if @line < request.seen.line { return [] }
+  [:reply(@place, request.client, Reply { serial: request.serial, outcome: :moved(@line) })]
 }
 
 fn Shard.on_fetch(edit self, from: Place, fetch: Fetch) -> List<Envelope> {

@@ -198,6 +198,20 @@ test "a late request to hold a read that was released can't hold it for good aft
   expect shard.reads.by_client.is_empty()
 }
 
+test "a move is answered once the line reaches what its client has seen, and can't raise the line" {
+  var shard = new_shard()
+  seen = Snapshot { local: 30, line: 30 }
+  request = Request { client: 1, serial: 4, seen, operation: :move(0) }
+  shard.hear_heartbeat(40)
+  shard.hear_report(29)
+  _ = shard.tick(50)
+  expect shard.on_request(request, 50).is_empty() and shard.line == 29
+
+  shard.hear_report(30)
+  _ = shard.tick(60)
+  expect shard.on_request(request, 60) == [:reply(a0, 1, Reply { serial: 4, outcome: :moved(30) })]
+}
+
 // Breaks the shard, as a bug might, so that other tests can check that the audit notices.
 pub fn force_line(edit shard: Shard, line: Time) {
   shard.line = line

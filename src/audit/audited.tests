@@ -7,7 +7,13 @@ import /src/shard { force_horizon, force_line, force_version }
 import /src/store { Record }
 import /src/versions { Key, Snapshot, Version }
 
-type Adversary { audited: Audited, rng: random.Rng, holds_reads: Bool, writes: Int = 0 }
+type Adversary {
+  audited: Audited,
+  rng: random.Rng,
+  holds_reads: Bool,
+  moves: Bool,
+  writes: Int = 0,
+}
 
 fn Adversary.step(edit self) {
   layout = @audited.cluster.layout
@@ -27,6 +33,8 @@ fn Adversary.prompt_client(edit self) {
     @audited.release(client)
   } else if @audited.cluster.clients[client].pending is not none {
     @audited.send_request(client)
+  } else if @moves and @rng.chance(0.25) {
+    @audited.start(client, :move(@rng.below(@audited.cluster.layout.regions)))
   } else if @rng.chance(0.5) {
     @writes += 1
     @audited.start(client, :write(@rng.below(3), "v{@writes}"))
@@ -61,9 +69,10 @@ test "no schedule breaks a rule, and the regions then agree" (
   regions: Few,
   shards: Few,
   holds_reads: Bool,
+  moves: Bool,
 ) {
   audited = Audited.new(Layout { regions, shards }, List.filled_by(regions * 2, id => id / 2))
-  var adversary = Adversary { audited, rng: random.new(seed), holds_reads }
+  var adversary = Adversary { audited, rng: random.new(seed), holds_reads, moves }
   for _ in 0..3000 { adversary.step() }
   for client in copy adversary.audited.cluster.clients {
     if client.hold is :holding { adversary.audited.release(client.id) }

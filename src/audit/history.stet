@@ -45,6 +45,7 @@ pub fn History.on_finish(edit self, client: ClientId, outcome: Outcome) {
   match (@sessions[client].operation.take(), outcome) {
     (some(:write(_, value)), :written(version)) if version.value == value => @learn(client, version)
     (some(:read(keys)), :read(reading)) => @check_read(client, keys, reading.records)
+    (some(:move(_)), :moved(_)) => {}  // The client's past goes with it.
     else => fail Violation.wrong_records
   }
 }

@@ -86,7 +86,8 @@ pub spec fn envelope_is_true(envelope: Envelope, subject: Shard) -> Bool {
   opaque
   match envelope {
     :message(from, to, message) => message_is_true(message, from, to, subject)
-    :request(to, request) => has_heard(subject, to.region, request.seen.line)
+    :request(to, request) =>
+      request.operation is :move(_) or has_heard(subject, to.region, request.seen.line)
     :reply(from, _, reply) => reply_is_true(reply, from, subject)
   }
 }
@@ -112,7 +113,7 @@ pub spec fn shard_is_true(shard: Shard, subject: Shard) -> Bool {
 
 pub spec fn client_is_true(client: Client, subject: Shard) -> Bool {
   opaque
-  has_heard(subject, client.region, client.seen.line)
+  (client.pending is some(:move(_)) or has_heard(subject, client.region, client.seen.line))
     and every version in client.observed { is_genuine(version, subject) }
 }
 
@@ -136,6 +137,7 @@ spec fn reply_is_true(reply: Reply, from: Place, subject: Shard) -> Bool {
       has_heard(subject, from.region, version.needs_line) and is_genuine(version, subject)
     :read(reading) => records_are_true(reading.records, reading.snapshot, from.region, subject)
       and if subject.place == from { reading.snapshot.line <= subject.line }
+    :moved(line) => has_heard(subject, from.region, line)
   }
 }
 

@@ -37,8 +37,9 @@ pub spec fn keeps_sessions(
   }
 }
 
+// A move takes a serial number too, so only what bears an earlier one can be in another region.
 spec fn was_issued(serial: Int, region: Region, client: Client) -> Bool {
-  region == client.region and serial <= client.serial
+  serial < client.serial or (serial == client.serial and region == client.region)
 }
 
 spec fn request_fits(request: Request, region: Region, client: Client) -> Bool {

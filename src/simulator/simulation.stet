@@ -299,6 +299,7 @@ fn Simulation.finish_operation_step(edit self, finished: Finished) -> Entry {
       began_again = @audited.holds.began_again(finished.client)
       :read(ScriptedRead { by: actor.name, region: actor.region, reading, withheld, began_again })
     }
+    :moved(_) => panic("no step is a move")
   }
 
   if answer is :read(read) {
