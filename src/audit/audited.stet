@@ -7,12 +7,14 @@ import ./deliveries { Deliveries }
 import ./history { History }
 import ./holds { Holds }
 import ./violation { Violation }
+import ./whereabouts { Whereabouts }
 
 pub type Audited {
   pub readonly cluster: Cluster,
   pub readonly history: History,
   pub readonly deliveries: Deliveries,
   pub readonly holds: Holds = Holds.new(),
+  whereabouts: Whereabouts,
 }
 
 // A check is no use if its failure is swallowed, so each step claims to pass it on.
@@ -21,18 +23,21 @@ spec fn a_check_failed() -> Bool {
     or Deliveries.check_line failed _
     or Deliveries.check_reading failed _
     or Holds.check_reading failed _
+    or Whereabouts.check_reply failed _
 }
 
 // There's one client for each of `client_regions`, and its id is its position there.
 pub fn Audited.new(layout: Layout, client_regions: [Region]) -> Audited {
   cluster = Cluster.new(layout, client_regions)
   history = History.new(client_regions.size)
-  Audited { cluster, history, deliveries: Deliveries.new(layout) }
+  whereabouts = Whereabouts.new(client_regions)
+  Audited { cluster, history, deliveries: Deliveries.new(layout), whereabouts }
 }
 
 pub fn Audited.start(edit self, client: ClientId, operation: Operation, hold: Hold = :never_held) {
   @history.on_start(client, operation)
   @holds.on_start(client, hold)
+  @whereabouts.on_start(client, operation)
   @cluster.start(client, operation, hold)
 }
 
@@ -86,8 +91,10 @@ pub fn Audited.deliver(edit self, id: EnvelopeId, now: Time) -> Finished? {
   if @is_for_open_read(envelope) and not was_answered { fail Violation.dropped_too_soon }
 
   done = try finished
+  :reply(from, _, _) = envelope else panic("only a reply finishes an operation")
+  @whereabouts.check_reply(done.client, from)
   @history.on_finish(done.client, done.outcome)
-  if envelope is :reply(from, _, _) and done.outcome is :read(reading) {
+  if done.outcome is :read(reading) {
     @deliveries.check_reading(from, reading)
     @holds.check_reading(done.client, reading)
   }

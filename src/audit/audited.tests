@@ -232,6 +232,26 @@ test "a held read that takes another snapshot is caught, unless its own shard cr
   }
 }
 
+test "an answer from the region that a client has left is caught" {
+  var audited = running_cluster()
+  expect (copy audited).forge_read(0, none, none) succeeds
+
+  audited.start(1, :move(0))
+  audited.run_calm_round()
+  expect audited.forge_read(0, none, none) fails :wrong_region
+}
+
+test "a client that's let in before its own write has arrived is caught" {
+  var audited = running_cluster()
+  update = audited.write(0, "x")
+  audited.start(0, :move(1))
+  reply = Reply { serial: 2, outcome: :moved(update.time) }
+  expect audited.deliver(forge(edit audited.cluster, :reply(b0, 0, reply)), 0) is not none
+
+  audited.start(0, :read([0]))
+  expect audited.deliver_latest() fails :line_passed_update
+}
+
 type LooseEnd = waiting_client | old_version | hidden_write | other_write
 
 test "any one loose end keeps a cluster from having settled" {

@@ -3,6 +3,7 @@ pub table Violation    | description: LogLine {
   missed_cause         | "a read showed an effect without its cause"
   went_back            | "a read missed a write that its client had made or seen"
   wrong_records        | "a reply didn't match its request"
+  wrong_region         | "a client was served by a region that it wasn't in"
   invented_write       | "a read showed a write that nobody made"
   applied_twice        | "a write was applied twice"
   stamped_before_cause | "a write was stamped before one that it depended on"
