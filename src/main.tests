@@ -787,3 +787,151 @@ test "a read may be held until --duration, and no longer" with scenarios {
     )
   })
 }
+
+test "a client travels, and comes home" with scenarios {
+  expect_brief(
+    "--duration 8s",
+    """
+      # Ann travels, and comes home.
+      100ms ann@A write k0=packed
+      2s ann@A move B
+      2s ann@B read k0 k1
+      2s ann@B write k1=landed
+      4s ann@B move C
+      4s ann@C write k0=unpacked
+      6s ann@C move A
+      6s ann@A read k0 k1
+      8s kept k0
+      """,
+    """
+        0.100s  write  A by ann: k0=packed
+        2.000s  move   A to B by ann
+        2.000s  read   B by ann: k0=packed k1=-
+        2.000s  write  B by ann: k1=landed
+        4.000s  move   B to C by ann
+        4.000s  write  C by ann: k0=unpacked
+        6.000s  move   C to A by ann
+        6.000s  read   A by ann: k0=unpacked k1=landed
+        8.000s  kept   k0: A=unpacked B=unpacked C=unpacked
+      """,
+  )
+}
+
+test "a client leaves a region that's down" with scenarios {
+  expect_brief(
+    "--duration 8s --crash A@2s..6s",
+    """
+      100ms ann@A write k0=cart
+      100ms al@A write k2=cart
+      3s ann@A move B
+      3s ann@B read k0 k2
+      3s ann@B write k1=paid
+      3s al@A write k3=paid
+      5s kept k1
+      5s kept k3
+      8s al@A read k1 k3
+      """,
+    """
+        0.100s  write  A by ann: k0=cart
+        0.100s  write  A by al: k2=cart
+        3.000s  move   A to B by ann
+        3.000s  read   B by ann: k0=cart k2=cart
+        3.000s  write  B by ann: k1=paid
+        3.000s  write  A by al: k3=paid
+        5.000s  kept   k1: A=- B=paid C=paid
+        5.000s  kept   k3: A=- B=- C=-
+        8.000s  read   A by al: k1=paid k3=paid
+      """,
+  )
+}
+
+test "a client leaves a region that's cut off" with scenarios {
+  expect_brief(
+    "--regions 2 --shards 2 --duration 8s --cut A:B@2s..6s --cut B:A@2s..6s",
+    """
+      100ms ann@A write k0=old
+      2.5s al@A write k0=new
+      3s ann@A move B
+      3s ann@B read k0 k1
+      3s ann@B write k1=here
+      5s al@A read k0 k1
+      5s bob@B read k0 k1
+      8s ann@B read k0 k1
+      """,
+    """
+        0.100s  write  A by ann: k0=old
+        2.500s  write  A by al: k0=new
+        3.000s  move   A to B by ann
+        3.000s  read   B by ann: k0=old k1=-
+        3.000s  write  B by ann: k1=here
+        5.000s  read   A by al: k0=new k1=-
+        5.000s  read   B by bob: k0=old k1=here
+        8.000s  read   B by ann: k0=new k1=here
+      """,
+  )
+}
+
+test "a move may come first, and waits for a held read" with scenarios {
+  expect_brief(
+    "--duration 8s --loss 30 --repeats 30",
+    """
+      0s ann@A write k0=old
+      0s dee@A move c
+      0s dee@C move B
+      2s bob@B read k0 until 7s
+      2s bob@B move C
+      2s bob@C read k0
+      2s dee@B read k0
+      4s ann@A write k0=new
+      6s kept k0
+      """,
+    """
+        0.000s  write  A by ann: k0=old
+        0.000s  move   A to C by dee
+        0.000s  move   C to B by dee
+        2.000s  read   B by bob: k0=old
+        2.000s  move   B to C by bob
+        2.000s  read   C by bob: k0=new
+        2.000s  read   B by dee: k0=old
+        4.000s  write  A by ann: k0=new
+        6.000s  kept   k0: A=new B=old,new C=new
+      """,
+  )
+}
+
+test "a write depends on what its client wrote before it moved" with scenarios {
+  expect_brief(
+    "--duration 7s --cut A:C0@0s..5s",
+    """
+      100ms ann@A write k0=private
+      2s ann@A move B
+      2s ann@B write k1=photo
+      4s cy@C read k0 k1
+      7s cy@C read k0 k1
+      """,
+    """
+        0.100s  write  A by ann: k0=private
+        2.000s  move   A to B by ann
+        2.000s  write  B by ann: k1=photo
+        4.000s  read   C by cy: k0=- k1=-  (withholds k1=photo, whose cause k0=private hasn't arrived)
+        7.000s  read   C by cy: k0=private k1=photo
+      """,
+  )
+}
+
+test "a wrong move is refused, and so is a step in a region that was left" with scenarios {
+  with_tool(() => {
+    expect_refusal(
+      run_script("", "1s ann@A move B\n2s ann@B read k0\n3s ann@A read k0\n"),
+      "line 3: the earlier lines left its client in another region",
+    )
+
+    expect_refusal(
+      run_script("", "1s ann@A move B\n2s ann@B move b\n"),
+      "line 2: it moves its client to the region that it's already in",
+    )
+
+    steps = "# There are only two regions.\n1s ann@A move B\n\n2s ann@B move C\n"
+    expect_refusal(run_script("--regions 2", steps), "line 4: there's no such region")
+  })
+}

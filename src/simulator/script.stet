@@ -13,10 +13,11 @@ pub data Step { time: Duration, action: Action }
 pub type Action =
   | write(ClientId, Key, value: Text)
   | read(ClientId, Keys, until: Duration?)
+  | move(ClientId, from: Region, to: Region)
   | kept(Key)
 
 // A client of the script, with its steps in order.
-pub data Actor { name: Text, region: Region, steps: List<StepId> = [] }
+pub data Actor { name: Text, first_region: Region, last_region: Region, steps: List<StepId> = [] }
 
 pub type Script {
   pub readonly steps: List<Step> = [],
@@ -25,7 +26,7 @@ pub type Script {
 }
 
 pub table Problem | message: LogLine {
-  no_such_form    | "expected a time, and then a step like ann@A write k0=x, ann@A read k0 k1 or kept k0"
+  no_such_form    | "expected a time, and then a step like ann@A write k0=x, ann@A read k0 k1, ann@A move B or kept k0"
   bad_time        | "expected a time, such as 100ms or 1.5s"
   bad_client      | "expected a name of letters and digits, an @ and a region, as in ann@A"
   bad_record      | "expected a record, which is k and up to nine digits"
@@ -34,7 +35,8 @@ pub table Problem | message: LogLine {
   past_duration   | "it has a time that's past --duration"
   early_until     | "until isn't later than its time"
   no_such_region  | "there's no such region"
-  changed_region  | "its client has appeared in another region"
+  changed_region  | "the earlier lines left its client in another region"
+  already_there   | "it moves its client to the region that it's already in"
   no_records      | "it reads no record"
   repeated_record | "it reads a record twice"
 }
@@ -85,6 +87,7 @@ fn Script.add_step(edit self, words: [Str], layout: Layout, duration: Duration) 
       :read(@assign_next_step(who, layout), parse_records(words[3..words.size - 2]), until)
     }
     [who, "read", ..] => :read(@assign_next_step(who, layout), parse_records(words[3..]), none)
+    [who, "move", place] => @move(@assign_next_step(who, layout), parse_region(place, layout))
     ["kept", record] => :kept(parse_record(record))
     else => fail Problem.no_such_form
   }
@@ -96,13 +99,26 @@ fn Script.add_step(edit self, words: [Str], layout: Layout, duration: Duration) 
 fn Script.assign_next_step(edit self, who: Str, layout: Layout) -> ClientId {
   (name, some(place)) = who.cut('@') else fail Problem.bad_client
   if not is_word(name) { fail Problem.bad_client }
-  region = region_named(place, layout) else fail Problem.no_such_region
+  region = parse_region(place, layout)
 
   id = @by_name.get_or_insert(name, @clients.size)
-  if id == @clients.size { @clients.push(Actor { name, region }) }
-  if @clients[id].region != region { fail Problem.changed_region }
+  if id == @clients.size {
+    @clients.push(Actor { name, first_region: region, last_region: region })
+  }
+
+  if @clients[id].last_region != region { fail Problem.changed_region }
   @clients[id].steps.push(@steps.size)
   id
+}
+
+fn Script.move(edit self, client: ClientId, to: Region) -> Action {
+  from = replace(edit @clients[client].last_region, to)
+  if from == to { fail Problem.already_there }
+  :move(client, from, to)
+}
+
+fn parse_region(word: Str, layout: Layout) -> Region {
+  region_named(word, layout) else fail Problem.no_such_region
 }
 
 fn parse_time(word: Str, duration: Duration) -> Duration {

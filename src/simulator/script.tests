@@ -11,8 +11,8 @@ test "each step has its time, and belongs to its client" {
   ]
 
   expect script.clients == [
-    Actor { name: "ann", region: 0, steps: [0, 2] },
-    Actor { name: "bob", region: 2, steps: [1] },
+    Actor { name: "ann", first_region: 0, last_region: 0, steps: [0, 2] },
+    Actor { name: "bob", first_region: 2, last_region: 2, steps: [1] },
   ]
 }
 
@@ -21,10 +21,18 @@ test "a read may be held up to the duration, and past the next step's time" {
     == [:read(0, [1, 0], 4s), :read(0, [0], none)]
 }
 
+test "a client may move first of all, and again, and back" {
+  script = parsed("0s ann@B move c\n1s ann@C move B\n1s ann@b move A\n2s ann@A read k0")
+  expect script.steps.map(step => step.action)
+    == [:move(0, 1, 2), :move(0, 2, 1), :move(0, 1, 0), :read(0, [0], none)]
+  expect script.clients
+    == [Actor { name: "ann", first_region: 1, last_region: 0, steps: [0, 1, 2, 3] }]
+}
+
 test "kept has no client, though a client may have that name" {
   script = parsed("1s kept k3\n1s kept@B read k3")
   expect script.steps.map(step => step.action) == [:kept(3), :read(0, [3], none)]
-  expect script.clients == [Actor { name: "kept", region: 1, steps: [1] }]
+  expect script.clients == [Actor { name: "kept", first_region: 1, last_region: 1, steps: [1] }]
 }
 
 test "blank lines, comments and extra spaces change nothing" {
@@ -67,6 +75,14 @@ table Mistake      | line: Str                            | problem: Problem {
   unknown_region   | "2s dee@D read k0"                   | :no_such_region
   shard_for_region | "2s ann@A0 read k0"                  | :no_such_region
   moved            | "2s ann@B write k0=x"                | :changed_region
+  moves_from_afar  | "2s ann@B move C"                    | :changed_region
+  moves_in_place   | "2s ann@A move a"                    | :already_there
+  starts_in_place  | "2s bob@B move B"                    | :already_there
+  moves_off_map    | "2s ann@A move D"                    | :no_such_region
+  moves_to_shard   | "2s ann@A move B0"                   | :no_such_region
+  moves_nowhere    | "2s ann@A move"                      | :no_such_form
+  moves_twice      | "2s ann@A move B C"                  | :no_such_form
+  held_move        | "2s ann@A move B until 3s"           | :no_such_form
   no_digits        | "2s ann@A read k"                    | :bad_record
   ten_digits       | "2s ann@A read k0000000001"          | :bad_record
   signed_record    | "2s ann@A read k+1"                  | :bad_record

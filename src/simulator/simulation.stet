@@ -54,6 +54,7 @@ pub data FinishedStep { id: StepId, time: Duration, answer: Answer }
 pub type Answer =
   | wrote(by: Text, Version)
   | read(ScriptedRead)
+  | moved(by: Text, from: Region, to: Region)
   | kept(Key, by_region: List<List<Version>>)
 
 // `withheld` is as in a Read, along with the cause that hasn't arrived.
@@ -111,7 +112,7 @@ pub type Simulation {
 
 pub fn Simulation.new(plan: Plan) -> Simulation {
   client_regions = if plan.script is some(script) {
-    script.clients.map(client => client.region)
+    script.clients.map(client => client.first_region)
   } else {
     plan.workload.client_regions(plan.layout.regions)
   }
@@ -230,6 +231,7 @@ fn Simulation.start_step(edit self, id: StepId) -> Entry? {
       @start(client, :read(keys), :holding)
       @schedule(until - @now, :release(client))
     }
+    :move(client, _, to) => @start(client, :move(to))
     :kept(key) => return @finish_step(id, :kept(key, @stored_versions(key)))
   }
 
@@ -291,22 +293,24 @@ fn Simulation.finish(edit self, finished: Finished) -> Entry? {
 
 fn Simulation.finish_operation_step(edit self, finished: Finished) -> Entry {
   actor = @script().clients[finished.client]
-  id = actor.steps[@audited.cluster.clients[finished.client].serial - 1]
+  client = @audited.cluster.clients[finished.client]
+  id = actor.steps[client.serial - 1]
+  region = client.region
   answer: Answer = match finished.outcome {
     :written(version) => :wrote(actor.name, version)
     :read(reading) => {
-      withheld = @audited.history.broken_dependency(@newest_records(actor.region, reading.records))
+      withheld = @audited.history.broken_dependency(@newest_records(region, reading.records))
       began_again = @audited.holds.began_again(finished.client)
-      :read(ScriptedRead { by: actor.name, region: actor.region, reading, withheld, began_again })
+      :read(ScriptedRead { by: actor.name, region, reading, withheld, began_again })
     }
-    :moved(_) => panic("no step is a move")
+    :moved(_) => {
+      :move(_, from, _) = @script().steps[id].action else panic("the step isn't a move")
+      :moved(actor.name, from, region)
+    }
   }
 
-  if answer is :read(read) {
-    @totals.count_read(has_withheld: read.withheld is not none)
-  } else {
-    @totals.writes += 1
-  }
+  if answer is :read(read) { @totals.count_read(has_withheld: read.withheld is not none) }
+  if answer is :wrote(_, _) { @totals.writes += 1 }
 
   @finish_step(id, answer)
 }

@@ -99,6 +99,7 @@ fn describe_step(answer: Answer, shows_line: Bool) -> Text {
   match answer {
     :wrote(by, version) => "write  {region_name(version.region)} by {by}: {describe_write(version)}"
     :read(read) => describe_scripted_read(read, shows_line)
+    :moved(by, from, to) => "move   {region_name(from)} to {region_name(to)} by {by}"
     :kept(key, by_region) => {
       lists = List.filled_by(by_region.size, region => describe_kept(region, by_region[region]))
       "kept   k{key}: {lists.join(" ")}"
