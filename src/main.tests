@@ -935,3 +935,98 @@ test "a wrong move is refused, and so is a step in a region that was left" with 
     expect_refusal(run_script("--regions 2", steps), "line 4: there's no such region")
   })
 }
+
+test "a move waits out an outage that hides its client's write" with scenarios {
+  outage = each("--cut A:B@0s..3s", "--cut A:B@0s..2s --crash A@1.4s..3s", "--crash C@0s..3s")
+
+  expect_brief(
+    "--duration 3s {outage}",
+    """
+      1s ann@A write k0=mine
+      1.5s ann@A move B
+      1.5s ann@B write k1=after
+      1.5s ann@B read k0 k1
+      2s kept k1
+      """,
+    """
+        1.000s  write  A by ann: k0=mine
+        1.500s  move   A to B by ann
+        1.500s  write  B by ann: k1=after
+        1.500s  read   B by ann: k0=mine k1=after
+        2.000s  kept   k1: A=- B=- C=-
+      """,
+  )
+}
+
+test "a record that a client has read doesn't go back when it moves" with scenarios {
+  expect_brief(
+    "--duration 3s --cut C:B@1s..3s",
+    """
+      0s cy@C write k0=old
+      1.2s cy@C write k0=new
+      2s ann@A read k0
+      2s ann@A move B
+      2s ann@B read k0
+      2.5s bob@B read k0
+      """,
+    """
+        0.000s  write  C by cy: k0=old
+        1.200s  write  C by cy: k0=new
+        2.000s  read   A by ann: k0=new
+        2.000s  move   A to B by ann
+        2.000s  read   B by ann: k0=new
+        2.500s  read   B by bob: k0=old
+      """,
+  )
+}
+
+test "reading in a region that's cut off doesn't hold up a move" with scenarios {
+  expect_brief(
+    "--duration 3s --cut A:B@1s..3s",
+    """
+      0s ann@A write k0=old
+      2s ann@A read k0
+      2s ann@A move B
+      2s ann@B write k1=here
+      2.5s kept k1
+      """,
+    """
+        0.000s  write  A by ann: k0=old
+        2.000s  read   A by ann: k0=old
+        2.000s  move   A to B by ann
+        2.000s  write  B by ann: k1=here
+        2.500s  kept   k1: A=here B=here C=here
+      """,
+  )
+}
+
+test "any one running shard lets a client in" with scenarios {
+  running = each(0, 1, 2)
+  crashes = "--crash B{(running + 1) % 3}@1s..3s --crash B{(running + 2) % 3}@1s..3s"
+  expect_brief(
+    "--shards 3 --duration 3s {crashes}",
+    """
+      0s ann@A write k9=old
+      2s ann@A move B
+      2s ann@B write k{running}=here
+      2.5s kept k{running}
+      """,
+    """
+        0.000s  write  A by ann: k9=old
+        2.000s  move   A to B by ann
+        2.000s  write  B by ann: k{running}=here
+        2.500s  kept   k{running}: A=here B=here C=here
+      """,
+  )
+}
+
+test "a move's row comes when it finishes, and the summary doesn't count it" with scenarios {
+  with_tool(() => {
+    steps = "0s ann@A write k0=x\n100ms ann@A move B"
+    output = run_script("--duration 1s --cut A:B@0s..1s", steps).stdout
+    rows = output.lines().filter(line => line.contains("  move  "))
+    expect rows.size == 1 and rows[0].starts_with("  1.")
+    expect rows[0].ends_with("s  move   A to B by ann")
+      and output.contains("\n1 write and 0 reads. ")
+  })
+}
