@@ -12,34 +12,43 @@ import ./script { Script, StepId, parse_script }
 import ./simulation { FinishedStep, Plan, ScriptedRead, Simulation }
 import ./workload { Workload }
 
+// The file, and for each of its lines, the region that its client is in afterwards.
+data Drawn { file: Text = "", regions: List<Region> = [] }
+
 // Few records and values, and many steps at the same time, so that the clients get in each other's
 // way.
-fn draw_script(regions: Int, edit rng: random.Rng) -> Text {
-  var file = "", ms = 0
+fn draw_script(regions: Int, moves: Bool, edit rng: random.Rng) -> Drawn {
+  var drawn = Drawn {}, ms = 0, by_client = List.filled_by(6, client => client % regions)
   while ms <= 1000 {
     client = rng.below(6)
-    who = "c{client}@{region_name(client % regions)}"
+    who = "c{client}@{region_name(by_client[client])}"
     var keys: List<Text> = ["k0", "k1", "k2", "k3"]
     rng.shuffle(edit keys)
     read = "{who} read {keys.first_items(rng.between(1, 4)).join(" ")}"
-    step = match rng.below(10) {
+    step = match rng.below(if moves and regions > 1 { 12 } else { 10 }) {
       0 => "kept {keys[0]}"
       1 if ms < 1000 => "{read} until {min(ms + rng.between(1, 300), 1000)}ms"
       2..=5 => read
+      10 | 11 => {
+        by_client[client] = (by_client[client] + rng.between(1, regions - 1)) % regions
+        "{who} move {region_name(by_client[client])}"
+      }
       else => "{who} write {keys[0]}=v{rng.below(2)}"
     }
 
-    file += "{ms}ms {step}\n"
+    drawn.file += "{ms}ms {step}\n"
+    drawn.regions.push(by_client[client])
     if rng.chance(0.4) { ms += rng.below(10) * 5 }
   }
 
-  file
+  drawn
 }
 
 // Writes are known by their steps.
 data Model {
   plan: Plan,
   script: Script,
+  regions: List<Region>,
   finished: Set<StepId> = Set(),
   past: Map<StepId, Set<StepId>> = Map(),  // all that the step's client had seen before it
   versions: Map<StepId, Version> = Map(),
@@ -58,17 +67,24 @@ fn Model.check(edit self, run: Simulation, row: FinishedStep) {
     (:kept(key), :kept(listed, _)) => expect listed == key and run.now == step.time
     (:write(client, key, _), :wrote(_, version)) => {
       expect version.key == key and step_of(version) == row.id
+      expect version.region == @regions[row.id]
       @move_on(client, row.id, [version])
     }
     (:read(client, keys, until), :read(read)) => {
       expect read.reading.records.map(record => record.key).sorted() == keys.sorted()
-      expect run.now > (until else step.time)
+      expect run.now > (until else step.time) and read.region == @regions[row.id]
       if read.began_again {
         expect until is not none and @runner_crashed(keys[0], read, row, run)
       }
 
       @check_withheld(run, read, keys)
+      @check_nothing_went_back(row.id, read.reading.records)
       @move_on(client, row.id, read.reading.records.filter_map(record => record.version))
+    }
+    (:move(client, from, _), :moved(_, left, reached)) => {
+      expect left == from and reached == @regions[row.id]
+      for id in @past_of(row.id) { expect @has_arrived(run, reached, @versions[id]) }
+      @move_on(client, row.id, [])
     }
     else => panic("the row is for another kind of step")
   }
@@ -87,6 +103,20 @@ fn Model.move_on(edit self, client: Size, id: StepId, seen: [Version]) {
   }
 
   if steps.first_where(other => other > id) is some(next) { @past[next] = past }
+}
+
+fn Model.check_nothing_went_back(self, id: StepId, records: [Record]) {
+  for earlier in @past_of(id) {
+    seen = @versions[earlier]
+    record = records.first_where(record => record.key == seen.key) else continue
+    expect record.version is some(found) and not seen.is_newer_than(found)
+  }
+}
+
+// Whether the write was made in the region, or has really arrived there.
+fn Model.has_arrived(self, run: Simulation, region: Region, write: Version) -> Bool {
+  home = run.audited.cluster.shards[@plan.layout.home_of(write.key, region)]
+  write.region == region or write.time <= home.inbox.heard[write.region]
 }
 
 fn Model.runner_crashed(
@@ -124,9 +154,7 @@ fn Model.check_withheld(self, run: Simulation, read: ScriptedRead, keys: [Key]) 
 
   // Whatever the rule for choosing, the row must not blame a write that the region has.
   broken = read.withheld else return
-  home = run.audited.cluster.shards[@plan.layout.home_of(broken.cause.key, read.region)]
-  expect broken.cause.region != read.region
-    and home.inbox.heard[broken.cause.region] < broken.cause.time
+  expect not @has_arrived(run, read.region, broken.cause)
 }
 
 // Returns the reads.
@@ -135,9 +163,11 @@ fn check_drawn_script(
   layout: Layout,
   conditions: Conditions,
   outages: List<Outage>,
+  moves: Bool,
 ) -> List<ScriptedRead> {
   var rng = random.stream(seed, 3)
-  script = parse_script(draw_script(layout.regions, edit rng), layout, 1s)
+  drawn = draw_script(layout.regions, moves, edit rng)
+  script = parse_script(drawn.file, layout, 1s)
   plan = Plan {
     seed,
     layout,
@@ -150,7 +180,8 @@ fn check_drawn_script(
     status_interval: 5ms,
   }
 
-  var run = Simulation.new(plan), model = Model { plan, script }, reads = List<ScriptedRead>()
+  var run = Simulation.new(plan), reads = List<ScriptedRead>()
+  var model = Model { plan, script, regions: drawn.regions }
   loop {
     entry = run.next_entry()
     if entry is :settled { break }
@@ -173,18 +204,19 @@ fn check_drawn_script(
 
 type Few = Int where 1 <= it <= 3
 
-test "every step runs once, in order and on time, whatever the faults" (
+test "every step runs once, in order, on time and in its region, whatever the faults" (
   seed: Int,
   regions: Few,
   shards: Few,
   loss: Percent,
   repeats: Percent,
   skew_ms: u16,
+  moves: Bool,
 ) {
   var rng = random.new(seed)
   layout = Layout { regions, shards }
   conditions = Conditions { delay: 40ms, skew: Int(skew_ms) * 1ms, loss, repeats }
-  _ = check_drawn_script(seed, layout, conditions, random_outages(6, layout, 1s, edit rng))
+  _ = check_drawn_script(seed, layout, conditions, random_outages(6, layout, 1s, edit rng), moves)
 }
 
 // Drawn outages seldom make a read withhold anything, so these are chosen to.
@@ -194,9 +226,13 @@ test "a row names a write's true cause, through the other regions' writes too" {
   cuts = parse_cut("A:C1@0s..1s", layout)
     + parse_cut("A:C2@0s..1s", layout)
     + parse_cut("B:C1@200ms..1s", layout)
+
+  // A client that moves to C mostly waits out the cuts, so fewer reads meet them in each script.
+  (moves, scripts) = each((false, 20), (true, 40))
   var withheld = List<Dependency>()
-  for seed in 0..20 {
-    withheld += check_drawn_script(seed, layout, conditions, cuts).filter_map(read => read.withheld)
+  for seed in 0..scripts {
+    reads = check_drawn_script(seed, layout, conditions, cuts, moves)
+    withheld += reads.filter_map(read => read.withheld)
   }
 
   expect withheld.size >= 20 and withheld.any(broken => broken.effect.region != broken.cause.region)
