@@ -1,5 +1,6 @@
 // The rules that one client follows. It does one operation at a time, in one region at a time.
 import ./footprint { Footprint }
+import ./invariants/knowledge { client_keeps_truth }
 import ./layout { Layout, Place }
 import ./messages { ClientId, Envelope, Hold, Operation, Outcome, Reply, Request, versions_in }
 import ./versions { Region, Snapshot, Version }
@@ -16,6 +17,8 @@ pub type Client {
   pub readonly observed: ProofOnly<List<Version>> = proof_only([]),
   footprint: Footprint = Footprint.new(),  // of the same
 }
+  claim if @pending is some(:move(to)) { @region == to }
+  claim every version in @observed { @footprint.covers(version) }
   claim every method {
     every version in old @observed { @observed.has(version) }
   }
@@ -26,6 +29,7 @@ pub fn Client.new(id: ClientId, layout: Layout, region: Region) -> Client {
 
 pub fn Client.start(edit self, operation: Operation, hold: Hold = :never_held) {
   require @pending is none
+  claim @region == if operation is :move(to) { to } else { old @region }
 
   @serial += 1
   @pending = operation
@@ -64,23 +68,17 @@ pub fn Client.requests(self) -> List<Envelope> {
 // Returns the outcome of the pending operation, or none if this is a late or repeated reply.
 pub fn Client.on_reply(edit self, reply: Reply) -> Outcome? {
   claim @observed == old @observed + if result is some(outcome) { versions_in(outcome) } else { [] }
+  claim client_keeps_truth(old self, reply, self)
 
   if @pending is none or reply.serial != @serial { return none }
   @pending = none
   @observed = proof_only(@observed + versions_in(reply.outcome))
-  match reply.outcome {
-    :written(version) => {
-      @seen = @seen.union(Snapshot { local: version.time, line: version.needs_line })
-      @footprint.add(version)
-    }
-    :read(reading) => {
-      @seen = @seen.union(reading.snapshot)
-      for record in reading.records {
-        if record.version is some(version) { @footprint.add(version) }
-      }
-    }
-    :moved(_) => {}
-  }
+  @footprint.add_versions_in(reply.outcome)
+  @seen = @seen.union(match reply.outcome {
+    :written(version) => Snapshot { local: version.time, line: version.needs_line }
+    :read(reading) => reading.snapshot
+    :moved(_) => @seen
+  })
 
   reply.outcome
 }

@@ -147,6 +147,11 @@ pub fn Cluster.deliver(edit self, id: EnvelopeId, now: Time) -> Finished? {
       and answers(done.outcome, operation, client.seen, client.region)
   }
 
+  // A client is served by the region that it's in, or is moving to.
+  claim if result is some(done) {
+    (old @in_flight)[id] is :reply(from, _, _) and from.region == (old @clients)[done.client].region
+  }
+
   proof a_reading_is_consistent(self, id)
   proof a_reading_keeps_to_the_line(self, id)
   proof a_client_saw_real_writes(self)

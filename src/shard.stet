@@ -177,6 +177,11 @@ pub fn Shard.on_request(edit self, request: Request, now: Time) -> List<Envelope
       }
   }
 
+  // A move never raises the line, and is answered just if the line has reached its client's.
+  claim if request.operation is :move(_) {
+    @line == old @line and result.is_empty() == (@line < request.seen.line)
+  }
+
   claim keeps_sessions(old self, [:request(@place, request)], self, result)
   claim keeps_truth(old self, [:request(@place, request)], self, result)
   claim keeps_snapshots(old @reads, request, @reads, result)

@@ -12,6 +12,7 @@ import /src/reports { Report }
 import /src/shard { Shard }
 import /src/store { Record, is_newest_shown }
 import /src/versions { Region, Snapshot, Time, Version }
+import ./sessions { envelope_fits }
 
 // What a shard's step has to keep true, given what it received.
 pub spec fn keeps_truth(
@@ -31,6 +32,18 @@ pub spec fn keeps_truth(
           and every envelope in sent { envelope_is_true(envelope, subject) }
       }
     }
+}
+
+// The same for a client's step, given a reply that fits it.
+pub spec fn client_keeps_truth(before: Client, reply: Reply, after: Client) -> Bool {
+  every from: Place, subject: Shard {
+    received = Envelope.reply(from, before.id, reply)
+    if client_is_true(before, subject)
+        and envelope_is_true(received, subject)
+        and envelope_fits(received, before) {
+      client_is_true(after, subject)
+    }
+  }
 }
 
 pub spec fn moves_forward(before: Shard, after: Shard) -> Bool {
@@ -76,8 +89,11 @@ pub spec fn is_well_addressed(envelope: Envelope, layout: Layout) -> Bool {
       :report(_) | :fetched(_, _) => from.region == to.region
       :fetch(fetch) => to == layout.home_of(fetch.key, from.region)
     }
-    :request(to, request) => layout.has(to)
-      and if request.operation is :write(key, _) { to == layout.home_of(key, to.region) }
+    :request(to, request) => layout.has(to) and match request.operation {
+      :write(key, _) => to == layout.home_of(key, to.region)
+      :read(_) => true
+      :move(region) => to.region == region
+    }
     :reply(from, _, _) => layout.has(from)
   }
 }
