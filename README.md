@@ -78,17 +78,24 @@ A record is `k` and up to nine digits.
   `(began again)`.
 - `kept` lists the record's versions that each region stores, oldest first, revealed or not, even on
   a shard that's down.
+- `2s ann@A move B` sends Ann to region B, and prints `move   A to B by ann`. Her later steps are
+  written `ann@B`, and B serves them. She can move at any step, and as often as she likes.
+- A client that moves is the same client, so it still sees all that it has written or read. Its move
+  finishes once the new region can show those writes, and asks nothing of the old one, which may be
+  down or cut off. But if an outage has stopped the new region's line short of one of them, the move
+  waits until the outage is over.
 - What a read withholds is judged when it finishes. Given a choice, its row names the withheld write
   with the lowest record number, then its missing cause with the lowest, and then the newest.
 
 `--brief` prints only the steps' rows, in the file's order and with the file's times, so that runs
 can be compared. Without it, each row comes among the others when its step finishes, a read gives
-its line, and the summary counts the reads and writes.
+its line, and the summary counts the reads and writes. A move is neither.
 
 A script can't be used with `--clients`, `--keys`, `--read-size` or `--reads`. It's refused at its
 first wrong line, with that line's number. Steps must be in order of time, every time must be within
-`--duration`, and `until` must be later than its step's. A client stays in one region, and a read
-lists at least one record, and none twice.
+`--duration`, and `until` must be later than its step's. A read lists at least one record, and none
+twice. A step names the region that the earlier lines left its client in, and a move names one other
+region to go to.
 
 ## How it works
 
@@ -104,6 +111,8 @@ lists at least one record, and none twice.
   it from all of those, and from all later reads.
 - A held read stays open until its client releases it. Its shard then keeps the reply, so that a
   request that's sent again gets the same one.
+- A client keeps track of the earliest snapshot that would show its writes and reads in each region.
+  To move, it asks every shard of the new region, until one has a line that has got that far.
 - Versions and unsent writes pile up during an outage, so no heartbeat, read or acknowledgment goes
   through them all. An outage that's twice as long takes about twice the time to simulate.
 
@@ -114,13 +123,14 @@ src/simulator/ the network, scripts and the output. NOTES.md lists the rules and
 ## What's proved
 
 These hold for the cluster that the command runs, with any number of regions, shards and clients,
-any clock readings, any crashes, and any messages lost, repeated or delayed. They take it that a
-shard saves each step whole before it sends anything, that its disk survives a crash, and that no
-message is altered. They don't rule out a panic, which would end the run.
+any moves, any clock readings, any crashes, and any messages lost, repeated or delayed. They take it
+that a shard saves each step whole before it sends anything, that its disk survives a crash, and
+that no message is altered. They don't rule out a panic, which would end the run.
 
 - A read that includes a write reflects every write that one depended on, among the records
   requested. It has a record for every key, and shows only writes that were really made.
-- A read reflects all that its client has written or read before.
+- A read reflects all that its client has written or read before, in any region.
+- A client takes an answer only from the region that it's in, or is moving to.
 - No shard's line moves backward, or passes a write that its region hasn't stored.
 - A read shows no write from another region above its line, and some shard of its own region has
   reached that line.
@@ -143,6 +153,10 @@ that snapshot, and any answer that the shard sends for it is from that one. Whil
 shard neither fetches for it nor answers it. That the client's answer is from that snapshot is
 checked on each run, and releasing the read at its `until` is only tested.
 
+A shard answers a move just if its line has reached the one that the client asks for, and a move
+never raises that line. That a client asks for no more than its writes and reads need is only
+tested, as is that a move finishes.
+
 The path from the audit to the exit code is proved too. If one of the audit's checks fails, the
 command exits with 1, and it prints its summary only after the audit has found the regions settled.
 
@@ -154,6 +168,7 @@ The audit traces dependencies and deliveries itself, and stops the run if:
   line
 - a reply doesn't match its request, or has a write that nobody made, or that was applied twice or
   stamped before its cause
+- a client is answered by a region other than the one that it began in or last moved to
 - a line moves backward or passes an undelivered update, as of a shard's next tick, request or crash
 - an open read is refused its version
 - a held read is answered before its release, or from another snapshot when its shard hasn't crashed
@@ -179,8 +194,9 @@ That the audit makes its checks, and that they catch what they should, is tested
 in a cluster and in its replies.
 
 Scripts are only tested. Drawn ones are run under drawn faults, to check that every step runs once,
-in its client's order and never before its time. The write and the cause that a row names are
-compared with a plain list of dependencies, and with how far the cause's shard has really heard.
+in its client's order, never before its time, and in the region that its line names. The write and
+the cause that a row names are compared with a plain list of dependencies, and with how far the
+cause's shard has really heard.
 
 The simulated network, the options and the output are only tested too. That includes naming the
 shard that holds a region back, choosing the report that says why, that the crashes, skews,

@@ -1,5 +1,5 @@
 #!/bin/sh
-# Runs the built program on real files: the script in README.md, and then a long one.
+# Runs the built program on real files: the script in README.md, and then two long ones.
 set -eu
 
 cat > album.txt <<'END'
@@ -43,3 +43,20 @@ test "$(wc -l < out)" -eq 60003
 grep -qx '  2.000s  read   B by bob: k0=first' out
 grep -q '^299.000s  kept   k0: A=again B=first,again,.* C=again$' out
 test "$(grep -cx '300.000s  read   B by bob: k0=again' out)" -eq 10000
+
+# Ann moves 3,000 times, and reads in each region what she wrote in the last. Her first move waits
+# out a cut of a minute.
+awk 'BEGIN {
+  split("A B C", regions)
+  for (i = 0; i < 3000; i++) {
+    here = regions[i % 3 + 1]
+    there = regions[(i + 1) % 3 + 1]
+    print "1s ann@" here " write k" i % 8 "=v" i
+    print "1s ann@" here " move " there
+    print "1s ann@" there " read k" i % 8
+  }
+}' > tour.txt
+
+"$PROGRAM" --script tour.txt --brief --duration 1m --cut A:B@0s..1m > out
+test "$(grep -c '  move   ' out)" -eq 3000
+test "$(sed -n 's/.* read .*: //p' out)" = "$(sed -n 's/.* write //p' tour.txt)"
