@@ -143,22 +143,25 @@ that no message is altered. They don't rule out a panic, which would end the run
 - Once the shards that hold a record in two regions have lines past every write to it, they show
   the same version, which is the newest.
 
-Two steps behind `waiting on X` are proved too. From how far a shard has heard, it works out the
-region that it has heard least from, and the last of them in a tie. And given two such reports from
-one shard, in either order, the receiver keeps the answer of the one that was made later.
+These rules allow a stale answer. Nothing is proved about how soon a client sees another client's
+write, even in the same region.
 
-A shard's handling of a held read is proved one step at a time. A new one takes the shard's newest
-snapshot. From then until the shard crashes or gets a later request from that client, the read keeps
-that snapshot, and any answer that the shard sends for it is from that one. While it's on hold, the
-shard neither fetches for it nor answers it. That the client's answer is from that snapshot is
-checked on each run, and releasing the read at its `until` is only tested.
+Four more rules are proved only in part:
 
-A shard answers a move just if its line has reached the one that the client asks for, and a move
-never raises that line. That a client asks for no more than its writes and reads need is only
-tested, as is that a move finishes.
-
-The path from the audit to the exit code is proved too. If one of the audit's checks fails, the
-command exits with 1, and it prints its summary only after the audit has found the regions settled.
+- **A held read keeps its snapshot.** It's proved that the shard which runs it gives it the newest
+  snapshot, and keeps to that one until it crashes or the client goes on to another operation. It
+  neither fetches nor answers while the read is on hold. That the answer which the client gets is
+  from that snapshot is checked on each run. Releasing the read at its `until` is only tested.
+- **A move waits only for the writes that its client has seen.** The client asks its new region for
+  a line. It's proved that a shard there answers if its own line has got that far, and not
+  otherwise, and that asking never pushes the shard's line forward. That the client asks for no
+  more than it needs is only tested, and so is that a move finishes.
+- **`waiting on X` names the region that the holder has heard least from.** It's proved that a shard
+  works out that region rightly, taking the last in a tie, and that a late report never replaces a
+  newer one. Choosing the shard and the report for the row is only tested.
+- **A run that breaks a rule doesn't pass.** It's proved that the command exits with 1 if one of the
+  checks below fails, and prints its summary only once the audit has found that the regions agree.
+  `--brief` prints no summary, and that it runs to the end is only tested.
 
 ## What's checked on each run
 
