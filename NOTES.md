@@ -1,11 +1,5 @@
 # Notes
 
-## Open questions about the spec
-- What if a client moves away from a region that's down or cut off, having made or read a write that
-  its new region can't show yet? The ticket doesn't say. Serving it at once would break rule 1, 3 or
-  5, so its move waits for the new region's line to reach that write, which can take the whole
-  outage. If you'd rather it gave up its own writes and carried on, rules 1 and 5 have to change.
-
 ## Rules that must always hold
 1. A read never shows an effect without its cause: if it includes a write, it reflects every write
    that one depended on, among the records requested.
@@ -94,7 +88,7 @@
   the whole new region down, even a client that has seen nothing waits.
 - Only the writes that a client has seen hold up its move, and not how lately it read. One that was
   made in the new region needs only the line that its writer had seen.
-- A line that's stuck holds up a move whichever region it's waiting on, even if the client's writes
-  have all arrived.
+- A move waits for those writes through a whole outage, if need be. A line that's stuck holds it up
+  whichever region it's waiting on, even a third, and even if the client's writes have all arrived.
 - After a move, a client's read may give an earlier line than its last one did, since each region
   has its own.
