@@ -1030,3 +1030,113 @@ test "a move's row comes when it finishes, and the summary doesn't count it" wit
       and output.contains("\n1 write and 0 reads. ")
   })
 }
+
+test "a held read shows no later write, though another client holds a read too" with scenarios {
+  expect_brief(
+    "--regions 1 --shards 2 --skew 10s --loss 0 --duration 8s --seed 2",
+    """
+      500ms ann@A write k1=old
+      1s al@A read k0 until 8s
+      3s bea@A read k0 k1 until 8s
+      4s kept k1
+      5s ann@A write k1=new
+      """,
+    """
+        0.500s  write  A by ann: k1=old
+        1.000s  read   A by al: k0=-
+        3.000s  read   A by bea: k0=- k1=old
+        4.000s  kept   k1: A=old
+        5.000s  write  A by ann: k1=new
+      """,
+  )
+}
+
+test "a held read shows no write made 100 ms later, and its version is kept" with scenarios {
+  expect_brief(
+    "--skew 2s --loss 0 --duration 8s --seed 21",
+    """
+      500ms ann@A write k1=old
+      1s al@A read k0 until 6s
+      3s bea@A read k0 k1 until 6s
+      3.1s ann@A write k1=new
+      5s kept k1
+      8s kept k1
+      """,
+    """
+        0.500s  write  A by ann: k1=old
+        1.000s  read   A by al: k0=-
+        3.000s  read   A by bea: k0=- k1=old
+        3.100s  write  A by ann: k1=new
+        5.000s  kept   k1: A=old,new B=new C=new
+        8.000s  kept   k1: A=new B=new C=new
+      """,
+  )
+}
+
+test "a held read shows no later write from a shard that has restarted" with scenarios {
+  expect_brief(
+    "--regions 1 --shards 2 --skew 2s --loss 0 --crash A1@1.5s..4s --duration 8s --seed 10",
+    """
+      500ms ann@A write k1=old
+      1s al@A read k0 until 8s
+      2s bea@A read k0 k1 until 8s
+      4.1s ann@A write k1=new
+      """,
+    """
+        0.500s  write  A by ann: k1=old
+        1.000s  read   A by al: k0=-
+        2.000s  read   A by bea: k0=- k1=old
+        4.100s  write  A by ann: k1=new
+      """,
+  )
+}
+
+test "a held read doesn't hide other clients' writes from each other" with scenarios {
+  expect_brief(
+    "--regions 1 --shards 2 --skew 10s --loss 0 --duration 8s --seed 2",
+    """
+      1s bea@A read k0 until 8s
+      2s ann@A write k0=new
+      3s bob@A read k1 k0
+      7s bob@A read k1 k0
+      7s cy@A read k0 k1
+      """,
+    """
+        1.000s  read   A by bea: k0=-
+        2.000s  write  A by ann: k0=new
+        3.000s  read   A by bob: k0=new k1=-
+        7.000s  read   A by bob: k0=new k1=-
+        7.000s  read   A by cy: k0=new k1=-
+      """,
+  )
+}
+
+const move_among_held_reads = """
+  1s x@A read k0 until 8s
+  1s y@B read k0 until 8s
+  3s ann@A write k0=new
+  3s ann@A move B
+  3s ann@B write k1=here
+  4s kept k1
+  """
+
+test "held reads don't delay another client's move" with scenarios {
+  arguments = "--regions 2 --shards 2 --skew 2s --loss 0 --duration 8s --seed 11"
+  rows = """
+      1.000s  read   A by x: k0=-
+      1.000s  read   B by y: k0=-
+      3.000s  write  A by ann: k0=new
+      3.000s  move   A to B by ann
+      3.000s  write  B by ann: k1=here
+      4.000s  kept   k1: A=here B=here
+    """
+
+  with_tool(() => {
+    expect run_script("--brief {arguments}", move_among_held_reads)
+      == CommandResult { exit_code: 0, stdout: "{rows}\n" }
+
+    output = run_script(arguments, move_among_held_reads).stdout
+    [move] = output.lines().filter(line => line.contains("  move  ")) else panic("there's one")
+    expect "  3.000s" < move < "  3.150s"
+  })
+}
