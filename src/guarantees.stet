@@ -6,8 +6,9 @@ import ./invariants/knowledge { shard_is_true }
 import ./invariants/readings { a_caught_up_region_shows_the_last_write }
 import ./layout { Place }
 import ./messages { ClientId, Outcome, Reading }
+import ./shard { Shard }
 import ./store { Record, is_newest_shown, reflects }
-import ./versions { Key, Region, Version, may_depend_on }
+import ./versions { Key, Region, Time, Version, may_depend_on }
 
 // Whether any shard has accepted this write.
 pub spec fn was_written(cluster: Cluster, write: Version) -> Bool {
@@ -81,6 +82,43 @@ pub proof fn an_open_read_keeps_its_versions(
     and is_newest_shown(record, home.store.added, snapshot, place.region)
 
   prove shard_is_true(home, cluster.shards[place])
+}
+
+// What a report does for the shard that gets it, whatever state that one is in by then. The sender
+// ticks, and this returns whether the envelope at `index` is a report, which the receiver then
+// gets. It isn't a `proof fn` only because those can't edit a shard.
+pub fn a_report_orders_writes_and_reads(
+  edit sender: Shard,
+  edit receiver: Shard,
+  now: Time,
+  index: Int,
+) -> Bool {
+  require sender.layout == receiver.layout
+
+  // No read that the sender had open shows a write that the receiver has yet to accept. Those are
+  // all stamped above its clock, which never goes back.
+  claim if result {
+    every _, read in old sender.reads.by_client {
+      every write: Version {
+        if write.time > receiver.clock { not read.snapshot.shows(write, sender.place.region) }
+      }
+    }
+  }
+
+  // The receiver's reads show all the sender's writes, once it has the line that their writers had.
+  claim if result {
+    every write in old sender.outbox.written {
+      if write.needs_line <= receiver.line {
+        receiver.snapshot().shows(write, receiver.place.region)
+      }
+    }
+  }
+
+  sent = sender.tick(now)
+  some(:message(from, to, :report(report))) = sent.get(index) else return false
+  if to != receiver.place { return false }
+  _ = receiver.on_message(from, :report(report))
+  true
 }
 
 // Whether the line of the shard that holds the key in that region has passed every write to it.

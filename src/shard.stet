@@ -41,7 +41,9 @@ pub type Shard {
       and @layout.home_of(write.key, write.region) == @place
       and @store.added.has(write)
   }
-  claim every _, read in @reads.by_client { read.snapshot.line <= @line }
+  claim every _, read in @reads.by_client {
+    read.snapshot.local <= @clock and read.snapshot.line <= @line
+  }
   claim every _, reply in @last_writes { reply.outcome is :written(_) }
   claim every client, read in @reads.by_client {
     if read.hold is :holding and @last_released_serials.get(client) is some(last) {
@@ -160,6 +162,7 @@ pub fn Shard.on_request(edit self, request: Request, now: Time) -> List<Envelope
       and @outbox.written == old @outbox.written + [write]
       and write.key == key
       and write.value == value
+      and write.time > old @clock
       and every cause: Version {
         if request.seen.shows(cause, @place.region) { may_depend_on(write, cause) }
       }

@@ -49,9 +49,11 @@ data Model {
   plan: Plan,
   script: Script,
   regions: List<Region>,
-  finished: Set<StepId> = Set(),
+  finished: Map<StepId, Duration> = Map(),
+  ready: Map<StepId, Duration> = Map(),    // when the step's client finished the one before it
   past: Map<StepId, Set<StepId>> = Map(),  // all that the step's client had seen before it
   versions: Map<StepId, Version> = Map(),
+  reads: Map<StepId, ScriptedRead> = Map(),
 }
 
 fn step_of(version: Version) -> StepId {
@@ -62,7 +64,8 @@ fn Model.past_of(self, id: StepId) -> Set<StepId> { @past.get(id) else Set() }
 
 fn Model.check(edit self, run: Simulation, row: FinishedStep) {
   step = @script.steps[row.id]
-  expect @finished.add(row.id) and row.time == step.time and run.now >= step.time
+  expect not @finished.has(row.id) and row.time == step.time and run.now >= step.time
+  @finished[row.id] = run.now
   match (step.action, row.answer) {
     (:kept(key), :kept(listed, _)) => expect listed == key and run.now == step.time
     (:write(client, key, _), :wrote(_, version)) => {
@@ -77,6 +80,7 @@ fn Model.check(edit self, run: Simulation, row: FinishedStep) {
         expect until is not none and @runner_crashed(keys[0], read, row, run)
       }
 
+      @reads[row.id] = read
       @check_withheld(run, read, keys)
       @check_nothing_went_back(row.id, read.reading.records)
       @move_on(client, row.id, read.reading.records.filter_map(record => record.version))
@@ -102,7 +106,10 @@ fn Model.move_on(edit self, client: Size, id: StepId, seen: [Version]) {
     past.add_all(@past_of(step_of(version)))
   }
 
-  if steps.first_where(other => other > id) is some(next) { @past[next] = past }
+  if steps.first_where(other => other > id) is some(next) {
+    @past[next] = past
+    @ready[next] = @finished[id]
+  }
 }
 
 fn Model.check_nothing_went_back(self, id: StepId, records: [Record]) {
@@ -157,14 +164,13 @@ fn Model.check_withheld(self, run: Simulation, read: ScriptedRead, keys: [Key]) 
   expect not @has_arrived(run, read.region, broken.cause)
 }
 
-// Returns the reads.
 fn check_drawn_script(
   seed: Int,
   layout: Layout,
   conditions: Conditions,
   outages: List<Outage>,
   moves: Bool,
-) -> List<ScriptedRead> {
+) -> Model {
   var rng = random.stream(seed, 3)
   drawn = draw_script(layout.regions, moves, edit rng)
   script = parse_script(drawn.file, layout, 1s)
@@ -180,15 +186,12 @@ fn check_drawn_script(
     status_interval: 5ms,
   }
 
-  var run = Simulation.new(plan), reads = List<ScriptedRead>()
+  var run = Simulation.new(plan)
   var model = Model { plan, script, regions: drawn.regions }
   loop {
     entry = run.next_entry()
     if entry is :settled { break }
-    if entry is :step(row) {
-      model.check(run, row)
-      if row.answer is :read(read) { reads.push(read) }
-    }
+    if entry is :step(row) { model.check(run, row) }
 
     for id, client in run.audited.cluster.clients {
       started = script.clients[id].steps[..client.serial]
@@ -198,8 +201,8 @@ fn check_drawn_script(
 
   expect model.finished.size == script.steps.size
   expect run.totals.writes == script.steps.count(step => step.action is :write(_, _, _))
-  expect run.totals.reads == reads.size
-  reads
+  expect run.totals.reads == model.reads.size
+  model
 }
 
 type Few = Int where 1 <= it <= 3
@@ -219,6 +222,44 @@ test "every step runs once, in order, on time and in its region, whatever the fa
   _ = check_drawn_script(seed, layout, conditions, random_outages(6, layout, 1s, edit rng), moves)
 }
 
+fn Model.start_of(self, id: StepId) -> Duration {
+  max(@script.steps[id].time, @ready.get(id) else 0s)
+}
+
+// Compares a read with the writes of its own region, by simulated time and not by any timestamp.
+fn Model.check_timely(self, id: StepId, read: ScriptedRead) {
+  for record in read.reading.records {
+    for step, write in @versions {
+      if write.key != record.key or write.region != read.region { continue }
+      if @start_of(step) > @start_of(id) + @plan.heartbeat * 2 { expect record.version != write }
+      if @finished[step] + @plan.heartbeat * 3 < @start_of(id) {
+        expect record.version is some(found) and not write.is_newer_than(found)
+      }
+    }
+  }
+}
+
+test "a healthy region's reads show its earlier writes and no later ones, whoever holds a read" (
+  seed: Int,
+  regions: Few,
+  shards: Few,
+  repeats: Percent,
+  skew_ms: u16,
+  moves: Bool,
+) {
+  var rng = random.new(seed)
+  layout = Layout { regions, shards }
+  conditions = Conditions { delay: 40ms, skew: Int(skew_ms) * 1ms, loss: 0, repeats }
+
+  // Region A may be cut off, and the others may crash.
+  outages = random_outages(rng.below(4), layout, 1s, edit rng)
+    .filter(outage => outage.fault is not :crash(place) or place.region != 0)
+  model = check_drawn_script(seed, layout, conditions, outages, moves)
+  for id, read in model.reads {
+    if read.region == 0 { model.check_timely(id, read) }
+  }
+}
+
 // Drawn outages seldom make a read withhold anything, so these are chosen to.
 test "a row names a write's true cause, through the other regions' writes too" {
   layout = Layout { regions: 3, shards: 4 }
@@ -231,8 +272,8 @@ test "a row names a write's true cause, through the other regions' writes too" {
   (moves, scripts) = each((false, 20), (true, 40))
   var withheld = List<Dependency>()
   for seed in 0..scripts {
-    reads = check_drawn_script(seed, layout, conditions, cuts, moves)
-    withheld += reads.filter_map(read => read.withheld)
+    reads = check_drawn_script(seed, layout, conditions, cuts, moves).reads
+    withheld += reads.filter_map((_, read) => read.withheld)
   }
 
   expect withheld.size >= 20 and withheld.any(broken => broken.effect.region != broken.cause.region)
