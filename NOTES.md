@@ -20,6 +20,10 @@
 12. A cause that a row names is one that the write really depended on, and that really hadn't
     arrived.
 13. Every read and write of a script is served by the region that its line names.
+14. A held read shows no write that a shard accepted after getting a report which the read's shard
+    sent since taking the snapshot.
+15. With nothing down or lost in a region, its clients see each other's writes within a few
+    heartbeats, whoever holds a read open.
 
 ## Other rules
 - A write depends on all that its client had read or written before it, and all that those writes

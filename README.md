@@ -29,9 +29,9 @@ write if answering with each shard's newest version would have shown it without 
 summary at the end counts each repeat as one more message.
 
 A client sees its own write at once. The region's other clients see it within a heartbeat or so,
-once the shards' clocks and lines have caught up with each other. But while one of the region's
-shards is down, a write has no set time in which to reach them: it can take the whole outage, even
-for a record on a running shard.
+once the shards' clocks and lines have caught up with each other, whoever holds a read open. But
+while one of the region's shards is down, a write has no set time in which to reach them: it can
+take the whole outage, even for a record on a running shard.
 
 It exits with 0, with 1 if the run broke a rule, or with 2 for a wrong option or script. If it can't
 write its output, it exits with 101, or with 141 for a closed pipe. A run's size has no limit, and
@@ -76,6 +76,10 @@ A record is `k` and up to nine digits.
 - `until` holds a read open. It takes its snapshot as usual, but fetches no record before that time.
   If the shard that runs it crashes, it begins again once that shard is back, and its row ends with
   `(began again)`.
+- A held read shows no later write, with one limit. Writes wait for no other shard, and a shard only
+  learns of the snapshot's time from the next report that it gets from the read's shard. So a write
+  that it accepts just after the snapshot, or just after it restarts, may still show. That lasts for
+  about a heartbeat, or longer if reports are lost.
 - `kept` lists the record's versions that each region stores, oldest first, revealed or not, even on
   a shard that's down.
 - `2s ann@A move B` sends Ann to region B, and prints `move   A to B by ann`. Her later steps are
@@ -104,7 +108,7 @@ region to go to.
   complete, so an empty one is a heartbeat. A backlog is sent by turns, without waiting for
   acknowledgments, so a link that works in one direction keeps its receiver's line moving.
 - The shards of a region report how far they've heard from the other regions. The minimum is the
-  line.
+  line. Each report comes with its sender's clock, which the others catch up with.
 - A read takes one snapshot, of the line and the local clock, and asks each shard for its records at
   that snapshot. It never waits for another region.
 - The reports also cover each shard's open reads. A version is dropped only when a newer one hides
@@ -136,6 +140,9 @@ that no message is altered. They don't rule out a panic, which would end the run
   reached that line.
 - While a read is open, the shard that holds each of its keys can answer as if it had never dropped
   a version.
+- Once a shard gets a report, no read that was open at its sender shows a write that the shard
+  accepts afterward. And the shard's new snapshots show the writes that the sender had accepted,
+  once it has the line that their writers had seen.
 - A shard applies a write once, however often it's requested.
 - No accepted write is lost, and a client is told that a write was made only if it was accepted.
   Each region has stored the write, or the shard that accepted it still has it queued for that
@@ -143,8 +150,8 @@ that no message is altered. They don't rule out a panic, which would end the run
 - Once the shards that hold a record in two regions have lines past every write to it, they show
   the same version, which is the newest.
 
-These rules allow a stale answer. Nothing is proved about how soon a client sees another client's
-write, even in the same region.
+These rules allow a stale answer. That reports are sent and arrive is only tested, and so is how
+soon a client sees another client's write, even in the same region.
 
 Four more rules are proved only in part:
 

@@ -115,9 +115,9 @@ pub fn a_report_orders_writes_and_reads(
   }
 
   sent = sender.tick(now)
-  some(:message(from, to, :report(report))) = sent.get(index) else return false
+  some(:message(from, to, :report(report, clock))) = sent.get(index) else return false
   if to != receiver.place { return false }
-  _ = receiver.on_message(from, :report(report))
+  _ = receiver.on_message(from, :report(report, clock))
   true
 }
 

@@ -220,20 +220,20 @@ test "a crash is blamed rightly through heavy loss and repeats" with scenarios {
     "--seed 4 --regions 4 --crash A1@1s..4s --loss 30 --repeats 60 --every 1500ms --reads off",
     """
         1.000s  fault  A1 crashes
-        1.500s  line   A at 0.982s, 0.607s behind, held by A1, which is down
+        1.500s  line   A at 1.000s, 0.589s behind, held by A1, which is down
         1.500s  line   B at 1.038s, 0.550s behind, held by B1, waiting on A
-        1.500s  line   C at 1.038s, 0.550s behind, held by C1, waiting on A
-        1.500s  line   D at 1.018s, 0.570s behind, held by D1, waiting on A
-        3.000s  line   A at 0.982s, 2.107s behind, held by A1, which is down
+        1.500s  line   C at 1.018s, 0.570s behind, held by C1, waiting on A
+        1.500s  line   D at 1.038s, 0.550s behind, held by D1, waiting on A
+        3.000s  line   A at 1.000s, 2.089s behind, held by A1, which is down
         3.000s  line   B at 1.038s, 2.050s behind, held by B1, waiting on A
-        3.000s  line   C at 1.038s, 2.050s behind, held by C1, waiting on A
-        3.000s  line   D at 1.018s, 2.070s behind, held by D1, waiting on A
+        3.000s  line   C at 1.018s, 2.070s behind, held by C1, waiting on A
+        3.000s  line   D at 1.038s, 2.050s behind, held by D1, waiting on A
         4.000s  repair A1 restarts
         4.000s  calm   the clients start nothing new, and no more messages are lost
-        4.150s  done   every region shows the same records, and has dropped its old versions
+        4.200s  done   every region shows the same records, and has dropped its old versions
 
-      346 writes and 305 reads. Of 110,398 messages, 34,685 lost and 41,165 repeated.
-      No read showed an effect without its cause. With no line, 1 would have.
+      333 writes and 325 reads. Of 111,993 messages, 34,517 lost and 41,759 repeated.
+      No read showed an effect without its cause. With no line, 2 would have.
       No line moved backward or passed an undelivered update.
       """,
   )
@@ -247,7 +247,7 @@ test "a link that's cut from the start is blamed on its sender" with scenarios {
         1.500s  line   A at 1.449s, 0.140s behind, held by A0, waiting on C
         1.500s  line   B at 0.000s, 1.589s behind, held by B1, waiting on A
         1.500s  line   C at 1.459s, 0.129s behind, held by C0, waiting on A
-        3.000s  line   A at 2.938s, 0.153s behind, held by A0, waiting on C
+        3.000s  line   A at 2.939s, 0.152s behind, held by A0, waiting on C
         3.000s  line   B at 0.000s, 3.091s behind, held by B1, waiting on A
         3.000s  line   C at 2.949s, 0.142s behind, held by C0, waiting on A
         4.000s  repair B1 hears from A again
@@ -328,7 +328,7 @@ test "of two regions that were never heard from, the last is named" with scenari
         4.000s  calm   the clients start nothing new, and no more messages are lost
         4.200s  done   every region shows the same records, and has dropped its old versions
 
-      280 writes and 318 reads. Of 57,780 messages, 10,510 lost and 1,136 repeated.
+      298 writes and 307 reads. Of 57,628 messages, 10,481 lost and 1,142 repeated.
       No read showed an effect without its cause. With no line, 2 would have.
       No line moved backward or passed an undelivered update.
       """,
@@ -385,13 +385,13 @@ test "repeats don't raise the share of messages that are lost" with scenarios {
   expect_output(
     "--loss 30 --repeats 50 --outages 0 --every 4s --reads off",
     """
-        4.000s  line   A at 3.939s, 0.150s behind, held by A0, waiting on C
-        4.000s  line   B at 3.939s, 0.150s behind, held by B2, waiting on A
+        4.000s  line   A at 3.929s, 0.159s behind, held by A1, waiting on C
+        4.000s  line   B at 3.929s, 0.160s behind, held by B2, waiting on A
         4.000s  line   C at 3.939s, 0.150s behind, held by C0, waiting on A
         4.000s  calm   the clients start nothing new, and no more messages are lost
         4.200s  done   every region shows the same records, and has dropped its old versions
 
-      288 writes and 309 reads. Of 66,641 messages, 18,944 lost and 22,031 repeated.
+      275 writes and 297 reads. Of 67,351 messages, 19,185 lost and 22,132 repeated.
       No read showed an effect without its cause. With no line, 1 would have.
       No line moved backward or passed an undelivered update.
       """,
@@ -424,8 +424,8 @@ test "with no repeats, the summary counts just the messages that were sent" with
         2.871s  fault  C0 stops hearing from A
         3.561s  repair C0 hears from A again
         4.000s  line   A at 3.949s, 0.140s behind, held by A0, waiting on C
-        4.000s  line   B at 3.919s, 0.170s behind, held by B2, waiting on A
-        4.000s  line   C at 3.919s, 0.169s behind, held by C0, waiting on A
+        4.000s  line   B at 3.929s, 0.160s behind, held by B2, waiting on A
+        4.000s  line   C at 3.929s, 0.160s behind, held by C0, waiting on A
         4.000s  calm   the clients start nothing new, and no more messages are lost
         4.150s  done   every region shows the same records, and has dropped its old versions
 

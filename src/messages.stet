@@ -16,7 +16,7 @@ pub type Envelope =
 pub type Message =
   | batch(Batch)                 // to the matching shard of another region
   | acknowledged(through: Time)  // the answer to a batch
-  | report(Report)               // to each other shard of the same region
+  | report(Report, clock: Time)  // to each other shard of the same region
   | fetch(Fetch)                 // from the shard that runs a read to the one that holds a key
   | fetched(Fetch, Record)       // the answer to a fetch
 

@@ -141,9 +141,11 @@ pub fn Shard.on_message(edit self, from: Place, message: Message) -> List<Envelo
       @outbox.acknowledge(from.region, through)
       []
     }
-    :report(report) => {
+    :report(report, clock) => {
       @reports.record(from.shard, report)
-      @clock = max(@clock, report.floor.local)
+
+      // From now on, reads here show the sender's writes, and writes here are above its snapshots.
+      @clock = max(@clock, clock)
       []
     }
     :fetch(fetch) => @on_fetch(from, fetch)
@@ -310,9 +312,10 @@ fn Shard.batches(edit self) -> List<Envelope> {
 
 fn Shard.share(self, report: Report) -> List<Envelope> {
   claim every envelope in result {
-    envelope is :message(from, to, :report(sent))
+    envelope is :message(from, to, :report(sent, clock))
       and from == @place
       and sent == report
+      and clock == @clock
       and to.region == from.region
       and @layout.has(to)
   }
@@ -320,7 +323,7 @@ fn Shard.share(self, report: Report) -> List<Envelope> {
   var envelopes = List<Envelope>()
   for shard in 0..@layout.shards {
     if shard != @place.shard {
-      envelopes.push(:message(@place, Place { ..@place, shard }, :report(report)))
+      envelopes.push(:message(@place, Place { ..@place, shard }, :report(report, @clock)))
     }
   }
 

@@ -23,7 +23,10 @@ fn Shard.hear_heartbeat(edit self, through: Time) {
 }
 
 fn Shard.hear_report(edit self, heard: Time, floor: Snapshot = Snapshot {}) {
-  _ = @on_message(a1, :report(Report { progress: Progress { heard, slowest: 1 }, floor }))
+  _ = @on_message(
+    a1,
+    :report(Report { progress: Progress { heard, slowest: 1 }, floor }, floor.local),
+  )
 }
 
 test "a write is stamped above all that its client has seen, however slow the clock" {
@@ -48,7 +51,7 @@ test "an idle shard sends a heartbeat to each region, and a report to each neigh
   shard.hear_heartbeat(30)
   report = Report { progress: Progress { heard: 30, slowest: 1 }, floor: Snapshot { local: 50 } }
   expect shard.tick(50)
-    == [:message(a0, b0, :batch(batch_of(0, 50, []))), :message(a0, a1, :report(report))]
+    == [:message(a0, b0, :batch(batch_of(0, 50, []))), :message(a0, a1, :report(report, 50))]
 }
 
 test "a shard acknowledges what it has heard with no gaps, and not all that a batch covers" {

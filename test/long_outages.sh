@@ -13,24 +13,23 @@ expect_output --duration 2m --crash B1@1s..2m --every 1m <<'END'
   0.103s  read   B at 0.000s by u5: k4=- k5=u3#2 k7=-
   1.000s  fault  B1 crashes
   8.260s  read   A at 1.089s by u2: k5=u2#200 k6=u1#187 k7=u0#211  (withholds k6=u7#208, whose cause hasn't arrived)
- 19.356s  read   C at 1.089s by u6: k0=u6#444 k4=u7#479 k7=u7#487  (withholds k7=u2#483, whose cause hasn't arrived)
  60.000s  line   A at 1.089s, 58.962s behind, held by A1, waiting on B
  60.000s  line   B at 0.979s, 59.072s behind, held by B1, which is down
  60.000s  line   C at 1.089s, 58.962s behind, held by C1, waiting on B
- 60.000s  read   A at 1.089s by u0: k2=u2#1484 k4=u2#1485 k7=u2#1468
- 60.007s  read   C at 1.089s by u7: k0=u7#1500 k1=u6#1499 k2=u6#1494
- 60.881s  read   A at 1.089s by u1: k0=u2#1503 k5=u2#1506 k7=u1#1508  (withholds k7=u8#1516, whose cause hasn't arrived)
+ 60.007s  read   A at 1.089s by u1: k1=u1#1484 k3=u0#1511 k5=u0#1512
+ 60.014s  read   C at 1.089s by u8: k1=u7#1519 k3=u7#1520 k6=u6#1468
+ 65.286s  read   A at 1.089s by u2: k0=u1#1627 k5=u0#1626 k6=u0#1620  (withholds k6=u7#1657, whose cause hasn't arrived)
+ 92.678s  read   C at 1.089s by u6: k0=u8#2297 k1=u6#2283 k7=u6#2282  (withholds k1=u1#2317, whose cause hasn't arrived)
 120.000s  repair B1 restarts
 120.000s  calm   the clients start nothing new, and no more messages are lost
 120.000s  line   A at 1.089s, 118.962s behind, held by A1, waiting on B
 120.000s  line   B at 0.979s, 119.072s behind, held by B1, waiting on A
 120.000s  line   C at 1.089s, 118.962s behind, held by C1, waiting on B
-120.001s  read   C at 1.089s by u8: k0=u8#2972 k2=u6#3007 k7=u6#3004
-120.002s  read   B at 0.919s by u4: k0=u3#26 k1=u0#23 k3=u3#19  (withholds k0=u8#2972, whose cause hasn't arrived)
-120.200s  done   every region shows the same records, and has dropped its old versions
+120.002s  read   B at 0.919s by u4: k0=u3#26 k1=u0#23 k3=u3#19  (withholds k0=u6#2957, whose cause hasn't arrived)
+120.150s  done   every region shows the same records, and has dropped its old versions
 
-9,001 writes and 9,034 reads. Of 1,098,523 messages, 208,852 lost and 21,564 repeated.
-No read showed an effect without its cause. With no line, 26 would have.
+9,065 writes and 8,950 reads. Of 1,096,966 messages, 208,736 lost and 21,421 repeated.
+No read showed an effect without its cause. With no line, 27 would have.
 No line moved backward or passed an undelivered update.
 END
 
@@ -43,27 +42,27 @@ expect_output --keys 5000 --duration 1m --cut A:B@1s..1m --every 30s <<'END'
   1.000s  fault  B2 stops hearing from A
   1.000s  fault  B3 stops hearing from A
  14.087s  read   B at 0.929s by u3: k1454=- k3213=u5#68 k4606=u1#5  (withholds k3213=u7#315, whose cause hasn't arrived)
- 30.000s  line   A at 29.949s, 0.140s behind, held by A0, waiting on C
- 30.000s  line   B at 0.929s, 29.160s behind, held by B2, waiting on A
- 30.000s  line   C at 29.939s, 0.150s behind, held by C2, waiting on A
- 30.014s  read   B at 0.929s by u5: k251=- k311=u3#355 k2180=-
- 30.023s  read   A at 29.949s by u2: k1974=u4#37 k2953=- k2999=-
- 30.034s  read   B at 0.929s by u3: k3581=- k4495=- k4836=-  (withholds k4836=u7#299, whose cause hasn't arrived)
- 30.061s  read   C at 29.989s by u8: k752=- k3146=- k3797=u5#152
+ 30.000s  line   A at 29.948s, 0.141s behind, held by A1, waiting on C
+ 30.000s  line   B at 0.929s, 29.160s behind, held by B3, waiting on A
+ 30.000s  line   C at 29.959s, 0.130s behind, held by C0, waiting on A
+ 30.015s  read   C at 29.959s by u7: k1652=- k2171=u7#68 k4101=u7#172
+ 30.017s  read   A at 29.948s by u2: k1176=u5#453 k2753=- k3010=u5#398
+ 30.064s  read   B at 0.929s by u4: k483=- k1543=- k2816=-
+ 30.481s  read   B at 0.929s by u3: k1912=- k2112=u3#29 k3840=-  (withholds k3840=u6#574, whose cause hasn't arrived)
  60.000s  repair B0 hears from A again
  60.000s  repair B1 hears from A again
  60.000s  repair B2 hears from A again
  60.000s  repair B3 hears from A again
  60.000s  calm   the clients start nothing new, and no more messages are lost
- 60.000s  line   A at 59.939s, 0.150s behind, held by A0, waiting on C
- 60.000s  line   B at 0.929s, 59.160s behind, held by B2, waiting on A
- 60.000s  line   C at 59.939s, 0.150s behind, held by C0, waiting on A
- 60.004s  read   B at 0.929s by u4: k1634=- k3057=- k4265=-  (withholds k1634=u6#1488, whose cause hasn't arrived)
- 60.006s  read   A at 59.939s by u0: k3287=u5#25 k3514=u6#1128 k4595=u6#906
+ 60.000s  line   A at 59.949s, 0.144s behind, held by A0, waiting on C
+ 60.000s  line   B at 0.929s, 59.164s behind, held by B3, waiting on A
+ 60.000s  line   C at 59.949s, 0.144s behind, held by C0, waiting on A
+ 60.001s  read   A at 59.948s by u2: k3287=u5#25 k3514=- k3615=u6#961
+ 60.002s  read   B at 0.929s by u4: k1338=u4#974 k1993=- k2521=-
  60.200s  done   every region shows the same records, and has dropped its old versions
 
-6,735 writes and 6,732 reads. Of 584,199 messages, 103,044 lost and 11,281 repeated.
-No read showed an effect without its cause. With no line, 154 would have.
+6,686 writes and 6,760 reads. Of 585,881 messages, 103,602 lost and 11,254 repeated.
+No read showed an effect without its cause. With no line, 145 would have.
 No line moved backward or passed an undelivered update.
 END
 

@@ -86,7 +86,7 @@ pub spec fn is_well_addressed(envelope: Envelope, layout: Layout) -> Bool {
           layout.home_of(update.key, update.region) == from and update.time <= batch.through
         }
       :acknowledged(_) => from.region != to.region and from.shard == to.shard
-      :report(_) | :fetched(_, _) => from.region == to.region
+      :report(_, _) | :fetched(_, _) => from.region == to.region
       :fetch(fetch) => to == layout.home_of(fetch.key, from.region)
     }
     :request(to, request) => layout.has(to) and match request.operation {
@@ -141,7 +141,8 @@ spec fn message_is_true(message: Message, from: Place, to: Place, subject: Shard
     :acknowledged(through) => if subject.place == from {
       has_heard_from(subject, to.region, through)
     }
-    :report(report) => if subject.place == from { report_is_true(report, subject) }
+    // The clock asserts nothing, since it's safe to move one forward by any amount.
+    :report(report, _) => if subject.place == from { report_is_true(report, subject) }
     :fetch(fetch) => has_heard(subject, from.region, fetch.snapshot.line)
     :fetched(fetch, record) => record_is_true(record, fetch.snapshot, from.region, subject)
   }

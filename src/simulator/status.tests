@@ -123,7 +123,7 @@ fn Adversary.move_message(edit self) {
   id = @rng.choice(@cluster.in_flight.keys()) else return
   :message(from, to, message) = @cluster.in_flight[id] else panic("there are no clients")
   if not @down.has(to) and @rng.chance(0.8) {
-    if message is :report(_) { @arrived.add((from, to)) }
+    if message is :report(_, _) { @arrived.add((from, to)) }
     _ = @cluster.deliver(id, 0)
   }
 
