@@ -1,3 +1,5 @@
+import random
+
 fn written_at(time: Time) -> Version {
   Version { key: 0, value: "x", region: 0, time, needs_line: 0 }
 }
@@ -83,6 +85,85 @@ test "with no other region to send them to, writes don't pile up" {
   var outbox = Outbox.new([])
   outbox.add(written_at(10))
   expect outbox.pending.is_empty()
+}
+
+// The limit on load that NOTES.md gives, in writes for each heartbeat.
+table Limit  | loss: Int | writes: Int {
+  no_loss    | 0         | 500
+  usual_loss | 10        | 50
+  heavy_loss | 50        | 15
+}
+
+type InFlight = batch(Batch) | acknowledgment(Time)
+
+// One shard's link to region 1. It loses, delays and reorders, and counts time in heartbeats.
+type Link {
+  rng: random.Rng,
+  load: Int,
+  loss: Int,
+  max_delay: Int,
+  outbox: Outbox = Outbox.new([1]),
+  inbox: Inbox = Inbox.new(2),
+  due: Map<Int, List<InFlight>> = Map(),
+  now: Int = 0,
+  received: Int = 0,
+}
+
+fn Link.send(edit self, message: InFlight) {
+  if @rng.below(100) < @loss { return }
+  @due.get_or_insert(@now + @rng.between(1, @max_delay), []).push(message)
+}
+
+// The writes are stamped 1, 2, 3 and so on, and must come out of the inbox just that way.
+fn Link.beat(edit self, carries_batches: Bool, carries_acknowledgments: Bool) {
+  @now += 1
+  for _ in 0..@load { @outbox.add(written_at(@outbox.latest + 1)) }
+  for batch in @outbox.batches_for(1, @outbox.latest) {
+    expect batch.updates.size <= 500
+    if carries_batches { @send(:batch(batch)) }
+  }
+
+  for message in @due.swap_remove(@now) else [] {
+    match message {
+      :acknowledgment(through) => @outbox.acknowledge(1, through)
+      :batch(batch) => {
+        for update in @inbox.accept(0, batch) {
+          @received += 1
+          expect update.time == @received
+        }
+
+        expect @inbox.heard[0] == @received
+        if carries_acknowledgments { @send(:acknowledgment(@received)) }
+      }
+    }
+  }
+}
+
+type Delay = Int where 1 <= it <= 100
+type Backlog = Int where 0 <= it <= 30  // in full batches
+
+test "within the limit on load, a receiver catches up and keeps up, acknowledged or not" (
+  seed: Int,
+  limit: Limit,
+  is_at_limit: Bool,
+  max_delay: Delay,
+  backlog: Backlog,
+  is_acknowledged: Bool,
+) {
+  var rng = random.new(seed)
+  load = if is_at_limit { limit.writes } else { rng.between(limit.writes / 2, limit.writes) }
+  var link = Link { rng, load, loss: limit.loss, max_delay }
+  beats_per_batch = max_batch_size.ceil_div(load)
+  for is_up in [true, false] {
+    for _ in 0..backlog * beats_per_batch / 2 { link.beat(is_up, is_acknowledged) }
+  }
+
+  // It gets three times as long to catch up as the backlog took to write.
+  for _ in 0..3 * (backlog + 1) * beats_per_batch + max_delay { link.beat(true, is_acknowledged) }
+  for _ in 0..200 {
+    link.beat(true, is_acknowledged)
+    expect link.outbox.latest - link.received <= load * (max_delay + beats_per_batch)
+  }
 }
 
 // Work that grows with the square of this is far beyond a test's limit on steps, on any machine.
