@@ -24,6 +24,8 @@
     sent since taking the snapshot.
 15. With nothing down or lost in a region, its clients see each other's writes within a few
     heartbeats, whoever holds a read open.
+16. Within the limit on load below, a region that hears from all the others catches up and keeps up,
+    however long an outage has lasted.
 
 ## Other rules
 - A write depends on all that its client had read or written before it, and all that those writes
@@ -40,10 +42,18 @@
 - One crashed shard stops the line in every region. A cut link stops only the receiver's, however
   long it lasts. But a cut that parts a region from the fastest clock may hold back other regions'
   lines for up to twice `--skew`, and their rows then wait on the region that's cut off.
-- A batch holds up to 500 writes, and a shard sends each region at most two for each heartbeat: the
-  oldest that isn't acknowledged, and the rest of a backlog by turns. So a line falls behind a shard
-  that takes writes faster than that, and lags a little more as a cut the other way goes on.
-- A heartbeat costs more as a backlog grows, until it fills those two batches. At the default size,
+- A batch holds up to 500 writes, and a shard sends each region at most three for each heartbeat:
+  the oldest writes that aren't acknowledged, the newest, and those between them by turns.
+- The limit on load is on one shard's writes in each heartbeat. It's 500 with no loss, 50 at the
+  default loss (5,000 a second at the default heartbeat), and 15 at 50% loss, whatever the delay. A
+  write is resent with the newest until 500 more have followed it, and the limit is where the chance
+  of losing all those copies is about 1 in 10^10. Above it, a line can fall behind.
+- Catching up takes a few turns through all that's unacknowledged, at 500 writes a heartbeat, and
+  more turns as the loss grows. The line may move little until the end. If the link back has long
+  been cut, all the writes since then are unacknowledged, so even a short outage takes that long.
+- A batch that comes after a gap is set aside, and survives a crash. Its writes count as stored, and
+  as having arrived, only once the gap is filled.
+- A heartbeat costs more as a backlog grows, until it needs all three batches. At the default size,
   that's the first 80 s or so of an outage.
 - An old version is dropped at its shard's first heartbeat at which a newer one hides it from every
   read that's open or still to come, as far as the shard has heard.

@@ -105,8 +105,9 @@ region to go to.
 
 - A shard stamps each write with a hybrid clock, above all that its client has seen, and resends it
   to the matching shard of each other region until it's acknowledged. Each batch says how far it's
-  complete, so an empty one is a heartbeat. A backlog is sent by turns, without waiting for
-  acknowledgments, so a link that works in one direction keeps its receiver's line moving.
+  complete, so an empty one is a heartbeat. The newest writes go with every heartbeat, and the rest
+  of a backlog by turns, without waiting for acknowledgments. So a link that works in one direction
+  keeps its receiver's line moving. A batch that comes after a gap is kept until the gap is filled.
 - The shards of a region report how far they've heard from the other regions. The minimum is the
   line. Each report comes with its sender's clock, which the others catch up with.
 - A read takes one snapshot, of the line and the local clock, and asks each shard for its records at
@@ -195,6 +196,9 @@ versions do get dropped and the regions catch up is tested, under random faults 
 adversary that picks every step. So is that a read stays open until it finishes or its shard
 crashes, and that it has no records beyond one for each key. That old versions are dropped as soon
 as they can be is tested against a plain list.
+
+That a receiver catches up and keeps up is tested on drawn links, at NOTES.md's limits on load, with
+and without acknowledgments. slow/catching_up.sh runs outages of up to an hour, and is run by hand.
 
 That a run's work grows in step with an outage is only tested, by counting and not by the clock. The
 store and the outbox are given outages so long that any more would pass a test's limit on steps.

@@ -54,10 +54,15 @@ test "repeated and reordered batches deliver each write once" {
   expect inbox.heard[0] == 25
 }
 
-test "a batch that would leave a gap is ignored" {
+test "a batch that would leave a gap waits until its own region fills that gap" {
   var inbox = Inbox.new(3)
+  expect inbox.accept(0, batch_of(31, 50, [written_at(40)])).is_empty()
   expect inbox.accept(0, batch_of(10, 30, [written_at(20)])).is_empty()
+  expect inbox.accept(2, batch_of(0, 35, [])).is_empty()
   expect inbox.heard[0] == 0
+
+  expect times_of(inbox.accept(0, batch_of(0, 10, [written_at(5)]))) == [5, 20]
+  expect inbox.heard == [30, 0, 35]
 }
 
 test "a backlog goes in several batches, and each vouches only for what it holds" {
@@ -70,13 +75,15 @@ test "a backlog goes in several batches, and each vouches only for what it holds
   expect times_of(second.updates) == [max_batch_size + 1] and second.through == 9000
 }
 
-test "with no acknowledgments, the oldest batch is always sent, and the rest by turns" {
+test "with no acknowledgments, the oldest and newest are always sent, and the rest by turns" {
   size = max_batch_size
   var outbox = outbox_with(List.filled_by(3 * size + 1, i => i + 1))
-  for later in [(size, 2 * size), (2 * size, 3 * size), (3 * size, 9000), (size, 2 * size)] {
+  oldest = (0, size)
+  newest = (2 * size + 1, 9000)
+  for middle in [(size + 1, 2 * size + 1), (1, size + 1), (size + 1, 2 * size + 1)] {
     for region in [1, 2] {
       batches = outbox.batches_for(region, 9000)
-      expect batches.map(batch => (batch.after, batch.through)) == [(0, size), later]
+      expect batches.map(batch => (batch.after, batch.through)) == [oldest, middle, newest]
     }
   }
 }

@@ -2,7 +2,9 @@
 // what happened, and returns the messages to send. Its `keeps_…` claims are its part of the proof
 // about the whole cluster, which the files in invariants/ explain.
 import ./invariants/holds { is_pinned, keeps_holding, keeps_snapshots }
-import ./invariants/knowledge { is_well_addressed, keeps_truth }
+import ./invariants/knowledge {
+  is_well_addressed, keeps_truth, moves_forward, shard_is_true, envelope_is_true,
+}
 import ./invariants/sessions { keeps_sessions }
 import ./layout { Layout, Place }
 import ./messages { ClientId, Envelope, Fetch, Hold, Message, Reply, Request }
@@ -33,6 +35,12 @@ pub type Shard {
   claim @layout.has(@place) and @store.region == @place.region
   claim @inbox.heard.size == @layout.regions and @reports.by_shard.size == @layout.shards
   claim every time in @inbox.heard { 0 <= time <= @clock }
+  claim every region: Region, batch: Batch {
+    if @inbox.holds(region, batch) {
+      batch.through <= @clock
+        and is_well_addressed(:message(Place { ..@place, region }, @place, :batch(batch)), @layout)
+    }
+  }
   claim every region: Region {
     @outbox.acknowledged.has(region) == (region < @layout.regions and region != @place.region)
   }
@@ -81,6 +89,7 @@ pub spec fn Shard.is_blank(self) -> Bool {
     and @reads.by_client.is_empty()
     and @reads.held_replies.is_empty()
     and every time in @inbox.heard { time == 0 }
+    and every from: Region, batch: Batch { not @inbox.holds(from, batch) }
     and every report in @reports.by_shard { report is none }
 }
 
@@ -277,10 +286,27 @@ fn Shard.on_fetched(edit self, fetch: Fetch, record: Record) -> List<Envelope> {
 }
 
 fn Shard.on_batch(edit self, from: Place, batch: Batch) -> List<Envelope> {
-  for update in @inbox.accept(from.region, batch) { @store.add(update) }
+  proved require is_well_addressed(:message(from, @place, :batch(batch)), @layout)
+  claim keeps_truth(old self, [:message(from, @place, :batch(batch))], self, result)
+
+  updates = @inbox.accept(from.region, batch)
+  prove every update in updates { @layout.home_of(update.key, update.region) == from }
+  prove every sender: Shard {
+    if sender.place == from
+        and shard_is_true(old self, sender)
+        and envelope_is_true(:message(from, @place, :batch(batch)), sender) {
+      every update in updates { sender.outbox.written.has(update) }
+    }
+  }
+
+  for update in updates { @store.add(update) }
+  prove every version: Version {
+    @store.added.has(version) == ((old @store.added).has(version) or updates.has(version))
+  }
 
   // Following the fastest clock keeps a slow one from holding the other regions' lines back.
   @clock = max(@clock, batch.through)
+  prove moves_forward(old self, self)
   [:message(@place, from, :acknowledged(@inbox.heard[from.region]))]
 }
 

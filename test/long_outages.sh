@@ -22,14 +22,15 @@ expect_output --duration 2m --crash B1@1s..2m --every 1m <<'END'
  92.678s  read   C at 1.089s by u6: k0=u8#2297 k1=u6#2283 k7=u6#2282  (withholds k1=u1#2317, whose cause hasn't arrived)
 120.000s  repair B1 restarts
 120.000s  calm   the clients start nothing new, and no more messages are lost
-120.000s  line   A at 1.089s, 118.962s behind, held by A1, waiting on B
-120.000s  line   B at 0.979s, 119.072s behind, held by B1, waiting on A
-120.000s  line   C at 1.089s, 118.962s behind, held by C1, waiting on B
-120.002s  read   B at 0.919s by u4: k0=u3#26 k1=u0#23 k3=u3#19  (withholds k0=u6#2957, whose cause hasn't arrived)
+120.000s  line   A at 1.089s, 118.971s behind, held by A1, waiting on B
+120.000s  line   B at 0.979s, 119.081s behind, held by B1, waiting on A
+120.000s  line   C at 1.089s, 118.971s behind, held by C1, waiting on B
+120.002s  read   B at 0.979s by u3: k4=u3#27 k5=u5#25 k7=u3#24  (withholds k7=u8#2972, whose cause hasn't arrived)
+120.003s  read   C at 1.089s by u7: k3=u6#2980 k5=u7#3013 k7=u8#2972
 120.150s  done   every region shows the same records, and has dropped its old versions
 
-9,065 writes and 8,950 reads. Of 1,096,966 messages, 208,736 lost and 21,421 repeated.
-No read showed an effect without its cause. With no line, 27 would have.
+9,062 writes and 8,984 reads. Of 1,100,227 messages, 212,220 lost and 21,392 repeated.
+No read showed an effect without its cause. With no line, 21 would have.
 No line moved backward or passed an undelivered update.
 END
 
@@ -68,17 +69,17 @@ END
 
 expect_output --shards 1 --clients 10 --duration 1m --cut A:B@1s..1m --every 30s --reads off <<'END'
   1.000s  fault  B0 stops hearing from A
- 30.000s  line   A at 29.750s, 0.198s behind, held by A0, waiting on B
- 30.000s  line   B at 0.888s, 29.060s behind, held by B0, waiting on A
- 30.000s  line   C at 29.868s, 0.080s behind, held by C0, waiting on A
+ 30.000s  line   A at 29.815s, 0.136s behind, held by A0, waiting on C
+ 30.000s  line   B at 0.888s, 29.063s behind, held by B0, waiting on A
+ 30.000s  line   C at 29.870s, 0.081s behind, held by C0, waiting on B
  60.000s  repair B0 hears from A again
  60.000s  calm   the clients start nothing new, and no more messages are lost
- 60.000s  line   A at 59.700s, 0.250s behind, held by A0, waiting on B
- 60.000s  line   B at 0.888s, 59.062s behind, held by B0, waiting on A
- 60.000s  line   C at 59.858s, 0.092s behind, held by C0, waiting on A
- 60.550s  done   every region shows the same records, and has dropped its old versions
+ 60.000s  line   A at 59.820s, 0.128s behind, held by A0, waiting on B
+ 60.000s  line   B at 0.888s, 59.060s behind, held by B0, waiting on A
+ 60.000s  line   C at 59.868s, 0.080s behind, held by C0, waiting on A
+ 60.250s  done   every region shows the same records, and has dropped its old versions
 
-22,536 writes and 22,468 reads. Of 404,223 messages, 60,267 lost and 7,895 repeated.
-No read showed an effect without its cause. With no line, 2 would have.
+22,943 writes and 22,294 reads. Of 416,195 messages, 70,089 lost and 8,126 repeated.
+No read showed an effect without its cause. With no line, 3 would have.
 No line moved backward or passed an undelivered update.
 END

@@ -80,7 +80,10 @@ pub fn Audited.deliver(edit self, id: EnvelopeId, now: Time) -> Finished? {
     @deliveries.on_written(version)
   }
 
-  if envelope is :message(_, to, :batch(batch)) { @deliveries.on_delivered(to, batch.updates) }
+  if envelope is :message(from, to, :batch(batch)) {
+    @deliveries.on_delivered(from.region, to, batch.updates)
+  }
+
   if envelope is :request(to, request) {
     @deliveries.check_line(to, @cluster.shards[to].line)
     if @is_for_latest_held_read(request) {

@@ -6,10 +6,13 @@ import /src/replication { Update }
 import /src/versions { Key, Region, Time, Version }
 import ./violation { Violation }
 
+// The times of one shard's updates to another, from the oldest that's still on its way. Those in
+// `overtook` have been delivered ahead of it.
+data Owed { times: Deque<Time> = Deque(), overtook: Set<Time> = Set() }
+
 pub type Deliveries {
   layout: Layout,
-  // For each shard, and each region that writes to it, the times of the updates still on their way.
-  undelivered: Map<Place, Map<Region, Deque<Time>>> = Map(),
+  undelivered: Map<Place, Map<Region, Owed>> = Map(),  // to each shard, from each other region
   last_written: Map<Place, Time> = Map(),
   lines: Map<Place, Time> = Map(),
   pub readonly winners: Map<Key, Version> = Map(),  // the newest write to each key, anywhere
@@ -28,15 +31,22 @@ pub fn Deliveries.on_written(edit self, version: Version) {
 
   for region in @layout.regions_other_than(version.region) {
     edit by_origin = @undelivered.get_or_insert(Place { ..origin, region }, Map())
-    by_origin.get_or_insert(version.region, Deque()).push_back(version.time)
+    by_origin.get_or_insert(version.region, Owed {}).times.push_back(version.time)
   }
 }
 
-pub fn Deliveries.on_delivered(edit self, to: Place, updates: [Update]) {
+pub fn Deliveries.on_delivered(edit self, from: Region, to: Place, updates: [Update]) {
   edit by_origin = @undelivered.get(to) else return
+  edit owed = by_origin.get(from) else return
   for update in updates {
-    edit times = by_origin.get(update.region) else continue
-    if times.first() == update.time { times.pop_front() }
+    oldest = owed.times.first() else return
+    if update.time > oldest { owed.overtook.add(update.time) }
+    if update.time != oldest { continue }
+
+    owed.times.pop_front()
+    while owed.times.first() is some(next) and owed.overtook.swap_remove(next) {
+      owed.times.pop_front()
+    }
   }
 }
 
@@ -47,7 +57,7 @@ pub fn Deliveries.check_line(edit self, place: Place, line: Time) {
 
   for shard in 0..@layout.shards {
     by_origin = @undelivered.get(Place { ..place, shard }) else continue
-    if by_origin.any((_, times) => times.first() is some(time) and time <= line) {
+    if by_origin.any((_, owed) => owed.times.first() is some(time) and time <= line) {
       fail Violation.line_passed_update
     }
   }

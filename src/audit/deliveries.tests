@@ -11,7 +11,7 @@ test "a line may not pass an update that another shard of its region is missing"
   deliveries.check_line(b0, 9)
   expect deliveries.check_line(b0, 10) fails :line_passed_update
 
-  deliveries.on_delivered(b1, [Frozen.of(update)])
+  deliveries.on_delivered(0, b1, [Frozen.of(update)])
   deliveries.on_written(update)  // The shard answers a repeat of the request.
   deliveries.check_line(b0, 10)
 }
@@ -23,9 +23,24 @@ test "an update is owed to every other region, and a repeat of an earlier one do
   deliveries.on_written(Version { ..first, value: "y", time: 20 })
 
   place = Place { region: each(1, 2), shard: 0 }
-  for _ in 0..2 { deliveries.on_delivered(place, [Frozen.of(first)]) }
+  for _ in 0..2 { deliveries.on_delivered(0, place, [Frozen.of(first)]) }
   deliveries.check_line(place, 19)
   expect deliveries.check_line(place, 20) fails :line_passed_update
+}
+
+test "an update that overtakes another counts as delivered, but doesn't stand in for it" {
+  var deliveries = Deliveries.new(Layout { regions: 2, shards: 1 })
+  updates = [10, 20, 30, 40].map(time => {
+    Frozen.of(Version { key: 0, value: "x", region: 0, time, needs_line: 0 })
+  })
+
+  for update in updates { deliveries.on_written(update) }
+  deliveries.on_delivered(0, b0, [updates[1], updates[3]])
+  expect (copy deliveries).check_line(b0, 10) fails :line_passed_update
+
+  deliveries.on_delivered(0, b0, [updates[0]])
+  deliveries.check_line(b0, 29)
+  expect deliveries.check_line(b0, 30) fails :line_passed_update
 }
 
 test "a line may not move backward" {

@@ -113,6 +113,7 @@ pub spec fn shard_is_true(shard: Shard, subject: Shard) -> Bool {
   region = shard.place.region
   has_heard(subject, region, shard.line)
     and has_all_it_heard(shard, subject)
+    and holds_true_batches(shard, subject)
     and was_truly_acknowledged(shard, subject)
     and (subject.place.region != region or reads_above(subject, shard.store.horizon))
     and every _, reply in shard.last_writes { reply_is_true(reply, shard.place, subject) }
@@ -222,6 +223,15 @@ spec fn has_all_it_heard(shard: Shard, subject: Shard) -> Bool {
       and shard.inbox.heard.get(subject.place.region) is some(heard) {
     heard <= subject.clock and every write in subject.outbox.written {
       if write.time <= heard { shard.store.added.has(write) }
+    }
+  }
+}
+
+// A batch that's waiting for a gap to be filled says just what it did as a message.
+spec fn holds_true_batches(shard: Shard, subject: Shard) -> Bool {
+  every batch: Batch {
+    if subject.place.shard == shard.place.shard and shard.inbox.holds(subject.place.region, batch) {
+      message_is_true(:batch(batch), subject.place, shard.place, subject)
     }
   }
 }
