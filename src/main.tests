@@ -436,6 +436,74 @@ test "with no repeats, the summary counts just the messages that were sent" with
   )
 }
 
+test "a stuck line falls behind, even while the clocks stand still" with scenarios {
+  expect_output(
+    "--seed 3 --shards 1 --clients 0 --skew 5s --crash A@1s..4s --every 1s",
+    """
+        1.000s  fault  A0 crashes
+        1.000s  line   A at 2.264s, 0.140s behind, held by A0, which is down
+        1.000s  line   B at 2.274s, 0.130s behind, held by B0, waiting on C
+        1.000s  line   C at 2.284s, 0.120s behind, held by C0, waiting on B
+        2.000s  line   A at 2.264s, 1.000s behind, held by A0, which is down
+        2.000s  line   B at 2.404s, 0.859s behind, held by B0, waiting on A
+        2.000s  line   C at 2.404s, 0.893s behind, held by C0, waiting on A
+        3.000s  line   A at 2.264s, 2.000s behind, held by A0, which is down
+        3.000s  line   B at 2.404s, 1.859s behind, held by B0, waiting on A
+        3.000s  line   C at 2.404s, 1.893s behind, held by C0, waiting on A
+        4.000s  repair A0 restarts
+        4.000s  calm   the clients start nothing new, and no more messages are lost
+        4.000s  line   A at 2.264s, 3.000s behind, held by A0, which has reported no progress
+        4.000s  line   B at 2.404s, 2.859s behind, held by B0, waiting on A
+        4.000s  line   C at 2.404s, 2.893s behind, held by C0, waiting on A
+        4.050s  done   every region shows the same records, and has dropped its old versions
+
+      0 writes and 0 reads. Of 2,965 messages, 871 lost and 49 repeated.
+      No read showed an effect without its cause. With no line, 0 would have.
+      No line moved backward or passed an undelivered update.
+      """,
+  )
+}
+
+test "a line falls behind while every shard is down" with scenarios {
+  expect_output(
+    "--regions 1 --shards 1 --clients 0 --crash A@1s..60s --duration 60s --every 25s",
+    """
+        1.000s  fault  A0 crashes
+       25.000s  line   A at 0.948s, 24.005s behind, held by A0, which is down
+       50.000s  line   A at 0.948s, 49.005s behind, held by A0, which is down
+       60.000s  repair A0 restarts
+       60.000s  calm   the clients start nothing new, and no more messages are lost
+       60.050s  done   every region shows the same records, and has dropped its old versions
+
+      0 writes and 0 reads. Of 0 messages, 0 lost and 0 repeated.
+      No read showed an effect without its cause. With no line, 0 would have.
+      No line moved backward or passed an undelivered update.
+      """,
+  )
+}
+
+test "a line that has never moved is behind from the start" with scenarios {
+  expect_output(
+    "--regions 2 --shards 1 --clients 0 --crash A@0s..5s --crash B@0s..5s --duration 5s --every 2s",
+    """
+        0.000s  fault  A0 crashes
+        0.000s  fault  B0 crashes
+        2.000s  line   A at 0.000s, 2.000s behind, held by A0, which is down
+        2.000s  line   B at 0.000s, 2.000s behind, held by B0, which is down
+        4.000s  line   A at 0.000s, 4.000s behind, held by A0, which is down
+        4.000s  line   B at 0.000s, 4.000s behind, held by B0, which is down
+        5.000s  repair A0 restarts
+        5.000s  repair B0 restarts
+        5.000s  calm   the clients start nothing new, and no more messages are lost
+        5.050s  done   every region shows the same records, and has dropped its old versions
+
+      0 writes and 0 reads. Of 12 messages, 0 lost and 0 repeated.
+      No read showed an effect without its cause. With no line, 0 would have.
+      No line moved backward or passed an undelivered update.
+      """,
+  )
+}
+
 // The rest run scripts.
 
 fn run_script(arguments: Str, steps: Str) -> CommandResult {
