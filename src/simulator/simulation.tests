@@ -167,6 +167,34 @@ test "whatever a restart does to the clocks, heartbeats get every line moving ag
   for region in 0..regions { expect statuses[1][region].line > statuses[0][region].line }
 }
 
+test "a line is as far behind as the latest clock, or as long as it has stood still" (
+  seed: Int,
+  regions: Few,
+  shards: Few,
+  skew: Skew,
+  has_clients: Bool,
+) {
+  var rng = random.new(seed)
+  shape = Layout { regions, shards }
+  var plan = idle_plan(seed, shape, skew, random_outages(4, shape, 1s, edit rng))
+  plan.status_interval = 1ms
+  if has_clients { plan.workload = quiet.workload }
+
+  // Each line moved within 1 ms before the first row that showed it.
+  var simulation = Simulation.new(plan), first_shown = Map<(Region, Int), Duration>()
+  for region in 0..regions { first_shown[(region, 0)] = 0s }
+  while simulation.now < plan.duration {
+    :statuses(statuses) = simulation.next_entry() else continue
+    clocks = simulation.audited.cluster.shards.map((_, shard) => shard.clock)
+    for region, status in statuses {
+      by_clock = (clocks.max() else panic("there are no shards")) - status.line
+      still =
+        (simulation.now - first_shown.get_or_insert((region, status.line), simulation.now)).micros()
+      expect max(by_clock, still) <= status.lag <= max(by_clock, still + 1000)
+    }
+  }
+}
+
 test "overlapping outages are told as one" {
   faults =
     parse_cut("C:B1@100ms..500ms", quiet.layout) + parse_cut("C:B1@300ms..700ms", quiet.layout)
