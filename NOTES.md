@@ -59,7 +59,8 @@
   read that's open or still to come, as far as the shard has heard.
 - A client whose operation needs a crashed shard waits, and asks again every 20 ms.
 - Shards follow the fastest clock that they hear of, so a line can read later than the simulated
-  time. "Behind" is measured from the latest clock in any region.
+  time. "Behind" is measured from the latest clock in any region, but is at least the simulated time
+  since the region's line last moved, by however little. One that has never moved counts from 0s.
 - If a restart sets the fastest clock back, the shards are ahead of all their own clocks, for up to
   twice `--skew`. Meanwhile the lines move by microseconds, too little to print, and writes are
   revealed as usual.

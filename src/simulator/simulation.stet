@@ -12,7 +12,7 @@ import /src/versions { Key, Region, Snapshot, Version }
 import ./network { Conditions, Network, Span }
 import ./outages { Fault, Outage }
 import ./script { Script, StepId, stored_value }
-import ./status { Status, status_of }
+import ./status { Furthest, Status, status_of }
 import ./workload { Workload, think_time }
 
 const retry_interval = 20ms
@@ -105,6 +105,7 @@ pub type Simulation {
   scheduled_count: Int = 0,
   steps_left: Size,
   last_step_finished: Duration = 0s,
+  furthest: List<Furthest>,  // by region
   pub readonly audited: Audited,
   pub readonly now: Duration = 0s,
   pub readonly totals: Totals = Totals {},
@@ -122,6 +123,7 @@ pub fn Simulation.new(plan: Plan) -> Simulation {
     network: Network.new(plan.layout, plan.conditions, random.stream(plan.seed, 1)),
     rng: random.stream(plan.seed, 2),
     steps_left: plan.script?.steps.size else 0,
+    furthest: List.filled(plan.layout.regions, Furthest.new()),
     audited: Audited.new(plan.layout, client_regions),
   }
 
@@ -215,6 +217,9 @@ fn Simulation.handle(edit self, event: Event) -> Entry? {
 fn Simulation.tick(edit self, place: Place) {
   if not @network.has(:crash(place)) { @audited.tick(place, @network.clock_at(place, @now)) }
   @schedule(@plan.heartbeat, :tick(place))
+
+  // Only a tick moves a region's line. A client just passes it on from one shard to another.
+  @furthest[place.region].note(@audited.cluster.shards[place].line, @now)
 }
 
 fn Simulation.start_operation(edit self, client: ClientId) {
@@ -345,7 +350,8 @@ fn Simulation.end(edit self, fault: Fault) -> Entry? {
 fn Simulation.report_status(edit self) -> Entry {
   @schedule(@plan.status_interval, :report_status)
   :statuses(List.filled_by(@plan.layout.regions, region => {
-    status_of(@audited.cluster, region, place => @network.has(:crash(place)))
+    still_for = @now - @furthest[region].since
+    status_of(@audited.cluster, region, still_for, place => @network.has(:crash(place)))
   }))
 }
 

@@ -12,27 +12,40 @@ pub type Reason =
 
 pub data Status {
   line: Time,
-  lag: Time,  // how far the line is behind the latest clock of any region
+  // How far the line is behind the latest clock of any region, or how long it has stood still if
+  // that's more.
+  lag: Time,
   holder: Place,
   reason: Reason,
 }
 
+// The furthest that any shard of a region has got, and the simulated time when it got there.
+pub type Furthest { line: Time = 0, pub readonly since: Duration = 0s }
+
+pub fn Furthest.new() -> Furthest { Furthest {} }
+
+pub fn Furthest.note(edit self, line: Time, now: Duration) {
+  if line > @line { self = Furthest { line, since: now } }
+}
+
 // Shards learn of the line at slightly different times, so this takes the best-informed one's view.
-pub fn status_of(cluster: Cluster, region: Region, is_down: fn(Place) -> Bool) -> Status {
+pub fn status_of(
+  cluster: Cluster,
+  region: Region,
+  still_for: Duration,
+  is_down: fn(Place) -> Bool,
+) -> Status {
   var line = 0, latest_clock = 0
   for place, shard in cluster.shards {
     latest_clock = max(latest_clock, shard.clock)
     if place.region == region { line = max(line, shard.line) }
   }
 
+  lag = max(latest_clock - line, still_for.micros())
   running = cluster.shards.keys().filter(place => place.region == region and not is_down(place))
   views = running.map(place => cluster.shards[place].reports.laggard())
-  laggard = views.max_by(view => view.heard()) else return Status {
-    line,
-    lag: latest_clock - line,
-    holder: Place { region, shard: 0 },
-    reason: :down,
-  }
+  laggard = views.max_by(view => view.heard())
+    else return Status { line, lag, holder: Place { region, shard: 0 }, reason: :down }
 
   holder = Place { region, shard: laggard.shard }
 
@@ -41,7 +54,7 @@ pub fn status_of(cluster: Cluster, region: Region, is_down: fn(Place) -> Bool) -
   })
 
   reason: Reason = if is_down(holder) { :down } else { reason_for(laggard, arrived, region) }
-  Status { line, lag: latest_clock - line, holder, reason }
+  Status { line, lag, holder, reason }
 }
 
 // `arrived` is what each running shard has from the laggard. Any one of them may have missed a

@@ -27,15 +27,15 @@ fn healthy_until_100(regions: Int) -> Cluster {
 test "a shard that's cut off from a region holds only its own region back" {
   var cluster = healthy_until_100(3)
   gossip(edit cluster, 250, (from, to) => from.region == 2 and to == b1)
-  expect status_of(cluster, 1, _ => false)
+  expect status_of(cluster, 1, 0s, _ => false)
     == Status { line: 100, lag: 150, holder: b1, reason: :waiting_on(2) }
-  expect status_of(cluster, 0, _ => false).line == 250
+  expect status_of(cluster, 0, 0s, _ => false).line == 250
 }
 
 test "a neighbor that has missed the holder's latest reports doesn't give an older answer" {
   var cluster = healthy_until_100(3)
   gossip(edit cluster, 250, (from, to) => (from.region == 0 and to == b1) or (from, to) == (b1, b0))
-  expect status_of(cluster, 1, _ => false)
+  expect status_of(cluster, 1, 0s, _ => false)
     == Status { line: 100, lag: 150, holder: b1, reason: :waiting_on(0) }
 }
 
@@ -47,21 +47,21 @@ test "a row goes by the best-informed shard, and lags behind the latest clock an
   expect cluster.shards[other].line == 100
 
   // Both have heard up to 250, and the first in a tie is the holder.
-  expect status_of(cluster, 1, _ => false)
+  expect status_of(cluster, 1, 0s, _ => false)
     == Status { line: 250, lag: 150, holder: b0, reason: :waiting_on(0) }
 }
 
 test "a shard that's the holder only because its reports are lost blames no region" {
   var cluster = Cluster.new(Layout { regions: each(1, 3), shards: 2 }, [])
   gossip(edit cluster, 100, (from, to) => from.region == to.region)
-  expect status_of(cluster, 0, _ => false)
+  expect status_of(cluster, 0, 0s, _ => false)
     == Status { line: 0, lag: 100, holder: Place { region: 0, shard: 1 }, reason: :silent }
 }
 
 test "a holder that has heard nothing from a region names it, even if its reports are lost" {
   var cluster = Cluster.new(Layout { regions: 3, shards: 2 }, [])
   gossip(edit cluster, 100, (from, to) => (from.region == 0 and to == b1) or (from, to) == (b1, b0))
-  expect status_of(cluster, 1, _ => false)
+  expect status_of(cluster, 1, 0s, _ => false)
     == Status { line: 0, lag: 100, holder: b1, reason: :waiting_on(0) }
 }
 
@@ -69,20 +69,20 @@ test "a crashed shard holds every region back" {
   var cluster = healthy_until_100(2)
   cluster.crash(b1)
   gossip(edit cluster, 250, (from, to) => from == b1 or to == b1)
-  expect status_of(cluster, 1, place => place == b1)
+  expect status_of(cluster, 1, 0s, place => place == b1)
     == Status { line: 100, lag: 150, holder: b1, reason: :down }
 
   a1 = Place { region: 0, shard: 1 }
-  expect status_of(cluster, 0, place => place == b1)
+  expect status_of(cluster, 0, 0s, place => place == b1)
     == Status { line: 100, lag: 150, holder: a1, reason: :waiting_on(1) }
 }
 
 test "a region that's new, wholly down or alone still has a status" {
-  expect status_of(Cluster.new(Layout { regions: 2, shards: 2 }, []), 1, _ => false).reason
+  expect status_of(Cluster.new(Layout { regions: 2, shards: 2 }, []), 1, 0s, _ => false).reason
     == :silent
-  expect status_of(healthy_until_100(2), 1, _ => true)
+  expect status_of(healthy_until_100(2), 1, 0s, _ => true)
     == Status { line: 100, lag: 0, holder: b0, reason: :down }
-  expect status_of(healthy_until_100(1), 0, _ => false).reason == :own_clock
+  expect status_of(healthy_until_100(1), 0, 0s, _ => false).reason == :own_clock
 }
 
 // An adversary picks each tick, crash and delivery, and may hold or repeat a message for any length
@@ -131,7 +131,7 @@ fn Adversary.move_message(edit self) {
 }
 
 fn Adversary.check_reason(self, region: Region) {
-  status = status_of(@cluster, region, place => @down.has(place))
+  status = status_of(@cluster, region, 0s, place => @down.has(place))
   expect (status.reason == :down) == @down.has(status.holder)
   if status.reason == :down { return }
 
