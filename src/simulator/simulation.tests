@@ -431,3 +431,19 @@ test "a held read that starts after its until goes ahead at once" {
   rows = rows_of(scripted("0s ann@A read k0 until 500ms\n0s ann@A read k0 until 100ms"))
   expect 500ms < rows[0].at < rows[1].at <= 516ms
 }
+
+// Work that grows with the square of this is far beyond a test's limits.
+const large_read = 50_000
+
+test "one read of many records costs little" {
+  var writes = "", read = "0s a@A read"
+  for key in 0..large_read {
+    writes += "0s a@A write k{key}=x\n"
+    read += " k{key}"
+  }
+
+  plan = Plan { ..quiet, layout: Layout { regions: 1, shards: 2 } }
+  :read(last) =
+    rows_of(scripted(writes + read, plan))[large_read].step.answer else panic("it's a read")
+  expect last.reading.records.count(record => record.version is not none) == large_read
+}
