@@ -13,7 +13,8 @@
 7. While a line is stuck because one region isn't reaching its running holder, and the others are,
    its row names that region, whatever is lost, repeated or reordered.
 8. The summary never counts more messages lost than there were messages.
-9. A run's time grows in step with the length of an outage, and not with its square.
+9. A run's time grows in step with the length of an outage, and with the size of a read, and not
+   with the square of either.
 10. Every step of a script runs exactly once, in its client's order, and never before its time.
 11. A held read answers from its first snapshot, however long it's held, unless the shard that runs
     it crashes. It fetches no record before its `until`.

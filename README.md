@@ -24,9 +24,10 @@ The last of those prints these lines, among others:
       1.200s  done   every region shows the same records, and has dropped its old versions
 
 B1 is shard 1 of region B. `k0=u8#12` says that record 0 holds what client u8 wrote in its 12th
-operation, and `-` that the read saw no write. "At" gives the stable line. A read *withholds* a
-write if answering with each shard's newest version would have shown it without its cause. The
-summary at the end counts each repeat as one more message.
+operation, and `-` that the read saw no write. "At" gives the stable line. "Behind" is how far that
+is from the latest clock in any region, or how long it has stood still if that's more. A read
+*withholds* a write if answering with each shard's newest version would have shown it without its
+cause. The summary at the end counts each repeat as one more message.
 
 A client sees its own write at once. The region's other clients see it within a heartbeat or so,
 once the shards' clocks and lines have caught up with each other, whoever holds a read open. But
@@ -202,7 +203,8 @@ and without acknowledgments. slow/catching_up.sh runs outages of up to an hour, 
 
 That a run's work grows in step with an outage is only tested, by counting and not by the clock. The
 store and the outbox are given outages so long that any more would pass a test's limit on steps.
-test/growth.sh counts the built program's instructions, and is skipped if valgrind isn't installed.
+test/growth.sh counts the built program's instructions, and test/large_reads.sh does that for a
+large read. Both are skipped if valgrind isn't installed.
 
 That the audit makes its checks, and that they catch what they should, is tested by planting faults
 in a cluster and in its replies.
@@ -213,6 +215,6 @@ the cause that a row names are compared with a plain list of dependencies, and w
 cause's shard has really heard.
 
 The simulated network, the options and the output are only tested too. That includes naming the
-shard that holds a region back, choosing the report that says why, that the crashes, skews,
-losses and repeats which a run reports really happen to its cluster, and that the summary never has
-more messages lost than there were.
+shard that holds a region back, choosing the report that says why, how far behind a line is, that
+the crashes, skews, losses and repeats which a run reports really happen to its cluster, and that
+the summary never has more messages lost than there were.

@@ -176,18 +176,18 @@ test "a cut link is blamed on its sender" with scenarios {
     "--seed 13 --cut A:C1@1s..4s --every 1500ms --reads off",
     """
         1.000s  fault  C1 stops hearing from A
-        1.500s  line   A at 1.458s, 0.130s behind, held by A3, waiting on B
-        1.500s  line   B at 1.448s, 0.140s behind, held by B3, waiting on A
-        1.500s  line   C at 0.998s, 0.590s behind, held by C1, waiting on A
-        3.000s  line   A at 2.968s, 0.120s behind, held by A0, waiting on B
-        3.000s  line   B at 2.958s, 0.130s behind, held by B2, waiting on A
-        3.000s  line   C at 0.998s, 2.090s behind, held by C1, waiting on A
+        1.500s  line   A at 1.458s, 0.129s behind, held by A3, waiting on B
+        1.500s  line   B at 1.458s, 0.129s behind, held by B2, waiting on A
+        1.500s  line   C at 0.978s, 0.609s behind, held by C1, waiting on A
+        3.000s  line   A at 2.968s, 0.126s behind, held by A2, waiting on B
+        3.000s  line   B at 2.948s, 0.146s behind, held by B3, waiting on A
+        3.000s  line   C at 0.978s, 2.116s behind, held by C1, waiting on A
         4.000s  repair C1 hears from A again
         4.000s  calm   the clients start nothing new, and no more messages are lost
-        4.150s  done   every region shows the same records, and has dropped its old versions
+        4.200s  done   every region shows the same records, and has dropped its old versions
 
-      446 writes and 468 reads. Of 40,934 messages, 4,329 lost and 782 repeated.
-      No read showed an effect without its cause. With no line, 8 would have.
+      439 writes and 466 reads. Of 41,667 messages, 4,474 lost and 828 repeated.
+      No read showed an effect without its cause. With no line, 6 would have.
       No line moved backward or passed an undelivered update.
       """,
   )
@@ -198,18 +198,18 @@ test "a crash is blamed on the crashed shard's region" with scenarios {
     "--seed 6 --crash A2@1s..4s --every 1500ms --reads off",
     """
         1.000s  fault  A2 crashes
-        1.500s  line   A at 0.974s, 0.610s behind, held by A2, which is down
-        1.500s  line   B at 1.044s, 0.540s behind, held by B2, waiting on A
-        1.500s  line   C at 1.044s, 0.540s behind, held by C2, waiting on A
-        3.000s  line   A at 0.974s, 2.110s behind, held by A2, which is down
-        3.000s  line   B at 1.044s, 2.040s behind, held by B2, waiting on A
-        3.000s  line   C at 1.044s, 2.040s behind, held by C2, waiting on A
+        1.500s  line   A at 0.964s, 0.620s behind, held by A2, which is down
+        1.500s  line   B at 1.043s, 0.540s behind, held by B2, waiting on A
+        1.500s  line   C at 1.043s, 0.540s behind, held by C2, waiting on A
+        3.000s  line   A at 0.964s, 2.120s behind, held by A2, which is down
+        3.000s  line   B at 1.043s, 2.040s behind, held by B2, waiting on A
+        3.000s  line   C at 1.043s, 2.040s behind, held by C2, waiting on A
         4.000s  repair A2 restarts
         4.000s  calm   the clients start nothing new, and no more messages are lost
         4.150s  done   every region shows the same records, and has dropped its old versions
 
-      366 writes and 337 reads. Of 37,548 messages, 5,514 lost and 732 repeated.
-      No read showed an effect without its cause. With no line, 1 would have.
+      368 writes and 316 reads. Of 37,959 messages, 5,927 lost and 714 repeated.
+      No read showed an effect without its cause. With no line, 2 would have.
       No line moved backward or passed an undelivered update.
       """,
   )
@@ -220,20 +220,20 @@ test "a crash is blamed rightly through heavy loss and repeats" with scenarios {
     "--seed 4 --regions 4 --crash A1@1s..4s --loss 30 --repeats 60 --every 1500ms --reads off",
     """
         1.000s  fault  A1 crashes
-        1.500s  line   A at 1.000s, 0.589s behind, held by A1, which is down
+        1.500s  line   A at 0.980s, 0.609s behind, held by A1, which is down
         1.500s  line   B at 1.038s, 0.550s behind, held by B1, waiting on A
-        1.500s  line   C at 1.018s, 0.570s behind, held by C1, waiting on A
+        1.500s  line   C at 1.038s, 0.550s behind, held by C1, waiting on A
         1.500s  line   D at 1.038s, 0.550s behind, held by D1, waiting on A
-        3.000s  line   A at 1.000s, 2.089s behind, held by A1, which is down
+        3.000s  line   A at 0.980s, 2.109s behind, held by A1, which is down
         3.000s  line   B at 1.038s, 2.050s behind, held by B1, waiting on A
-        3.000s  line   C at 1.018s, 2.070s behind, held by C1, waiting on A
+        3.000s  line   C at 1.038s, 2.050s behind, held by C1, waiting on A
         3.000s  line   D at 1.038s, 2.050s behind, held by D1, waiting on A
         4.000s  repair A1 restarts
         4.000s  calm   the clients start nothing new, and no more messages are lost
         4.200s  done   every region shows the same records, and has dropped its old versions
 
-      333 writes and 325 reads. Of 111,993 messages, 34,517 lost and 41,759 repeated.
-      No read showed an effect without its cause. With no line, 2 would have.
+      336 writes and 332 reads. Of 113,021 messages, 34,775 lost and 42,104 repeated.
+      No read showed an effect without its cause. With no line, 1 would have.
       No line moved backward or passed an undelivered update.
       """,
   )
@@ -244,18 +244,18 @@ test "a link that's cut from the start is blamed on its sender" with scenarios {
     "--cut A:B1@0s..4s --every 1500ms --reads off",
     """
         0.000s  fault  B1 stops hearing from A
-        1.500s  line   A at 1.449s, 0.140s behind, held by A0, waiting on C
+        1.500s  line   A at 1.459s, 0.130s behind, held by A0, waiting on C
         1.500s  line   B at 0.000s, 1.589s behind, held by B1, waiting on A
-        1.500s  line   C at 1.459s, 0.129s behind, held by C0, waiting on A
-        3.000s  line   A at 2.939s, 0.152s behind, held by A0, waiting on C
-        3.000s  line   B at 0.000s, 3.091s behind, held by B1, waiting on A
-        3.000s  line   C at 2.949s, 0.142s behind, held by C0, waiting on A
+        1.500s  line   C at 1.459s, 0.130s behind, held by C0, waiting on A
+        3.000s  line   A at 2.939s, 0.150s behind, held by A0, waiting on C
+        3.000s  line   B at 0.000s, 3.089s behind, held by B1, waiting on A
+        3.000s  line   C at 2.949s, 0.140s behind, held by C0, waiting on A
         4.000s  repair B1 hears from A again
         4.000s  calm   the clients start nothing new, and no more messages are lost
         4.200s  done   every region shows the same records, and has dropped its old versions
 
-      412 writes and 480 reads. Of 41,515 messages, 4,766 lost and 837 repeated.
-      No read showed an effect without its cause. With no line, 1 would have.
+      426 writes and 452 reads. Of 41,253 messages, 4,613 lost and 829 repeated.
+      No read showed an effect without its cause. With no line, 3 would have.
       No line moved backward or passed an undelivered update.
       """,
   )
@@ -276,7 +276,7 @@ test "a crash at the start is blamed on the crashed shard's region" with scenari
         4.000s  calm   the clients start nothing new, and no more messages are lost
         4.200s  done   every region shows the same records, and has dropped its old versions
 
-      279 writes and 317 reads. Of 36,516 messages, 5,838 lost and 702 repeated.
+      298 writes and 303 reads. Of 36,416 messages, 5,794 lost and 736 repeated.
       No read showed an effect without its cause. With no line, 1 would have.
       No line moved backward or passed an undelivered update.
       """,
@@ -291,18 +291,18 @@ test "a region that's cut off from the start waits on the other" with scenarios 
         0.000s  fault  B1 stops hearing from A
         0.000s  fault  B2 stops hearing from A
         0.000s  fault  B3 stops hearing from A
-        1.500s  line   A at 1.488s, 0.100s behind, held by A0, waiting on B
-        1.500s  line   B at 0.000s, 1.588s behind, held by B0, waiting on A
-        3.000s  line   A at 2.978s, 0.109s behind, held by A0, waiting on B
+        1.500s  line   A at 1.498s, 0.094s behind, held by A2, waiting on B
+        1.500s  line   B at 0.000s, 1.593s behind, held by B0, waiting on A
+        3.000s  line   A at 2.990s, 0.098s behind, held by A2, waiting on B
         3.000s  line   B at 0.000s, 3.088s behind, held by B0, waiting on A
         4.000s  repair B0 hears from A again
         4.000s  repair B1 hears from A again
         4.000s  repair B2 hears from A again
         4.000s  repair B3 hears from A again
         4.000s  calm   the clients start nothing new, and no more messages are lost
-        4.150s  done   every region shows the same records, and has dropped its old versions
+        4.100s  done   every region shows the same records, and has dropped its old versions
 
-      287 writes and 296 reads. Of 19,428 messages, 4,633 lost and 351 repeated.
+      267 writes and 321 reads. Of 19,337 messages, 4,627 lost and 354 repeated.
       No read showed an effect without its cause. With no line, 0 would have.
       No line moved backward or passed an undelivered update.
       """,
@@ -315,10 +315,10 @@ test "of two regions that were never heard from, the last is named" with scenari
     """
         0.000s  fault  A1 crashes
         0.000s  fault  B1 crashes
-        1.500s  line   A at 0.000s, 1.584s behind, held by A1, which is down
-        1.500s  line   B at 0.000s, 1.584s behind, held by B1, which is down
-        1.500s  line   C at 0.000s, 1.584s behind, held by C1, waiting on B
-        1.500s  line   D at 0.000s, 1.584s behind, held by D1, waiting on B
+        1.500s  line   A at 0.000s, 1.585s behind, held by A1, which is down
+        1.500s  line   B at 0.000s, 1.585s behind, held by B1, which is down
+        1.500s  line   C at 0.000s, 1.585s behind, held by C1, waiting on B
+        1.500s  line   D at 0.000s, 1.585s behind, held by D1, waiting on B
         3.000s  line   A at 0.000s, 3.084s behind, held by A1, which is down
         3.000s  line   B at 0.000s, 3.084s behind, held by B1, which is down
         3.000s  line   C at 0.000s, 3.084s behind, held by C1, waiting on B
@@ -328,7 +328,7 @@ test "of two regions that were never heard from, the last is named" with scenari
         4.000s  calm   the clients start nothing new, and no more messages are lost
         4.200s  done   every region shows the same records, and has dropped its old versions
 
-      298 writes and 307 reads. Of 57,628 messages, 10,481 lost and 1,142 repeated.
+      290 writes and 314 reads. Of 57,670 messages, 10,479 lost and 1,121 repeated.
       No read showed an effect without its cause. With no line, 2 would have.
       No line moved backward or passed an undelivered update.
       """,
@@ -349,12 +349,12 @@ test "a region that has just restarted has reported no progress" with scenarios 
         2.000s  repair B3 restarts
         2.000s  line   A at 1.079s, 0.958s behind, held by A0, waiting on B
         2.000s  line   B at 0.919s, 1.118s behind, held by B0, which has reported no progress
-        2.000s  line   C at 1.069s, 0.968s behind, held by C0, waiting on B
+        2.000s  line   C at 1.069s, 0.968s behind, held by C3, waiting on B
         2.000s  calm   the clients start nothing new, and no more messages are lost
         2.200s  done   every region shows the same records, and has dropped its old versions
 
-      171 writes and 198 reads. Of 17,700 messages, 2,477 lost and 308 repeated.
-      No read showed an effect without its cause. With no line, 0 would have.
+      178 writes and 202 reads. Of 17,742 messages, 2,540 lost and 323 repeated.
+      No read showed an effect without its cause. With no line, 2 would have.
       No line moved backward or passed an undelivered update.
       """,
   )
@@ -385,14 +385,14 @@ test "repeats don't raise the share of messages that are lost" with scenarios {
   expect_output(
     "--loss 30 --repeats 50 --outages 0 --every 4s --reads off",
     """
-        4.000s  line   A at 3.929s, 0.159s behind, held by A1, waiting on C
-        4.000s  line   B at 3.929s, 0.160s behind, held by B2, waiting on A
-        4.000s  line   C at 3.939s, 0.150s behind, held by C0, waiting on A
+        4.000s  line   A at 3.939s, 0.150s behind, held by A0, waiting on C
+        4.000s  line   B at 3.879s, 0.210s behind, held by B3, waiting on A
+        4.000s  line   C at 3.919s, 0.170s behind, held by C0, waiting on A
         4.000s  calm   the clients start nothing new, and no more messages are lost
         4.200s  done   every region shows the same records, and has dropped its old versions
 
-      275 writes and 297 reads. Of 67,351 messages, 19,185 lost and 22,132 repeated.
-      No read showed an effect without its cause. With no line, 1 would have.
+      276 writes and 314 reads. Of 67,013 messages, 19,213 lost and 22,105 repeated.
+      No read showed an effect without its cause. With no line, 0 would have.
       No line moved backward or passed an undelivered update.
       """,
   )
@@ -424,13 +424,13 @@ test "with no repeats, the summary counts just the messages that were sent" with
         2.871s  fault  C0 stops hearing from A
         3.561s  repair C0 hears from A again
         4.000s  line   A at 3.949s, 0.140s behind, held by A0, waiting on C
-        4.000s  line   B at 3.929s, 0.160s behind, held by B2, waiting on A
-        4.000s  line   C at 3.929s, 0.160s behind, held by C0, waiting on A
+        4.000s  line   B at 3.939s, 0.150s behind, held by B2, waiting on A
+        4.000s  line   C at 3.949s, 0.139s behind, held by C0, waiting on A
         4.000s  calm   the clients start nothing new, and no more messages are lost
-        4.150s  done   every region shows the same records, and has dropped its old versions
+        4.200s  done   every region shows the same records, and has dropped its old versions
 
-      392 writes and 444 reads. Of 39,516 messages, 4,458 lost and 0 repeated.
-      No read showed an effect without its cause. With no line, 1 would have.
+      405 writes and 424 reads. Of 39,349 messages, 4,360 lost and 0 repeated.
+      No read showed an effect without its cause. With no line, 0 would have.
       No line moved backward or passed an undelivered update.
       """,
   )

@@ -72,13 +72,13 @@ pub spec fn answers(
       and version.needs_line == seen.line
     :read(keys) => outcome is :read(reading)
       and reading.snapshot.includes(seen)
-      and has_each_key(reading.records, [], keys)
+      and has_each_key(reading.records, Set(), keys)
     :move(to) => outcome is :moved(line) and to == region and line >= seen.line
   }
 }
 
 // Whether each of the keys has a record or is still missing.
-pub spec fn has_each_key(records: [Record], missing: [Key], keys: [Key]) -> Bool {
+pub spec fn has_each_key(records: [Record], missing: Set<Key>, keys: [Key]) -> Bool {
   every key in keys {
     missing.has(key) or any record in records { record.key == key }
   }

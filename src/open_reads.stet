@@ -8,7 +8,7 @@ pub data OpenRead {
   serial: Int,
   snapshot: Snapshot,
   hold: Hold,
-  missing: List<Key>,
+  missing: Set<Key>,
   records: List<Record> = [],
 }
 
@@ -45,7 +45,7 @@ pub fn OpenReads.open(
     return current.fetches(client)
   }
 
-  read = OpenRead { serial, snapshot, hold, missing: copy keys }
+  read = OpenRead { serial, snapshot, hold, missing: Set.of(keys) }
   @by_client[client] = read
   read.fetches(client)
 }
@@ -56,8 +56,7 @@ pub fn OpenReads.fill(edit self, client: ClientId, snapshot: Snapshot, record: R
 
   // A late record for the client's previous read may be at the same snapshot.
   if read.hold is :holding { return none }
-  if read.snapshot != snapshot or not read.missing.has(record.key) { return none }
-  read.missing.retain(key => key != record.key)
+  if read.snapshot != snapshot or not read.missing.swap_remove(record.key) { return none }
   read.records.push(record)
   if not read.missing.is_empty() { return none }
 

@@ -5,7 +5,7 @@ fn empty(key: Key) -> Record { Record { key, version: none } }
 
 test "a read closes when it has one record for each key" {
   var reads = OpenReads.new()
-  expect reads.open(0, 1, early, [3, 4, 3]).size == 3
+  expect reads.open(0, 1, early, [3, 4, 3]).map(fetch => fetch.key) == [3, 4]
   expect reads.fill(0, early, empty(3)) is none
   expect reads.fill(0, early, empty(3)) is none
   expect reads.all_fetches() == [Fetch { client: 0, snapshot: early, key: 4 }]

@@ -52,10 +52,11 @@ pub fn History.on_finish(edit self, client: ClientId, outcome: Outcome) {
 
 // A version among the records that depends on a write which another of them doesn't reflect.
 pub fn History.effect_without_cause(self, records: [Record]) -> Version? {
+  reflected = @reflected_by(records)
   for record in records {
     effect = record.version else continue
     id = @identify(effect)
-    if not @all_reflect(records, @sessions[id.client].writes[id.number].past) { return effect }
+    if not includes(reflected, @sessions[id.client].writes[id.number].past) { return effect }
   }
 
   none
@@ -68,7 +69,8 @@ pub fn History.broken_dependency(self, records: [Record]) -> Dependency? {
   effect = try @effect_without_cause(by_key)
   id = @identify(effect)
   past = @sessions[id.client].writes[id.number].past
-  stale = by_key.first_where(record => not @reflects(record, past)) else panic("none is stale")
+  stale = by_key.first_where(record => not includes(@reflected_by([record]), past))
+    else panic("none is stale")
   cause = @newest_write(stale.key, past) else panic("a record is stale, with no write to miss")
   Dependency { effect, cause }
 }
@@ -97,7 +99,7 @@ fn History.check_read(edit self, client: ClientId, keys: [Key], records: [Record
   }
 
   if @effect_without_cause(records) is not none { fail Violation.missed_cause }
-  if not @all_reflect(records, @sessions[client].past) { fail Violation.went_back }
+  if not includes(@reflected_by(records), @sessions[client].past) { fail Violation.went_back }
 }
 
 // Adds the version, and all that it depended on, to the client's past.
@@ -124,19 +126,32 @@ fn History.identify(self, version: Version) -> WriteId {
   id
 }
 
-fn History.all_reflect(self, records: [Record], past: [Size]) -> Bool {
-  records.all(record => @reflects(record, past))
+// The longest past that the records reflect. It stops at each client's first write that's newer
+// than its record, or that nobody has been told of. Each client's writes are stamped in order.
+fn History.reflected_by(self, records: [Record]) -> Past {
+  var past: Past = @sessions.map(session => session.writes.size)
+  for record in records {
+    writers = @numbers_by_key.get(record.key) else continue
+    for writer, numbers in writers {
+      writes = @sessions[writer].writes
+      count = numbers.partition_point(number => reflects(record, writes[number]))
+      if count < numbers.size { past[writer] = min(past[writer], numbers[count]) }
+    }
+  }
+
+  past
 }
 
-// Each client's writes are stamped in order, so only its last one to the key needs checking.
-fn History.reflects(self, record: Record, past: [Size]) -> Bool {
-  writers = @numbers_by_key.get(record.key) else return true
-  writers.all((writer, numbers) => {
-    count = numbers.partition_point(number => number < past[writer])
-    if count == 0 { return true }
-    record.version is some(found)
-      and not @version_of(writer, numbers[count - 1]).is_newer_than(found)
-  })
+fn reflects(record: Record, write: Write) -> Bool {
+  record.version is some(found) and write.version is some(made) and not made.is_newer_than(found)
+}
+
+fn includes(past: [Size], other: [Size]) -> Bool {
+  for client, count in other {
+    if count > past[client] { return false }
+  }
+
+  true
 }
 
 fn History.version_of(self, client: ClientId, number: Size) -> read Version {
