@@ -185,9 +185,10 @@ pub fn Inbox.accept(edit self, from: Region, batch: Batch) -> List<Update> {
   var updates = List<Update>()
   while early.peek() is some(next) and next.after <= heard {
     invariant every held in early.items() { batches.has(held) }
+
+    // Each batch that's taken starts within what has been heard, so it leaves no gap.
     invariant heard >= (old @heard)[from] and joins(batches, (old @heard)[from], heard, updates)
 
-    prove batches.has(next)
     if next.through > heard {
       fresh = next.updates.filter(update => update.time > heard)
       prove every write: Version {

@@ -3,7 +3,7 @@
 // about the whole cluster, which the files in invariants/ explain.
 import ./invariants/holds { is_pinned, keeps_holding, keeps_snapshots }
 import ./invariants/knowledge {
-  is_well_addressed, keeps_truth, moves_forward, shard_is_true, envelope_is_true,
+  envelope_is_true, is_well_addressed, keeps_truth, moves_forward, shard_is_true,
 }
 import ./invariants/sessions { keeps_sessions }
 import ./layout { Layout, Place }
