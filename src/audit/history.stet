@@ -98,8 +98,10 @@ fn History.check_read(edit self, client: ClientId, keys: [Key], records: [Record
     @learn(client, version)
   }
 
+  // The client's past now has every cause of what it was shown.
+  if includes(@reflected_by(records), @sessions[client].past) { return }
   if @effect_without_cause(records) is not none { fail Violation.missed_cause }
-  if not includes(@reflected_by(records), @sessions[client].past) { fail Violation.went_back }
+  fail Violation.went_back
 }
 
 // Adds the version, and all that it depended on, to the client's past.
@@ -129,7 +131,7 @@ fn History.identify(self, version: Version) -> WriteId {
 // The longest past that the records reflect. It stops at each client's first write that's newer
 // than its record, or that nobody has been told of. Each client's writes are stamped in order.
 fn History.reflected_by(self, records: [Record]) -> Past {
-  var past: Past = @sessions.map(session => session.writes.size)
+  var past: Past = List.filled(@sessions.size, @by_value.size)  // No client has more writes.
   for record in records {
     writers = @numbers_by_key.get(record.key) else continue
     for writer, numbers in writers {
