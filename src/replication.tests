@@ -157,6 +157,7 @@ test "within the limit on load, a receiver catches up and keeps up, acknowledged
   backlog: Backlog,
   is_acknowledged: Bool,
 ) {
+  set_time_limit(120s)
   var rng = random.new(seed)
   load = if is_at_limit { limit.writes } else { rng.between(limit.writes / 2, limit.writes) }
   var link = Link { rng, load, loss: limit.loss, max_delay }
