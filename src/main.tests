@@ -141,18 +141,19 @@ test "a run that breaks a rule says which, exits with 1, and prints no all-clear
   })
 }
 
-table Mistake   | arguments: Str                | complaint: Str {
-  no_regions    | "--regions 0"                 | "must be at least 1"
-  too_lossy     | "--loss 101"                  | "must be from 0 to 100"
-  no_heartbeat  | "--heartbeat 0s"              | "must be at least 1ms"
-  negative_skew | "--skew=-1s"                  | "has to be a length of time"
-  huge_skew     | "--skew 9000h"                | "must be from 0s to 365d"
-  unknown_shard | "--crash D0@1s..2s"           | "there's no such shard or region"
-  local_cut     | "--cut A:A1@1s..2s"           | "expected a region, a colon and a shard or region elsewhere"
-  too_many      | "--clients 72057594037927936" | "too many shards or clients"
-  many_outages  | "--outages 72057594037927936" | "--outages"
-  only_brief    | "--brief"                     | "--brief needs --script"
-  late_outage   | "--crash A0@1s..5s"           | "an outage has to end within --duration, which is 4s"
+table Mistake   | arguments: Str                       | complaint: Str {
+  no_regions    | "--regions 0"                        | "must be at least 1"
+  too_lossy     | "--loss 101"                         | "must be from 0 to 100"
+  no_heartbeat  | "--heartbeat 0s"                     | "must be at least 1ms"
+  negative_skew | "--skew=-1s"                         | "has to be a length of time"
+  huge_skew     | "--skew 9000h"                       | "must be from 0s to 365d"
+  unknown_shard | "--crash D0@1s..2s"                  | "there's no such shard or region"
+  local_cut     | "--cut A:A1@1s..2s"                  | "expected a region, a colon and a shard or region elsewhere"
+  too_many      | "--clients 72057594037927936"        | "too many shards or clients"
+  many_outages  | "--outages 72057594037927936"        | "--outages"
+  only_brief    | "--brief"                            | "--brief needs --script"
+  late_outage   | "--crash A0@1s..5s"                  | "an outage has to end within --duration, which is 4s"
+  late_cut      | "--duration 2s --cut A:B@1s..2001ms" | "an outage has to end within --duration, which is 2s"
 }
 
 test "a wrong option is refused with exit code 2" with scenarios {
@@ -360,6 +361,71 @@ test "a region that has just restarted has reported no progress" with scenarios 
   )
 }
 
+test "a lone region's line is held by its own clock" with scenarios {
+  expect_output(
+    "--regions 1 --shards 2 --clients 0 --outages 0 --duration 1s",
+    """
+        0.500s  line   A at 0.548s, 0.010s behind, held by A0, by its own clock
+        1.000s  calm   the clients start nothing new, and no more messages are lost
+        1.000s  line   A at 1.048s, 0.010s behind, held by A0, by its own clock
+        1.050s  done   every region shows the same records, and has dropped its old versions
+
+      0 writes and 0 reads. Of 218 messages, 19 lost and 8 repeated.
+      No read showed an effect without its cause. With no line, 0 would have.
+      No line moved backward or passed an undelivered update.
+      """,
+  )
+}
+
+test "overlapping cuts of one link are told as one, in either case" with scenarios {
+  expect_output(
+    "--regions 2 --shards 1 --clients 0 --duration 3s --every 1200ms "
+      + "--cut A:B@500ms..1500ms --cut a:b0@1s..2500ms",
+    """
+        0.500s  fault  B0 stops hearing from A
+        1.200s  line   A at 1.194s, 0.080s behind, held by A0, waiting on B
+        1.200s  line   B at 0.464s, 0.810s behind, held by B0, waiting on A
+        2.400s  line   A at 2.384s, 0.090s behind, held by A0, waiting on B
+        2.400s  line   B at 0.464s, 2.010s behind, held by B0, waiting on A
+        2.500s  repair B0 hears from A again
+        3.000s  calm   the clients start nothing new, and no more messages are lost
+        3.050s  done   every region shows the same records, and has dropped its old versions
+
+      0 writes and 0 reads. Of 989 messages, 451 lost and 18 repeated.
+      No read showed an effect without its cause. With no line, 0 would have.
+      No line moved backward or passed an undelivered update.
+      """,
+  )
+}
+
+test "a drawn read names the withheld write that was fetched first, and no cause" with scenarios {
+  expect_output(
+    "--seed 11 --regions 2 --shards 2 --clients 2 --keys 6 --read-size 6 --duration 200ms "
+      + "--cut A:B0@0s..200ms --reads all",
+    """
+        0.000s  fault  B0 stops hearing from A
+        0.051s  read   B at 0.000s by u2: k0=- k1=- k2=- k3=- k4=- k5=-
+        0.059s  read   B at 0.000s by u3: k0=- k1=- k2=- k3=- k4=- k5=-
+        0.066s  read   A at 0.000s by u0: k0=u1#1 k1=- k2=- k3=- k4=u0#1 k5=-
+        0.117s  read   A at 0.071s by u1: k0=u1#1 k1=u0#3 k2=- k3=- k4=u0#1 k5=-
+        0.141s  read   B at 0.000s by u2: k0=u3#2 k1=- k2=u2#2 k3=- k4=- k5=-
+        0.158s  read   B at 0.000s by u3: k0=u3#2 k1=- k2=u2#2 k3=- k4=- k5=-  (withholds k1=u0#3, whose cause hasn't arrived)
+        0.175s  read   A at 0.141s by u0: k0=u1#1 k1=u0#3 k2=- k3=- k4=u0#1 k5=u0#4
+        0.176s  read   A at 0.141s by u1: k0=u1#1 k1=u0#3 k2=- k3=- k4=u0#1 k5=u0#4
+        0.193s  read   B at 0.000s by u2: k0=u3#2 k1=- k2=u2#2 k3=u2#4 k4=- k5=-  (withholds k5=u0#4, whose cause hasn't arrived)
+        0.200s  repair B0 hears from A again
+        0.200s  calm   the clients start nothing new, and no more messages are lost
+        0.205s  read   A at 0.171s by u0: k0=u1#1 k1=u0#3 k2=u2#2 k3=- k4=u0#1 k5=u0#4
+        0.222s  read   A at 0.201s by u1: k0=u3#2 k1=u0#3 k2=u2#2 k3=- k4=u0#1 k5=u0#4
+        0.350s  done   every region shows the same records, and has dropped its old versions
+
+      8 writes and 11 reads. Of 609 messages, 55 lost and 6 repeated.
+      No read showed an effect without its cause. With no line, 2 would have.
+      No line moved backward or passed an undelivered update.
+      """,
+  )
+}
+
 test "with every message repeated and lost, no more are lost than there were" with scenarios {
   expect_output(
     "--loss 100 --repeats 100 --every 4s --reads off",
@@ -511,6 +577,16 @@ fn run_script(arguments: Str, steps: Str) -> CommandResult {
   run_command("--script steps.txt {arguments}")
 }
 
+fn expect_script(arguments: Str, steps: Str, lines: Str) {
+  with_tool(() => {
+    expect run_script(arguments, "{steps}\n") == CommandResult { exit_code: 0, stdout: "{lines}\n" }
+  })
+}
+
+fn expect_brief(arguments: Str, steps: Str, rows: Str) {
+  expect_script("--brief {arguments}", steps, rows)
+}
+
 fn expect_refusal(result: CommandResult, complaint: Str) {
   expect result.exit_code == 2 and result.stdout == "" and result.stderr.contains(complaint)
 }
@@ -541,6 +617,41 @@ test "a script's rows come among the others, and the summary counts them" with s
 
     expect result == CommandResult { exit_code: 0, stdout: "{rows}\n" }
   })
+}
+
+test "every kind of step has its row when it finishes" with scenarios {
+  expect_script(
+    "--regions 2 --shards 2 --duration 3s --every 1800ms "
+      + "--cut A:B0@0s..2s --crash B1@300ms..400ms",
+    """
+      100ms ann@A write k0=private
+      100ms ann@A write k1=photo
+      100ms bob@B read k1 k0 until 1500ms
+      1s ann@A move B
+      1s ann@B read k0 k1
+      1.2s kept k1
+      """,
+    """
+        0.000s  fault  B0 stops hearing from A
+        0.101s  write  A by ann: k0=private
+        0.103s  write  A by ann: k1=photo
+        0.300s  fault  B1 crashes
+        0.400s  repair B1 restarts
+        1.200s  kept   k1: A=photo B=photo
+        1.504s  read   B at 0.000s by bob: k0=- k1=-  (withholds k1=photo, whose cause k0=private hasn't arrived)  (began again)
+        1.800s  line   A at 1.704s, 0.170s behind, held by A0, waiting on B
+        1.800s  line   B at 0.000s, 1.874s behind, held by B0, waiting on A
+        2.000s  repair B0 hears from A again
+        2.022s  move   A to B by ann
+        2.027s  read   B at 1.994s by ann: k0=private k1=photo
+        3.000s  calm   the clients start nothing new, and no more messages are lost
+        3.050s  done   every region shows the same records, and has dropped its old versions
+
+      2 writes and 2 reads. Of 3,604 messages, 703 lost and 87 repeated.
+      No read showed an effect without its cause. With no line, 1 would have.
+      No line moved backward or passed an undelivered update.
+      """,
+  )
 }
 
 test "a script has no random outages unless --outages asks" with scenarios {
@@ -577,13 +688,6 @@ test "a script's first wrong line is named, with what's wrong" with scenarios {
   })
 }
 
-fn expect_brief(arguments: Str, steps: Str, rows: Str) {
-  with_tool(() => {
-    expect run_script("--brief {arguments}", "{steps}\n")
-      == CommandResult { exit_code: 0, stdout: "{rows}\n" }
-  })
-}
-
 test "--brief prints only the steps' rows, in the file's order and at its times" with scenarios {
   expect_brief(
     "--crash A1@0s..1s --duration 1s",
@@ -604,6 +708,26 @@ test "--brief prints nothing for a script with no steps" with scenarios {
   with_tool(() => {
     expect run_script("--brief --duration 100ms", "# none") == CommandResult { exit_code: 0 }
   })
+}
+
+test "a script may have a byte-order mark, CR LF, tabs and padded records" with scenarios {
+  expect_brief(
+    "--duration 5s",
+    "\u{feff}# Saved with a mark and CR LF.\r\n"
+      + "0s\tann@a\twrite k07=old\r\n"
+      + "\r\n"
+      + "  1s bob@B read k7 until 4s\r\n"
+      + "1s bob@B read k007 until 2s\r\n"
+      + "1s Bob@C read k7\r\n"
+      + "2.5s ann@A write k7=new\r",
+    """
+        0.000s  write  A by ann: k7=old
+        1.000s  read   B by bob: k7=old
+        1.000s  read   B by bob: k7=new
+        1.000s  read   C by Bob: k7=old
+        2.500s  write  A by ann: k7=new
+      """,
+  )
 }
 
 test "a client waits for a crashed shard, while its neighbor carries on" with scenarios {
@@ -1022,6 +1146,54 @@ test "a move waits out an outage that hides its client's write" with scenarios {
         1.500s  write  B by ann: k1=after
         1.500s  read   B by ann: k0=mine k1=after
         2.000s  kept   k1: A=- B=- C=-
+      """,
+  )
+}
+
+test "a third region's crash holds up only a client that has seen a later write" with scenarios {
+  expect_brief(
+    "--duration 8s --crash C1@1s..6s",
+    """
+      2s ann@A write k0=mine
+      3s ann@A move B
+      3s ann@B write k2=late
+      3s al@A move B
+      3s al@B write k3=prompt
+      5s kept k0
+      5s kept k2
+      5s kept k3
+      8s kept k2
+      """,
+    """
+        2.000s  write  A by ann: k0=mine
+        3.000s  move   A to B by ann
+        3.000s  write  B by ann: k2=late
+        3.000s  move   A to B by al
+        3.000s  write  B by al: k3=prompt
+        5.000s  kept   k0: A=mine B=mine C=mine
+        5.000s  kept   k2: A=- B=- C=-
+        5.000s  kept   k3: A=prompt B=prompt C=prompt
+        8.000s  kept   k2: A=late B=late C=late
+      """,
+  )
+}
+
+test "a move into a region that's wholly down waits, with nothing seen" with scenarios {
+  expect_brief(
+    "--duration 5s --crash B@0s..3s",
+    """
+      1s ann@A move B
+      1s ann@B move C
+      1s ann@C write k0=here
+      2.5s kept k0
+      5s kept k0
+      """,
+    """
+        1.000s  move   A to B by ann
+        1.000s  move   B to C by ann
+        1.000s  write  C by ann: k0=here
+        2.500s  kept   k0: A=- B=- C=-
+        5.000s  kept   k0: A=here B=here C=here
       """,
   )
 }
