@@ -64,11 +64,11 @@ pub fn Script.next_step(self, client: ClientId, started: Size) -> StepId? {
 }
 
 // The audit tells writes apart by their values, and a script's may repeat. So each is stored with
-// its step's number, much as a drawn client's is.
-pub fn stored_value(value: Str, step: StepId) -> Text { "{value}#{step}" }
+// its step's number, after a mark that no script's value and no drawn one can have.
+pub fn stored_value(value: Str, step: StepId) -> Text { "{value}/{step}" }
 
-// The value as the script has it.
-pub fn plain_value(version: Version) -> Str { version.value.cut('#').0 }
+// The value to print, which is without any step's number.
+pub fn plain_value(version: Version) -> Str { version.value.cut('/').0 }
 
 fn Script.add_step(edit self, words: [Str], layout: Layout, duration: Duration) {
   at = parse_time(words[0], duration)

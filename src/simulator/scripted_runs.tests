@@ -5,11 +5,12 @@ import /src/audit/history { Dependency }
 import /src/layout { Layout }
 import /src/store { Record }
 import /src/versions { Key, Region, Version }
+import ./entries { FinishedStep, Read, Withheld }
 import ./names { region_name }
 import ./network { Conditions, Percent }
 import ./outages { Outage, parse_cut, random_outages }
 import ./script { Script, StepId, parse_script }
-import ./simulation { FinishedStep, Plan, ScriptedRead, Simulation }
+import ./simulation { Plan, Simulation }
 import ./workload { Workload }
 
 // The file, and for each of its lines, the region that its client is in afterwards.
@@ -53,11 +54,11 @@ data Model {
   ready: Map<StepId, Duration> = Map(),    // when the step's client finished the one before it
   past: Map<StepId, Set<StepId>> = Map(),  // all that the step's client had seen before it
   versions: Map<StepId, Version> = Map(),
-  reads: Map<StepId, ScriptedRead> = Map(),
+  reads: Map<StepId, Read> = Map(),
 }
 
 fn step_of(version: Version) -> StepId {
-  version.value.cut('#').1?.parse_digits(10) else panic("the value has no step")
+  version.value.cut('/').1?.parse_digits(10) else panic("the value has no step")
 }
 
 fn Model.past_of(self, id: StepId) -> Set<StepId> { @past.get(id) else Set() }
@@ -126,13 +127,7 @@ fn Model.has_arrived(self, run: Simulation, region: Region, write: Version) -> B
   write.region == region or write.time <= home.inbox.heard[write.region]
 }
 
-fn Model.runner_crashed(
-  self,
-  first: Key,
-  read: ScriptedRead,
-  row: FinishedStep,
-  run: Simulation,
-) -> Bool {
+fn Model.runner_crashed(self, first: Key, read: Read, row: FinishedStep, run: Simulation) -> Bool {
   @plan.outages.any(outage => {
     outage.fault == :crash(@plan.layout.home_of(first, read.region))
       and row.time < outage.start
@@ -140,7 +135,7 @@ fn Model.runner_crashed(
   })
 }
 
-fn Model.check_withheld(self, run: Simulation, read: ScriptedRead, keys: [Key]) {
+fn Model.check_withheld(self, run: Simulation, read: Read, keys: [Key]) {
   newest = keys.filter_map(key => {
     run.audited.cluster.shards[@plan.layout.home_of(key, read.region)].store.versions_of(key).last()
   })
@@ -155,13 +150,16 @@ fn Model.check_withheld(self, run: Simulation, read: ScriptedRead, keys: [Key]) 
     }
   }
 
-  expect read.withheld == choices.min_by(choice => {
+  chosen = choices.min_by(choice => {
     (choice.effect.key, choice.cause.key, -choice.cause.time, -choice.cause.region)
   })
 
+  expect read.withheld
+    == chosen.map(choice => Withheld { write: choice.effect, cause: choice.cause })
+
   // Whatever the rule for choosing, the row must not blame a write that the region has.
-  broken = read.withheld else return
-  expect not @has_arrived(run, read.region, broken.cause)
+  blamed = read.withheld?.cause else return
+  expect not @has_arrived(run, read.region, blamed)
 }
 
 fn check_drawn_script(
@@ -227,7 +225,7 @@ fn Model.start_of(self, id: StepId) -> Duration {
 }
 
 // Compares a read with the writes of its own region, by simulated time and not by any timestamp.
-fn Model.check_timely(self, id: StepId, read: ScriptedRead) {
+fn Model.check_timely(self, id: StepId, read: Read) {
   for record in read.reading.records {
     for step, write in @versions {
       if write.key != record.key or write.region != read.region { continue }
@@ -270,11 +268,12 @@ test "a row names a write's true cause, through the other regions' writes too" {
 
   // A client that moves to C mostly waits out the cuts, so fewer reads meet them in each script.
   (moves, scripts) = each((false, 20), (true, 40))
-  var withheld = List<Dependency>()
+  var withheld = List<Withheld>()
   for seed in 0..scripts {
     reads = check_drawn_script(seed, layout, conditions, cuts, moves).reads
     withheld += reads.filter_map((_, read) => read.withheld)
   }
 
-  expect withheld.size >= 20 and withheld.any(broken => broken.effect.region != broken.cause.region)
+  expect withheld.size >= 20
+  expect withheld.any(named => named.cause is some(cause) and cause.region != named.write.region)
 }

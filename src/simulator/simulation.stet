@@ -1,18 +1,19 @@
 // Runs an audited cluster in simulated time. The same plan always gives the same run.
 import random
 import /src/audit/audited { Audited }
-import /src/audit/history { Dependency }
 import /src/audit/violation { Violation }
 import /src/cluster { EnvelopeId, Finished }
 import /src/layout { Layout, Place }
-import /src/messages { ClientId, Envelope, Hold, Operation, Reading }
+import /src/messages { ClientId, Envelope, Hold, Operation }
 import /src/replication { max_batch_size }
 import /src/store { Record }
 import /src/versions { Key, Region, Snapshot, Version }
+import ./entries { Answer, Entry, FinishedStep, Read, Withheld }
+import ./names { client_name }
 import ./network { Conditions, Network, Span }
 import ./outages { Fault, Outage }
 import ./script { Script, StepId, stored_value }
-import ./status { Furthest, Status, status_of }
+import ./status { Furthest, status_of }
 import ./workload { Workload, think_time }
 
 const retry_interval = 20ms
@@ -34,38 +35,6 @@ pub data Plan {
   status_interval: Interval,
 } where outages.all(outage => outage.end <= duration)
 
-// Something worth printing.
-pub type Entry =
-  | read(Read)
-  | step(FinishedStep)
-  | began(Fault)
-  | ended(Fault)
-  | statuses(List<Status>)
-  | calm
-  | settled
-
-// `withheld` is a write that the read would have shown without its cause, had each shard simply
-// answered with its newest version.
-pub data Read { client: ClientId, region: Region, reading: Reading, withheld: Version? }
-
-// `time` is the one that the script gives.
-pub data FinishedStep { id: StepId, time: Duration, answer: Answer }
-
-pub type Answer =
-  | wrote(by: Text, Version)
-  | read(ScriptedRead)
-  | moved(by: Text, from: Region, to: Region)
-  | kept(Key, by_region: List<List<Version>>)
-
-// `withheld` is as in a Read, along with the cause that hasn't arrived.
-pub data ScriptedRead {
-  by: Text,
-  region: Region,
-  reading: Reading,
-  withheld: Dependency?,
-  began_again: Bool,
-}
-
 pub data Totals {
   writes: Int = 0,
   reads: Int = 0,
@@ -74,9 +43,15 @@ pub data Totals {
   repeated: Int = 0,
 }
 
-fn Totals.count_read(edit self, has_withheld: Bool) {
-  @reads += 1
-  if has_withheld { @protected_reads += 1 }
+fn Totals.count(edit self, answer: Answer) {
+  match answer {
+    :wrote(_, _) => @writes += 1
+    :read(read) => {
+      @reads += 1
+      if read.withheld is not none { @protected_reads += 1 }
+    }
+    :moved(_, _, _) | :kept(_, _) => {}
+  }
 }
 
 type Event =
@@ -281,43 +256,47 @@ fn Simulation.arrive(edit self, id: EnvelopeId, repeat_after: Duration?) -> Entr
   @finish(try finished)
 }
 
-fn Simulation.finish(edit self, finished: Finished) -> Entry? {
-  @schedule_next_operation(finished.client)
-  if @plan.script is not none { return @finish_operation_step(finished) }
-
-  :read(reading) = finished.outcome else {
-    @totals.writes += 1
-    return none
-  }
-
-  region = @audited.cluster.clients[finished.client].region
-  withheld = @audited.history.effect_without_cause(@newest_records(region, reading.records))
-  @totals.count_read(has_withheld: withheld is not none)
-  :read(Read { client: finished.client, region, reading, withheld })
+fn Simulation.finish(edit self, take finished: Finished) -> Entry? {
+  client = finished.client
+  @schedule_next_operation(client)
+  answer = @answer(finished)
+  @totals.count(answer)
+  if @plan.script is not none { return @finish_step(@latest_step(client), answer) }
+  if answer is :read(read) { :read(read) } else { none }
 }
 
-fn Simulation.finish_operation_step(edit self, finished: Finished) -> Entry {
-  actor = @script().clients[finished.client]
-  client = @audited.cluster.clients[finished.client]
-  id = actor.steps[client.serial - 1]
-  region = client.region
-  answer: Answer = match finished.outcome {
-    :written(version) => :wrote(actor.name, version)
+fn Simulation.answer(self, take finished: Finished) -> Answer {
+  Finished { client, outcome } = take finished
+  by = if @plan.script is some(script) { script.clients[client].name } else { client_name(client) }
+  region = @audited.cluster.clients[client].region
+  match take outcome {
+    :written(version) => :wrote(by, version)
     :read(reading) => {
-      withheld = @audited.history.broken_dependency(@newest_records(region, reading.records))
-      began_again = @audited.holds.began_again(finished.client)
-      :read(ScriptedRead { by: actor.name, region, reading, withheld, began_again })
+      withheld = @choose_withheld(@newest_records(region, reading.records))
+      :read(Read { by, region, reading, withheld, began_again: @audited.holds.began_again(client) })
     }
     :moved(_) => {
-      :move(_, from, _) = @script().steps[id].action else panic("the step isn't a move")
-      :moved(actor.name, from, region)
+      :move(_, from, _) =
+        @script().steps[@latest_step(client)].action else panic("the step isn't a move")
+      :moved(by, from, region)
     }
   }
+}
 
-  if answer is :read(read) { @totals.count_read(has_withheld: read.withheld is not none) }
-  if answer is :wrote(_, _) { @totals.writes += 1 }
+// A drawn read's row is only an example, so it takes the first such write in the order that the
+// records were fetched. A script's rows are compared from run to run, so its choice mustn't depend
+// on that order. It pays for a sort by record, and for a search for the cause.
+fn Simulation.choose_withheld(self, newest: [Record]) -> Withheld? {
+  if @plan.script is none {
+    return Withheld { write: try @audited.history.effect_without_cause(newest) }
+  }
 
-  @finish_step(id, answer)
+  broken = try @audited.history.broken_dependency(newest)
+  Withheld { write: broken.effect, cause: broken.cause }
+}
+
+fn Simulation.latest_step(self, client: ClientId) -> StepId {
+  @script().clients[client].steps[@audited.cluster.clients[client].serial - 1]
 }
 
 fn Simulation.finish_step(edit self, id: StepId, take answer: Answer) -> Entry {

@@ -2,6 +2,7 @@ import /src/audit/audited { force_line_at }
 import ./network { Percent }
 import ./outages { parse_crash, parse_cut, random_outages }
 import ./script { parse_script, plain_value }
+import ./status { Status }
 
 const quiet = Plan {
   seed: 1,

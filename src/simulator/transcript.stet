@@ -1,10 +1,11 @@
 // Turns a run into text.
 import /src/store { Record }
 import /src/versions { Region, Time, Version }
-import ./names { client_name, region_name, shard_name }
+import ./entries { Answer, Entry, Read, Withheld }
+import ./names { region_name, shard_name }
 import ./outages { Fault }
 import ./script { StepId, plain_value }
-import ./simulation { Answer, Entry, Read, ScriptedRead, Simulation }
+import ./simulation { Simulation }
 import ./status { Status }
 
 pub type ReadsShown = all | sample | off
@@ -21,7 +22,7 @@ pub fn Transcript.new(reads_shown: ReadsShown) -> Transcript { Transcript { read
 // The lines to print for an entry, which may be none.
 pub fn Transcript.lines(edit self, now: Duration, entry: Entry) -> List<Text> {
   texts: List<Text> = match entry {
-    :read(read) => if @wants(read) { [describe_read(read)] } else { [] }
+    :read(read) => if @wants(read) { [describe_read(read, shows_line: true)] } else { [] }
     :step(step) => [describe_step(step.answer, shows_line: true)]
     :began(fault) => [describe_start(fault)]
     :ended(fault) => [describe_end(fault)]
@@ -84,21 +85,10 @@ fn Transcript.wants(edit self, read: Read) -> Bool {
   }
 }
 
-fn describe_read(read: Read) -> Text {
-  records = describe_records(read.reading.records, version => version.value)
-  var text = "read   {region_name(read.region)} at {seconds(read.reading.snapshot.line)} "
-    + "by {client_name(read.client)}: {records}"
-  if read.withheld is some(version) {
-    text += "  (withholds k{version.key}={version.value}, whose cause hasn't arrived)"
-  }
-
-  text
-}
-
 fn describe_step(answer: Answer, shows_line: Bool) -> Text {
   match answer {
     :wrote(by, version) => "write  {region_name(version.region)} by {by}: {describe_write(version)}"
-    :read(read) => describe_scripted_read(read, shows_line)
+    :read(read) => describe_read(read, shows_line)
     :moved(by, from, to) => "move   {region_name(from)} to {region_name(to)} by {by}"
     :kept(key, by_region) => {
       lists = List.filled_by(by_region.size, region => describe_kept(region, by_region[region]))
@@ -107,17 +97,18 @@ fn describe_step(answer: Answer, shows_line: Bool) -> Text {
   }
 }
 
-fn describe_scripted_read(read: ScriptedRead, shows_line: Bool) -> Text {
+fn describe_read(read: Read, shows_line: Bool) -> Text {
   line = if shows_line { " at {seconds(read.reading.snapshot.line)}" } else { "" }
-  records = describe_records(read.reading.records, version => plain_value(version))
+  records = describe_records(read.reading.records)
   var text = "read   {region_name(read.region)}{line} by {read.by}: {records}"
-  if read.withheld is some(broken) {
-    text += "  (withholds {describe_write(broken.effect)}, "
-      + "whose cause {describe_write(broken.cause)} hasn't arrived)"
-  }
-
+  if read.withheld is some(withheld) { text += "  ({describe_withheld(withheld)})" }
   if read.began_again { text += "  (began again)" }
   text
+}
+
+fn describe_withheld(withheld: Withheld) -> Text {
+  cause = if withheld.cause is some(write) { "cause {describe_write(write)}" } else { "cause" }
+  "withholds {describe_write(withheld.write)}, whose {cause} hasn't arrived"
 }
 
 fn describe_kept(region: Region, versions: [Version]) -> Text {
@@ -127,10 +118,10 @@ fn describe_kept(region: Region, versions: [Version]) -> Text {
 
 fn describe_write(version: Version) -> Text { "k{version.key}={plain_value(version)}" }
 
-fn describe_records(records: [Record], value_of: fn(Version) -> Text) -> Text {
+fn describe_records(records: [Record]) -> Text {
   records
     .sorted_by(record => record.key)
-    .map(record => "k{record.key}={record.version.map(value_of) else "-"}")
+    .map(record => "k{record.key}={record.version.map(found => plain_value(found)) else "-"}")
     .join(" ")
 }
 
