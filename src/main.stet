@@ -3,6 +3,7 @@ import cli
 import io
 import random
 import /src/layout { Count, Layout }
+import /src/simulator/driver { Clients }
 import /src/simulator/network { Conditions, Percent, Span }
 import /src/simulator/outages { Outage, parse_crash, parse_cut, random_outages }
 import /src/simulator/script { Script, parse_script }
@@ -54,13 +55,18 @@ fn Options.plan(self) -> Plan {
   }
 
   shape = Layout { regions: @regions, shards: @shards }
+  outages = @all_outages(shape)
+  clients: Clients = match @script {
+    some(file) => :scripted(read_script(file.path(), shape, @duration))
+    none => :drawn(workload)
+  }
+
   Plan {
     seed: @seed,
     layout: shape,
-    workload,
+    clients,
     conditions: Conditions { delay: @delay, skew: @skew, loss: @loss, repeats: @repeats },
-    outages: @all_outages(shape),
-    script: if @script is some(file) { read_script(file.path(), shape, @duration) } else { none },
+    outages,
     duration: @duration,
     heartbeat: @heartbeat,
     status_interval: @every,

@@ -90,7 +90,7 @@ test "each option goes to its own part of the plan" {
   expect options.plan() == Plan {
     seed: 11,
     layout: Layout { regions: 2, shards: 3 },
-    workload: Workload { clients_per_region: 4, keys: 5, keys_per_read: 6 },
+    clients: :drawn(Workload { clients_per_region: 4, keys: 5, keys_per_read: 6 }),
     conditions: Conditions { delay: 8ms, skew: 9ms, loss: 13, repeats: 14 },
     outages: [
       Outage { fault: :crash(Place { region: 1, shard: 2 }), start: 1s, end: 2s },

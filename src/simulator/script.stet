@@ -63,6 +63,16 @@ pub fn Script.next_step(self, client: ClientId, started: Size) -> StepId? {
   try @clients[client].steps.get(started)
 }
 
+// The steps that belong to no client, each with its time.
+pub fn Script.kept_steps(self) -> List<(StepId, Duration)> {
+  var found = List<(StepId, Duration)>()
+  for id, step in @steps {
+    if step.action is :kept(_) { found.push((id, step.time)) }
+  }
+
+  found
+}
+
 // The audit tells writes apart by their values, and a script's may repeat. So each is stored with
 // its step's number, after a mark that no script's value and no drawn one can have.
 pub fn stored_value(value: Str, step: StepId) -> Text { "{value}/{step}" }

@@ -11,7 +11,6 @@ import ./network { Conditions, Percent }
 import ./outages { Outage, parse_cut, random_outages }
 import ./script { Script, StepId, parse_script }
 import ./simulation { Plan, Simulation }
-import ./workload { Workload }
 
 // The file, and for each of its lines, the region that its client is in afterwards.
 data Drawn { file: Text = "", regions: List<Region> = [] }
@@ -175,8 +174,7 @@ fn check_drawn_script(
   plan = Plan {
     seed,
     layout,
-    workload: Workload { clients_per_region: 1, keys: 1, keys_per_read: 1 },
-    script,
+    clients: :scripted(script),
     conditions,
     outages,
     duration: 1s,

@@ -4,17 +4,14 @@ import /src/audit/audited { Audited }
 import /src/audit/violation { Violation }
 import /src/cluster { EnvelopeId, Finished }
 import /src/layout { Layout, Place }
-import /src/messages { ClientId, Envelope, Hold, Operation }
+import /src/messages { ClientId, Hold, Operation }
 import /src/replication { max_batch_size }
-import /src/store { Record }
-import /src/versions { Key, Region, Snapshot, Version }
-import ./entries { Answer, Entry, FinishedStep, Read, Withheld }
-import ./names { client_name }
+import ./driver { Clients, Driver }
+import ./entries { Answer, Entry }
 import ./network { Conditions, Network, Span }
 import ./outages { Fault, Outage }
-import ./script { Script, StepId, stored_value }
+import ./script { StepId }
 import ./status { Furthest, status_of }
-import ./workload { Workload, think_time }
 
 const retry_interval = 20ms
 const settle_check_interval = 50ms
@@ -26,8 +23,7 @@ pub type Interval = Span where it >= 1ms, "must be at least 1ms"
 pub data Plan {
   seed: Int,
   layout: Layout,
-  workload: Workload,
-  script: Script? = none,  // runs in place of the workload
+  clients: Clients,
   conditions: Conditions,
   outages: List<Outage>,
   duration: Interval,
@@ -58,10 +54,10 @@ type Event =
   | tick(Place)
   | arrive(EnvelopeId)
   | arrive_again(EnvelopeId)
-  | start_operation(ClientId)
-  | start_step(StepId)
+  | start_task(ClientId)
   | release(ClientId)
   | retry(ClientId, serial: Int)
+  | list_kept(StepId)
   | begin(Fault)
   | end(Fault)
   | report_status
@@ -74,32 +70,26 @@ fn is_sooner(a: Scheduled, b: Scheduled) -> Bool { (a.at, a.order) < (b.at, b.or
 
 pub type Simulation {
   plan: Plan,
+  driver: Driver,
   network: Network,
   rng: random.Rng,
   agenda: Heap<Scheduled> = Heap(),
   scheduled_count: Int = 0,
-  steps_left: Size,
-  last_step_finished: Duration = 0s,
   furthest: List<Furthest>,  // by region
   pub readonly audited: Audited,
   pub readonly now: Duration = 0s,
   pub readonly totals: Totals = Totals {},
 }
 
-pub fn Simulation.new(plan: Plan) -> Simulation {
-  client_regions = if plan.script is some(script) {
-    script.clients.map(client => client.first_region)
-  } else {
-    plan.workload.client_regions(plan.layout.regions)
-  }
-
+pub fn Simulation.new(take plan: Plan) -> Simulation {
+  driver = Driver.new(plan.clients, plan.duration)
   var simulation = Simulation {
-    plan,
+    audited: Audited.new(plan.layout, driver.client_regions(plan.layout.regions)),
     network: Network.new(plan.layout, plan.conditions, random.stream(plan.seed, 1)),
     rng: random.stream(plan.seed, 2),
-    steps_left: plan.script?.steps.size else 0,
     furthest: List.filled(plan.layout.regions, Furthest.new()),
-    audited: Audited.new(plan.layout, client_regions),
+    driver,
+    plan,
   }
 
   simulation.schedule_first_events()
@@ -141,12 +131,8 @@ fn Simulation.schedule_first_events(edit self) {
     @schedule(@rng.below(@plan.heartbeat.micros()) * 1us, :tick(place))
   }
 
-  for client in 0..@audited.cluster.clients.size { @schedule_next_operation(client) }
-
-  for id in 0..@steps_left {
-    step = @script().steps[id]
-    if step.action is :kept(_) { @schedule(step.time, :start_step(id)) }
-  }
+  for client in 0..@audited.cluster.clients.size { @schedule_next_task(client) }
+  for (id, time) in @driver.kept_steps() { @schedule(time, :list_kept(id)) }
 
   @schedule(@plan.status_interval, :report_status)
   @schedule(@plan.duration, :calm_down)
@@ -158,25 +144,18 @@ fn Simulation.schedule(edit self, wait: Duration, event: Event) {
 }
 
 // The client must be idle.
-fn Simulation.schedule_next_operation(edit self, client: ClientId) {
-  script = @plan.script else {
-    @schedule(think_time(edit @rng), :start_operation(client))
-    return
-  }
-
-  id = script.next_step(client, @audited.cluster.clients[client].serial) else return
-  @schedule(max(script.steps[id].time - @now, 0s), :start_step(id))
+fn Simulation.schedule_next_task(edit self, id: ClientId) {
+  pause = @driver.pause(@audited.cluster.clients[id], @now, edit @rng) else return
+  @schedule(pause, :start_task(id))
 }
-
-fn Simulation.script(self) -> read Script { @plan.script else panic("only a script has steps") }
 
 fn Simulation.handle(edit self, event: Event) -> Entry? {
   match event {
     :tick(place) => @tick(place)
-    :start_operation(client) => @start_operation(client)
+    :start_task(client) => @start_task(client)
     :release(client) => @audited.release(client)
     :retry(client, serial) => @retry(client, serial)
-    :start_step(id) => return @start_step(id)
+    :list_kept(id) => return @driver.list_kept(id, @audited.cluster, @now)
     :arrive(id) => return @arrive(id, repeat_after: @network.repeat_after())
     :arrive_again(id) => return @arrive(id, repeat_after: none)
     :begin(fault) => return @begin(fault)
@@ -197,35 +176,19 @@ fn Simulation.tick(edit self, place: Place) {
   @furthest[place.region].note(@audited.cluster.shards[place].line, @now)
 }
 
-fn Simulation.start_operation(edit self, client: ClientId) {
-  if @now >= @plan.duration { return }
-  @start(client, @plan.workload.next_operation(@audited.cluster.clients[client], edit @rng))
-}
-
-fn Simulation.start_step(edit self, id: StepId) -> Entry? {
-  match @script().steps[id].action {
-    :write(client, key, value) => @start(client, :write(key, stored_value(value, id)))
-    :read(client, keys, none) => @start(client, :read(keys))
-    :read(client, keys, some(until)) if until <= @now => @start(client, :read(keys), :released)
-    :read(client, keys, some(until)) => {
-      @start(client, :read(keys), :holding)
-      @schedule(until - @now, :release(client))
+fn Simulation.start_task(edit self, id: ClientId) {
+  task = @driver.next_task(@audited.cluster.clients[id], @now, edit @rng) else return
+  match task.until {
+    none => @start(id, task.operation, :never_held)
+    some(until) if until <= @now => @start(id, task.operation, :released)
+    some(until) => {
+      @start(id, task.operation, :holding)
+      @schedule(until - @now, :release(id))
     }
-    :move(client, _, to) => @start(client, :move(to))
-    :kept(key) => return @finish_step(id, :kept(key, @stored_versions(key)))
   }
-
-  none
 }
 
-// By region. A shard that's down still has its disk.
-fn Simulation.stored_versions(self, key: Key) -> List<List<Version>> {
-  List.filled_by(@plan.layout.regions, region => {
-    @audited.cluster.shards[@plan.layout.home_of(key, region)].store.versions_of(key)
-  })
-}
-
-fn Simulation.start(edit self, client: ClientId, operation: Operation, hold: Hold = :never_held) {
+fn Simulation.start(edit self, client: ClientId, operation: Operation, hold: Hold) {
   @audited.start(client, operation, hold)
   @schedule(retry_interval, :retry(client, @audited.cluster.clients[client].serial))
 }
@@ -253,65 +216,15 @@ fn Simulation.arrive(edit self, id: EnvelopeId, repeat_after: Duration?) -> Entr
     @audited.discard(id)
   }
 
-  @finish(try finished)
+  @finish_task(try finished)
 }
 
-fn Simulation.finish(edit self, take finished: Finished) -> Entry? {
-  client = finished.client
-  @schedule_next_operation(client)
-  answer = @answer(finished)
+fn Simulation.finish_task(edit self, take finished: Finished) -> Entry? {
+  @schedule_next_task(finished.client)
+  client = @audited.cluster.clients[finished.client]
+  answer = @driver.answer(client, finished.outcome, @audited)
   @totals.count(answer)
-  if @plan.script is not none { return @finish_step(@latest_step(client), answer) }
-  if answer is :read(read) { :read(read) } else { none }
-}
-
-fn Simulation.answer(self, take finished: Finished) -> Answer {
-  Finished { client, outcome } = take finished
-  by = if @plan.script is some(script) { script.clients[client].name } else { client_name(client) }
-  region = @audited.cluster.clients[client].region
-  match take outcome {
-    :written(version) => :wrote(by, version)
-    :read(reading) => {
-      withheld = @choose_withheld(@newest_records(region, reading.records))
-      :read(Read { by, region, reading, withheld, began_again: @audited.holds.began_again(client) })
-    }
-    :moved(_) => {
-      :move(_, from, _) =
-        @script().steps[@latest_step(client)].action else panic("the step isn't a move")
-      :moved(by, from, region)
-    }
-  }
-}
-
-// A drawn read's row is only an example, so it takes the first such write in the order that the
-// records were fetched. A script's rows are compared from run to run, so its choice mustn't depend
-// on that order. It pays for a sort by record, and for a search for the cause.
-fn Simulation.choose_withheld(self, newest: [Record]) -> Withheld? {
-  if @plan.script is none {
-    return Withheld { write: try @audited.history.effect_without_cause(newest) }
-  }
-
-  broken = try @audited.history.broken_dependency(newest)
-  Withheld { write: broken.effect, cause: broken.cause }
-}
-
-fn Simulation.latest_step(self, client: ClientId) -> StepId {
-  @script().clients[client].steps[@audited.cluster.clients[client].serial - 1]
-}
-
-fn Simulation.finish_step(edit self, id: StepId, take answer: Answer) -> Entry {
-  @steps_left -= 1
-  @last_step_finished = @now
-  :step(FinishedStep { id, time: @script().steps[id].time, answer })
-}
-
-// The same records as they would be read with no line at all.
-fn Simulation.newest_records(self, region: Region, records: [Record]) -> List<Record> {
-  everything = Snapshot { local: Int.max_value(), line: Int.max_value() }
-  records.map(record => {
-    shard = @audited.cluster.shards[@plan.layout.home_of(record.key, region)]
-    shard.store.read(record.key, everything) else panic("no horizon is that late")
-  })
+  @driver.finish_task(client, answer, @now)
 }
 
 fn Simulation.begin(edit self, fault: Fault) -> Entry? {
@@ -341,11 +254,11 @@ fn Simulation.calm_down(edit self) -> Entry {
 }
 
 fn Simulation.check_settled(edit self) -> Entry? {
-  if @steps_left == 0 and @audited.has_settled() { return :settled }
+  if not @driver.has_steps_left() and @audited.has_settled() { return :settled }
 
   // A backlog drains by at least a batch for each round trip, and the rest needs just a few more.
   slow_round_trip = @plan.conditions.delay * 4 + @plan.heartbeat * 2 + retry_interval
-  quiet_since = max(@plan.duration, @last_step_finished)
+  quiet_since = max(@plan.duration, @driver.last_step_finished())
   if @now > quiet_since + slow_round_trip * (@totals.writes / max_batch_size + 20) {
     fail Violation.never_settled
   }

@@ -1,13 +1,20 @@
 import /src/audit/audited { force_line_at }
+import /src/versions { Region }
+import ./entries { FinishedStep }
 import ./network { Percent }
 import ./outages { parse_crash, parse_cut, random_outages }
 import ./script { parse_script, plain_value }
 import ./status { Status }
+import ./workload { Workload, think_time }
+
+fn drawn(clients_per_region: Size) -> Clients {
+  :drawn(Workload { clients_per_region, keys: 4, keys_per_read: 3 })
+}
 
 const quiet = Plan {
   seed: 1,
   layout: Layout { regions: 3, shards: 2 },
-  workload: Workload { clients_per_region: 2, keys: 4, keys_per_read: 3 },
+  clients: drawn(2),
   conditions: Conditions { delay: 40ms, skew: 0s, loss: 0, repeats: 0 },
   outages: [],
   duration: 1s,
@@ -54,9 +61,8 @@ test "the same plan gives the same run, and another seed doesn't" {
 }
 
 test "heartbeats keep the line moving with no clients at all, however skewed the clocks" {
-  idle = Workload { ..quiet.workload, clients_per_region: 0 }
   conditions = Conditions { ..quiet.conditions, skew: each(0s, 1h) }
-  statuses = statuses_of(Plan { ..quiet, workload: idle, conditions })
+  statuses = statuses_of(Plan { ..quiet, clients: drawn(0), conditions })
   for region in 0..3 {
     expect statuses[1][region].line - statuses[0][region].line > 350_000
     expect statuses[1][region].lag < 200_000
@@ -78,7 +84,7 @@ test "a long cut doesn't stop the line of the region at its other end" {
   [[a, b]] = statuses_of(Plan {
     ..quiet,
     layout: pair,
-    workload: Workload { ..quiet.workload, clients_per_region: 30 },
+    clients: drawn(30),
     outages: parse_cut("A:B@100ms..3s", pair),
     duration: 3s,
     status_interval: 2900ms,
@@ -128,7 +134,7 @@ fn idle_plan(seed: Int, layout: Layout, skew: Skew, outages: List<Outage>) -> Pl
     ..quiet,
     seed,
     layout,
-    workload: Workload { ..quiet.workload, clients_per_region: 0 },
+    clients: drawn(0),
     conditions: Conditions { ..quiet.conditions, skew: skew * 1s },
     outages,
   }
@@ -179,7 +185,7 @@ test "a line is as far behind as the latest clock, or as long as it has stood st
   shape = Layout { regions, shards }
   var plan = idle_plan(seed, shape, skew, random_outages(4, shape, 1s, edit rng))
   plan.status_interval = 1ms
-  if has_clients { plan.workload = quiet.workload }
+  if has_clients { plan.clients = quiet.clients }
 
   // Each line moved within 1 ms before the first row that showed it.
   var simulation = Simulation.new(plan), first_shown = Map<(Region, Int), Duration>()
@@ -274,7 +280,7 @@ fn idle_pair(loss: Percent, repeats: Percent) -> Simulation {
   var simulation = Simulation.new(Plan {
     ..quiet,
     layout: Layout { regions: 2, shards: 1 },
-    workload: Workload { ..quiet.workload, clients_per_region: 0 },
+    clients: drawn(0),
     conditions: Conditions { delay: 0s, skew: 0s, loss, repeats },
   })
 
@@ -336,8 +342,7 @@ test "once it's calm, nothing more is lost or started, and the totals have every
 }
 
 test "a run fails at whichever step the audit finds a fault" {
-  var simulation =
-    Simulation.new(Plan { ..quiet, workload: Workload { ..quiet.workload, clients_per_region: 1 } })
+  var simulation = Simulation.new(Plan { ..quiet, clients: drawn(1) })
   a0 = Place { region: 0, shard: 0 }
   simulation.audited.start(0, :read([0]))
   force_line_at(edit simulation.audited, a0, 100)
@@ -365,7 +370,7 @@ test "a run whose regions can't agree fails, a few seconds after the faults shou
 // The rest run scripts.
 
 fn scripted(file: Str, plan: Plan = quiet) -> Plan {
-  Plan { ..plan, script: parse_script(file, plan.layout, plan.duration) }
+  Plan { ..plan, clients: :scripted(parse_script(file, plan.layout, plan.duration)) }
 }
 
 data Row { at: Duration, step: FinishedStep }
@@ -393,7 +398,7 @@ test "a read is run by the shard of the first record that it lists" {
   plan = Plan { ..quiet, conditions: Conditions { ..quiet.conditions, delay: 0s } }
   first = each(0, 1)
   var simulation = Simulation.new(scripted("0s ann@B read k{first} k{1 - first}", plan))
-  _ = simulation.start_step(0)
+  simulation.start_task(0)
   expect simulation.audited.cluster.in_flight[0] is :request(to, _) and to.shard == first
 }
 
