@@ -1,7 +1,7 @@
 // A cluster whose every step is checked. A step that breaks a rule fails with a Violation.
 import /src/cluster { Cluster, EnvelopeId, Finished }
 import /src/layout { Layout, Place }
-import /src/messages { ClientId, Envelope, Hold, Operation, Request }
+import /src/messages { ClientId, Fetch, Hold, Operation, Request }
 import /src/versions { Region, Time }
 import ./deliveries { Deliveries }
 import ./history { History }
@@ -19,7 +19,8 @@ pub type Audited {
 
 // A check is no use if its failure is swallowed, so each step claims to pass it on.
 spec fn a_check_failed() -> Bool {
-  History.on_finish failed _
+  Audited.check_refusal failed _
+    or History.on_finish failed _
     or Deliveries.check_line failed _
     or Deliveries.check_reading failed _
     or Holds.check_reading failed _
@@ -71,38 +72,22 @@ pub fn Audited.deliver(edit self, id: EnvelopeId, now: Time) -> Finished? {
   next_id = @cluster.sent_count
   finished = @cluster.deliver(id, now)
   was_answered = @cluster.sent_count > next_id
+  if was_answered { @note_any_write(next_id) }
 
-  // It's still in flight. A call that edits all of `self` from here on would have it copied.
-  envelope = @cluster.in_flight[id]
-
-  if @cluster.in_flight.get(next_id) is some(:reply(_, _, reply))
-      and reply.outcome is :written(version) {
-    @deliveries.on_written(version)
-  }
-
-  if envelope is :message(from, to, :batch(batch)) {
-    @deliveries.on_delivered(from.region, to, batch.updates)
-  }
-
-  if envelope is :request(to, request) {
-    @deliveries.check_line(to, @cluster.shards[to].line)
-    if @is_for_latest_held_read(request) {
-      @holds.on_request(request.client, to, @cluster.shards[to].snapshot())
+  // The envelope is still in flight. A method that edits `self` is given only plain values from it,
+  // since a whole request or batch would have to be copied.
+  match @cluster.in_flight[id] {
+    :request(to, Request { client, serial, hold, .. }) => {
+      if hold is not :never_held { @note_held_request(to, client, serial) }
+      @check_line(to)
     }
+    :message(from, to, :batch(batch)) => @deliveries.on_delivered(from.region, to, batch.updates)
+    :message(from, _, :fetch(fetch)) if not was_answered => @check_refusal(from, fetch)
+    :message(_, _, _) => {}
+    :reply(from, _, _) => if finished is some(done) { @check_answer(from, done) }
   }
 
-  if @is_for_open_read(envelope) and not was_answered { fail Violation.dropped_too_soon }
-
-  done = try finished
-  :reply(from, _, _) = envelope else panic("only a reply finishes an operation")
-  @whereabouts.check_reply(done.client, from)
-  @history.on_finish(done.client, done.outcome)
-  if done.outcome is :read(reading) {
-    @deliveries.check_reading(from, reading)
-    @holds.check_reading(done.client, reading)
-  }
-
-  done
+  finished
 }
 
 // Whether no client is waiting, and every region shows the newest write to every key and keeps
@@ -126,15 +111,37 @@ pub fn Audited.has_settled(self) -> Bool {
   true
 }
 
+// A shard confirms a write in the step that accepts it, and sends nothing else in that step. So the
+// first envelope that a delivery sends is enough to spot every write, even if it's then lost.
+fn Audited.note_any_write(edit self, first_sent: EnvelopeId) {
+  if @cluster.in_flight[first_sent] is :reply(_, _, reply) and reply.outcome is :written(version) {
+    @deliveries.on_written(version)
+  }
+}
+
+// A late copy of an earlier request doesn't begin the client's present read.
+fn Audited.note_held_request(edit self, place: Place, client: ClientId, serial: Int) {
+  if serial != @cluster.clients[client].serial { return }
+  @holds.on_request(client, place, @cluster.shards[place].snapshot())
+}
+
 fn Audited.check_line(edit self, place: Place) {
   @deliveries.check_line(place, @cluster.shards[place].line)
 }
 
-fn Audited.is_for_latest_held_read(self, request: Request) -> Bool {
-  request.hold is not :never_held and request.serial == @cluster.clients[request.client].serial
+// A fetch may go unanswered only if the shard that sent it has since closed the read.
+fn Audited.check_refusal(self, sender: Place, fetch: Fetch) {
+  if @cluster.shards[sender].reads.by_client.get(fetch.client)?.snapshot == fetch.snapshot {
+    fail Violation.dropped_too_soon
+  }
 }
 
-fn Audited.is_for_open_read(self, envelope: Envelope) -> Bool {
-  :message(from, _, :fetch(fetch)) = envelope else return false
-  @cluster.shards[from].reads.by_client.get(fetch.client)?.snapshot == fetch.snapshot
+// The client has taken a reply from this shard as its answer.
+fn Audited.check_answer(edit self, from: Place, finished: Finished) {
+  @whereabouts.check_reply(finished.client, from)
+  @history.on_finish(finished.client, finished.outcome)
+  if finished.outcome is :read(reading) {
+    @deliveries.check_reading(from, reading)
+    @holds.check_reading(finished.client, reading)
+  }
 }

@@ -2,7 +2,7 @@
 // length of time, repeat it much later, and set any clock to anything.
 import random
 import /src/cluster { forge, tamper }
-import /src/messages { Reading, Reply }
+import /src/messages { Envelope, Reading, Reply }
 import /src/shard { force_horizon, force_line, force_version }
 import /src/store { Record }
 import /src/versions { Key, Snapshot, Version }
