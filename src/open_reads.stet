@@ -25,7 +25,7 @@ pub type OpenReads {
 
 pub fn OpenReads.new() -> OpenReads { OpenReads { by_client: Map() } }
 
-// Returns the fetches to send. A repeat of a request that's still open can only release it.
+// Opens a read in place of any earlier one by that client, and returns the fetches to send.
 pub fn OpenReads.open(
   edit self,
   client: ClientId,
@@ -35,18 +35,17 @@ pub fn OpenReads.open(
   hold: Hold = :never_held,
 ) -> List<Fetch> {
   proved require if @held_replies.get(client) is some(reply) { reply.serial < serial }
-
-  if edit @by_client.get(client) is some(current) and current.serial >= serial {
-    if current.serial > serial or current.hold is not :holding or hold is not :released {
-      return []
-    }
-
-    current.hold = :released
-    return current.fetches(client)
-  }
+  proved require if @by_client.get(client) is some(read) { read.serial < serial }
 
   read = OpenRead { serial, snapshot, hold, missing: Set.of(keys) }
   @by_client[client] = read
+  read.fetches(client)
+}
+
+// Ends the hold on the client's open read, and returns the fetches to send.
+pub fn OpenReads.release(edit self, client: ClientId) -> List<Fetch> {
+  edit read = @by_client[client]
+  read.hold = :released
   read.fetches(client)
 }
 

@@ -20,12 +20,3 @@ test "a record from another snapshot isn't mixed in" {
   _ = reads.open(0, 1, late, [3])
   expect reads.fill(0, early, empty(3)) is none
 }
-
-test "a repeated request keeps its snapshot, and a newer one replaces it" {
-  var reads = OpenReads.new()
-  _ = reads.open(0, 1, early, [3])
-  expect reads.open(0, 1, late, [3]).is_empty() and reads.floor(late) == early
-
-  _ = reads.open(0, 2, late, [4])
-  expect reads.floor(late) == late
-}

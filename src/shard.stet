@@ -246,17 +246,40 @@ fn Shard.on_write(edit self, request: Request, key: Key, value: Str) -> List<Env
   [:reply(@place, request.client, reply)]
 }
 
-fn Shard.on_read(edit self, request: Request, keys: [Key]) -> List<Envelope> {
+type ReadResponse = open(Hold) | release | ignore | reply_again(Reply)
+
+// What to do about a request to read, which may be new, a release, a repeat or a late copy.
+fn Shard.response_to_read(self, request: Request) -> ReadResponse {
   if @reads.held_replies.get(request.client) is some(last) and last.serial >= request.serial {
-    return [:reply(@place, request.client, last)]
+    return :reply_again(last)
+  }
+
+  // An open read keeps its snapshot, so the most that a repeat can do is to end its hold.
+  if @reads.by_client.get(request.client) is some(read) and read.serial >= request.serial {
+    ends_hold =
+      read.serial == request.serial and read.hold is :holding and request.hold is :released
+    return if ends_hold { :release } else { :ignore }
   }
 
   // A release outlasts a crash. Otherwise a late copy of the first request could open the read
   // again when its client had moved on, and it would hold back garbage collection for good.
-  was_released = @last_released_serials.get(request.client) is some(last) and last >= request.serial
-  hold: Hold = if request.hold is :holding and was_released { :released } else { request.hold }
-  fetches = @reads.open(request.client, request.serial, @snapshot(), keys, hold)
-  if hold is :released and not was_released {
+  if request.hold is :holding and @was_released(request) { return :open(:released) }
+  :open(request.hold)
+}
+
+fn Shard.was_released(self, request: Request) -> Bool {
+  @last_released_serials.get(request.client) is some(last) and last >= request.serial
+}
+
+fn Shard.on_read(edit self, request: Request, keys: [Key]) -> List<Envelope> {
+  fetches: List<Fetch> = match @response_to_read(request) {
+    :open(hold) => @reads.open(request.client, request.serial, @snapshot(), keys, hold)
+    :release => @reads.release(request.client)
+    :ignore => []
+    :reply_again(reply) => return [:reply(@place, request.client, reply)]
+  }
+
+  if request.hold is :released and not @was_released(request) {
     @last_released_serials[request.client] = request.serial
   }
 

@@ -146,6 +146,16 @@ fn reading_in(sent: [Envelope]) -> Reading {
   reading
 }
 
+test "a repeated request keeps its snapshot, and a newer one replaces it" {
+  var shard = new_shard()
+  _ = shard.ask(1, :never_held, now: 10)
+  expect shard.ask(1, :never_held, now: 20).is_empty()
+  expect shard.reads.floor(shard.snapshot()) == Snapshot { local: 10 }
+
+  _ = shard.ask(2, :never_held, now: 20)
+  expect shard.reads.floor(shard.snapshot()) == Snapshot { local: 20 }
+}
+
 test "a held read fetches nothing until it's released, and then answers from its snapshot" {
   var shard = new_shard()
   first = shard.write(1, now: 10)
