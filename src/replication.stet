@@ -153,21 +153,21 @@ pub type Inbox {
   claim @early.size == @heard.size
 
 // Whether the batch from that region is waiting for a gap to be filled.
-pub spec fn Inbox.holds(self, from: Region, batch: Batch) -> Bool {
+pub spec fn Inbox.has_early(self, from: Region, batch: Batch) -> Bool {
   @early.get(from) is some(batches) and batches.items().has(batch)
 }
 
 pub fn Inbox.new(regions: Size) -> Inbox {
-  claim every from: Region, batch: Batch { not result.holds(from, batch) }
+  claim every from: Region, batch: Batch { not result.has_early(from, batch) }
 
   Inbox { heard: List.filled(regions, 0), early: List.filled(regions, Heap<Batch>()) }
 }
 
 // Returns the updates that are new and have no gap before them, oldest first.
 pub fn Inbox.accept(edit self, from: Region, batch: Batch) -> List<Update> {
-  claim every region: Region, held: Batch {
-    if @holds(region, held) {
-      (old self).holds(region, held) or (region == from and held == batch)
+  claim every region: Region, waiting: Batch {
+    if @has_early(region, waiting) {
+      (old self).has_early(region, waiting) or (region == from and waiting == batch)
     }
   }
 
@@ -184,7 +184,7 @@ pub fn Inbox.accept(edit self, from: Region, batch: Batch) -> List<Update> {
 
   var updates = List<Update>()
   while early.peek() is some(next) and next.after <= heard {
-    invariant every held in early.items() { batches.has(held) }
+    invariant every waiting in early.items() { batches.has(waiting) }
 
     // Each batch that's taken starts within what has been heard, so it leaves no gap.
     invariant heard >= (old @heard)[from] and joins(batches, (old @heard)[from], heard, updates)

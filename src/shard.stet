@@ -36,7 +36,7 @@ pub type Shard {
   claim @inbox.heard.size == @layout.regions and @reports.by_shard.size == @layout.shards
   claim every time in @inbox.heard { 0 <= time <= @clock }
   claim every region: Region, batch: Batch {
-    if @inbox.holds(region, batch) {
+    if @inbox.has_early(region, batch) {
       batch.through <= @clock
         and is_well_addressed(:message(Place { ..@place, region }, @place, :batch(batch)), @layout)
     }
@@ -89,7 +89,7 @@ pub spec fn Shard.is_blank(self) -> Bool {
     and @reads.by_client.is_empty()
     and @reads.held_replies.is_empty()
     and every time in @inbox.heard { time == 0 }
-    and every from: Region, batch: Batch { not @inbox.holds(from, batch) }
+    and every from: Region, batch: Batch { not @inbox.has_early(from, batch) }
     and every report in @reports.by_shard { report is none }
 }
 

@@ -113,7 +113,7 @@ pub spec fn shard_is_true(shard: Shard, subject: Shard) -> Bool {
   region = shard.place.region
   has_heard(subject, region, shard.line)
     and has_all_it_heard(shard, subject)
-    and holds_true_batches(shard, subject)
+    and early_batches_are_true(shard, subject)
     and was_truly_acknowledged(shard, subject)
     and (subject.place.region != region or reads_above(subject, shard.store.horizon))
     and every _, reply in shard.last_writes { reply_is_true(reply, shard.place, subject) }
@@ -228,9 +228,10 @@ spec fn has_all_it_heard(shard: Shard, subject: Shard) -> Bool {
 }
 
 // A batch that's waiting for a gap to be filled says just what it did as a message.
-spec fn holds_true_batches(shard: Shard, subject: Shard) -> Bool {
+spec fn early_batches_are_true(shard: Shard, subject: Shard) -> Bool {
   every batch: Batch {
-    if subject.place.shard == shard.place.shard and shard.inbox.holds(subject.place.region, batch) {
+    if subject.place.shard == shard.place.shard
+        and shard.inbox.has_early(subject.place.region, batch) {
       message_is_true(:batch(batch), subject.place, shard.place, subject)
     }
   }
