@@ -3,8 +3,7 @@
 import ./client { Client }
 import ./guarantees { follows_all, keeps_to_the_line, shows_every_cause, was_written }
 import ./invariants/knowledge {
-  a_reply_holds_genuine_versions, client_is_true, envelope_is_true, is_well_addressed,
-  shard_is_true,
+  a_reply_holds_genuine_versions, client_is_true, envelope_is_true, is_well_formed, shard_is_true,
 }
 import ./invariants/readings {
   a_client_saw_real_writes, a_reading_is_consistent, a_reading_keeps_to_the_line,
@@ -61,7 +60,7 @@ pub type Cluster {
   claim every client in @clients {
     every _, envelope in @in_flight { envelope_fits(envelope, client) }
   }
-  claim every _, envelope in @in_flight { is_well_addressed(envelope, @layout) }
+  claim every _, envelope in @in_flight { is_well_formed(envelope, @layout) }
   claim every _, subject in @shards {
     every _, shard in @shards { shard_is_true(shard, subject) }
   }

@@ -3,7 +3,7 @@
 // about the whole cluster, which the files in invariants/ explain.
 import ./invariants/holds { is_pinned, keeps_holding, keeps_snapshots }
 import ./invariants/knowledge {
-  envelope_is_true, is_well_addressed, keeps_truth, moves_forward, shard_is_true,
+  envelope_is_true, is_well_formed, keeps_truth, moves_forward, shard_is_true,
 }
 import ./invariants/sessions { keeps_sessions }
 import ./layout { Layout, Place }
@@ -38,7 +38,7 @@ pub type Shard {
   claim every region: Region, batch: Batch {
     if @inbox.has_early(region, batch) {
       batch.through <= @clock
-        and is_well_addressed(:message(Place { ..@place, region }, @place, :batch(batch)), @layout)
+        and is_well_formed(:message(Place { ..@place, region }, @place, :batch(batch)), @layout)
     }
   }
   claim every region: Region {
@@ -137,7 +137,7 @@ pub fn Shard.tick(edit self, now: Time) -> List<Envelope> {
 }
 
 pub fn Shard.on_message(edit self, from: Place, message: Message) -> List<Envelope> {
-  proved require is_well_addressed(:message(from, @place, message), @layout)
+  proved require is_well_formed(:message(from, @place, message), @layout)
   claim @outbox.written == old @outbox.written
   claim keeps_sessions(old self, [], self, result)
   claim keeps_truth(old self, [:message(from, @place, message)], self, result)
@@ -163,7 +163,7 @@ pub fn Shard.on_message(edit self, from: Place, message: Message) -> List<Envelo
 }
 
 pub fn Shard.on_request(edit self, request: Request, now: Time) -> List<Envelope> {
-  proved require is_well_addressed(:request(@place, request), @layout)
+  proved require is_well_formed(:request(@place, request), @layout)
 
   // However often a write is requested, it's applied once.
   claim if request.operation is :write(_, _) { @has_applied(request.client, request.serial) }
@@ -309,7 +309,7 @@ fn Shard.on_fetched(edit self, fetch: Fetch, record: Record) -> List<Envelope> {
 }
 
 fn Shard.on_batch(edit self, from: Place, batch: Batch) -> List<Envelope> {
-  proved require is_well_addressed(:message(from, @place, :batch(batch)), @layout)
+  proved require is_well_formed(:message(from, @place, :batch(batch)), @layout)
   claim keeps_truth(old self, [:message(from, @place, :batch(batch))], self, result)
 
   updates = @inbox.accept(from.region, batch)
@@ -344,7 +344,7 @@ fn Shard.batches(edit self) -> List<Envelope> {
   claim every envelope in result {
     envelope is :message(from, _, :batch(batch))
       and from == @place
-      and is_well_addressed(envelope, @layout)
+      and is_well_formed(envelope, @layout)
       and batch.through <= @clock
       and is_complete(batch, @outbox.written)
   }

@@ -7,7 +7,7 @@
 import /src/client { Client }
 import /src/layout { Layout, Place }
 import /src/messages { Envelope, Message, Reply, versions_in }
-import /src/replication { Batch, is_complete }
+import /src/replication { Batch, covers_its_updates, is_complete }
 import /src/reports { Report }
 import /src/shard { Shard }
 import /src/store { Record, is_newest_shown }
@@ -22,7 +22,7 @@ pub spec fn keeps_truth(
   sent: [Envelope],
 ) -> Bool {
   moves_forward(before, after)
-    and every envelope in sent { is_well_addressed(envelope, after.layout) }
+    and every envelope in sent { is_well_formed(envelope, after.layout) }
     and every subject: Shard {
       if subject.layout == after.layout
           and (subject.place != after.place or identical(subject, after))
@@ -77,14 +77,15 @@ spec fn sealed_through(shard: Shard, region: Region) -> Time {
   }
 }
 
-pub spec fn is_well_addressed(envelope: Envelope, layout: Layout) -> Bool {
+// Whether it goes between the right shards. A batch must also have only its sender's writes, and
+// none that's later than its end.
+pub spec fn is_well_formed(envelope: Envelope, layout: Layout) -> Bool {
   match envelope {
     :message(from, to, message) => layout.has(from) and layout.has(to) and match message {
       :batch(batch) => from.region != to.region
         and from.shard == to.shard
-        and every update in batch.updates {
-          layout.home_of(update.key, update.region) == from and update.time <= batch.through
-        }
+        and every update in batch.updates { layout.home_of(update.key, update.region) == from }
+        and covers_its_updates(batch)
       :acknowledged(_) => from.region != to.region and from.shard == to.shard
       :report(_, _) | :fetched(_, _) => from.region == to.region
       :fetch(fetch) => to == layout.home_of(fetch.key, from.region)
