@@ -1,6 +1,7 @@
-// What holds in every state that a cluster can reach, whatever its size and whatever its network,
-// clocks and crashes do. The rules about a single step are claims in cluster.stet, and use the
-// terms at the end of this file.
+// What's guaranteed of a cluster, whatever its size and whatever its network, clocks and crashes
+// do. First come the rules for every state that it can reach, then one about a report between two
+// shards, and then the terms. The rules for one step of the whole cluster are claims in
+// cluster.stet, which use the same terms.
 import ./cluster { Cluster }
 import ./invariants/knowledge { shard_is_true }
 import ./invariants/readings { a_caught_up_region_shows_the_last_write }
@@ -10,10 +11,7 @@ import ./shard { Shard }
 import ./store { Record, is_newest_shown, reflects }
 import ./versions { Key, Region, Time, Version, may_depend_on }
 
-// Whether any shard has accepted this write.
-pub spec fn was_written(cluster: Cluster, write: Version) -> Bool {
-  any _, shard in cluster.shards { shard.outbox.written.has(write) }
-}
+// These hold in every state.
 
 pub proof fn no_line_passes_an_undelivered_update(cluster: Cluster, place: Place, write: Version) {
   require cluster.shards.has(place), was_written(cluster, write)
@@ -84,6 +82,8 @@ pub proof fn an_open_read_keeps_its_versions(
   prove shard_is_true(home, cluster.shards[place])
 }
 
+// This one spans two steps: sending a report, and getting it.
+
 // What a report does for the shard that gets it, whatever state that one is in by then. The sender
 // ticks, and this returns whether the envelope at `index` is a report, which the receiver then
 // gets. It isn't a `proof fn` only because those can't edit a shard.
@@ -119,6 +119,13 @@ pub fn a_report_orders_writes_and_reads(
   if to != receiver.place { return false }
   _ = receiver.on_message(from, :report(report, clock))
   true
+}
+
+// The rest are the terms.
+
+// Whether any shard has accepted this write.
+pub spec fn was_written(cluster: Cluster, write: Version) -> Bool {
+  any _, shard in cluster.shards { shard.outbox.written.has(write) }
 }
 
 // Whether the line of the shard that holds the key in that region has passed every write to it.

@@ -65,6 +65,11 @@ pub spec fn may_depend_on(effect: Version, cause: Version) -> Bool {
   }
 }
 
+// No other proof calls the next three. The guarantees are stated in terms of `may_depend_on`, so
+// these check that it behaves as a dependency should: it carries through a chain of writes, a write
+// wins over its causes, and no snapshot parts a write from them. The last is why a read needs only
+// one snapshot, and no list of dependencies.
+
 pub proof fn causes_of_causes_are_causes(effect: Version, cause: Version, root: Version) {
   require may_depend_on(effect, cause), may_depend_on(cause, root)
 

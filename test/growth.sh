@@ -24,8 +24,9 @@ expect_about_twice() {
   fi
 }
 
-# Doubles the outage twice. Each heartbeat costs more until a backlog fills its two batches, so the
-# shortest run has to last that long, and it's a little less than half the work of the next.
+# Doubles the outage twice. Each heartbeat costs more until a shard's backlog needs all three
+# batches, which is once it passes 1,000 writes. So the shortest run has to last that long, and it's
+# a little less than half the work of the next.
 check() {
   short=$(instructions "$1" "$2")
   middle=$(instructions $(($1 * 2)) "$2")
