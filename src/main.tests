@@ -4,6 +4,31 @@ import /src/simulator/simulation { cut_for_good }
 
 fn with_tool(scene: fn()) { scenarios.run(main, autostart: false, scene) }
 
+fn expect_output(arguments: Str, lines: Str) {
+  with_tool(() => {
+    expect run_command(arguments) == CommandResult { exit_code: 0, stdout: "{lines}\n" }
+  })
+}
+
+fn run_script(arguments: Str, steps: Str) -> CommandResult {
+  write_file("steps.txt", steps)
+  run_command("--script steps.txt {arguments}")
+}
+
+fn expect_script(arguments: Str, steps: Str, lines: Str) {
+  with_tool(() => {
+    expect run_script(arguments, "{steps}\n") == CommandResult { exit_code: 0, stdout: "{lines}\n" }
+  })
+}
+
+fn expect_brief(arguments: Str, steps: Str, rows: Str) {
+  expect_script("--brief {arguments}", steps, rows)
+}
+
+fn expect_refusal(result: CommandResult, complaint: Str) {
+  expect result.exit_code == 2 and result.stdout == "" and result.stderr.contains(complaint)
+}
+
 test "the default run shows reads, holdups and both kinds of outage" with scenarios {
   with_tool(() => {
     result = run_command("--duration 1s")
@@ -158,18 +183,7 @@ table Mistake   | arguments: Str                       | complaint: Str {
 
 test "a wrong option is refused with exit code 2" with scenarios {
   mistake = each(Mistake.all)
-  with_tool(() => {
-    result = run_command(mistake.arguments)
-    expect result.exit_code == 2
-      and result.stdout == ""
-      and result.stderr.contains(mistake.complaint)
-  })
-}
-
-fn expect_output(arguments: Str, lines: Str) {
-  with_tool(() => {
-    expect run_command(arguments) == CommandResult { exit_code: 0, stdout: "{lines}\n" }
-  })
+  with_tool(() => expect_refusal(run_command(mistake.arguments), mistake.complaint))
 }
 
 test "a cut link is blamed on its sender" with scenarios {
@@ -568,27 +582,6 @@ test "a line that has never moved is behind from the start" with scenarios {
       No line moved backward or passed an undelivered update.
       """,
   )
-}
-
-// The rest run scripts.
-
-fn run_script(arguments: Str, steps: Str) -> CommandResult {
-  write_file("steps.txt", steps)
-  run_command("--script steps.txt {arguments}")
-}
-
-fn expect_script(arguments: Str, steps: Str, lines: Str) {
-  with_tool(() => {
-    expect run_script(arguments, "{steps}\n") == CommandResult { exit_code: 0, stdout: "{lines}\n" }
-  })
-}
-
-fn expect_brief(arguments: Str, steps: Str, rows: Str) {
-  expect_script("--brief {arguments}", steps, rows)
-}
-
-fn expect_refusal(result: CommandResult, complaint: Str) {
-  expect result.exit_code == 2 and result.stdout == "" and result.stderr.contains(complaint)
 }
 
 test "a script's rows come among the others, and the summary counts them" with scenarios {
@@ -1351,17 +1344,17 @@ test "a held read doesn't hide other clients' writes from each other" with scena
   )
 }
 
-const move_among_held_reads = """
-  1s x@A read k0 until 8s
-  1s y@B read k0 until 8s
-  3s ann@A write k0=new
-  3s ann@A move B
-  3s ann@B write k1=here
-  4s kept k1
-  """
-
 test "held reads don't delay another client's move" with scenarios {
   arguments = "--regions 2 --shards 2 --skew 2s --loss 0 --duration 8s --seed 11"
+  steps = """
+    1s x@A read k0 until 8s
+    1s y@B read k0 until 8s
+    3s ann@A write k0=new
+    3s ann@A move B
+    3s ann@B write k1=here
+    4s kept k1
+    """
+
   rows = """
       1.000s  read   A by x: k0=-
       1.000s  read   B by y: k0=-
@@ -1371,11 +1364,9 @@ test "held reads don't delay another client's move" with scenarios {
       4.000s  kept   k1: A=here B=here
     """
 
+  expect_brief(arguments, steps, rows)
   with_tool(() => {
-    expect run_script("--brief {arguments}", move_among_held_reads)
-      == CommandResult { exit_code: 0, stdout: "{rows}\n" }
-
-    output = run_script(arguments, move_among_held_reads).stdout
+    output = run_script(arguments, steps).stdout
     [move] = output.lines().filter(line => line.contains("  move  ")) else panic("there's one")
     expect "  3.000s" < move < "  3.150s"
   })
