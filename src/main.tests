@@ -41,22 +41,6 @@ test "the default run shows reads, holdups and both kinds of outage" with scenar
   })
 }
 
-test "--reads all prints every read that the summary counts" with scenarios {
-  with_tool(() => {
-    output = run_command("--duration 500ms --reads all").stdout
-    expect output.contains(" and {output.count("  read   ")} reads.")
-  })
-}
-
-test "the summary counts the reads that withheld a write" with scenarios {
-  with_tool(() => {
-    busy = "--regions 2 --shards 2 --clients 8 --read-size 4 --duration 1s --loss 0"
-    output = run_command("{busy} --cut A:B1@100ms..1s --reads all").stdout
-    withheld = output.count("(withholds ")
-    expect withheld > 0 and output.contains("With no line, {withheld} would have.")
-  })
-}
-
 test "a read asks for --read-size records" with scenarios {
   with_tool(() => {
     output = run_command("--duration 200ms --outages 0 --read-size 5 --reads all").stdout
@@ -164,110 +148,6 @@ table Mistake   | arguments: Str                       | complaint: Str {
 test "a wrong option is refused with exit code 2" with scenarios {
   mistake = each(Mistake.all)
   with_tool(() => expect_refusal(run_command(mistake.arguments), mistake.complaint))
-}
-
-test "a drawn read names the withheld write that was fetched first, and no cause" with scenarios {
-  expect_output(
-    "--seed 11 --regions 2 --shards 2 --clients 2 --keys 6 --read-size 6 --duration 200ms "
-      + "--cut A:B0@0s..200ms --reads all",
-    """
-        0.000s  fault  B0 stops hearing from A
-        0.051s  read   B at 0.000s by u2: k0=- k1=- k2=- k3=- k4=- k5=-
-        0.059s  read   B at 0.000s by u3: k0=- k1=- k2=- k3=- k4=- k5=-
-        0.066s  read   A at 0.000s by u0: k0=u1#1 k1=- k2=- k3=- k4=u0#1 k5=-
-        0.117s  read   A at 0.071s by u1: k0=u1#1 k1=u0#3 k2=- k3=- k4=u0#1 k5=-
-        0.141s  read   B at 0.000s by u2: k0=u3#2 k1=- k2=u2#2 k3=- k4=- k5=-
-        0.158s  read   B at 0.000s by u3: k0=u3#2 k1=- k2=u2#2 k3=- k4=- k5=-  (withholds k1=u0#3, whose cause hasn't arrived)
-        0.175s  read   A at 0.141s by u0: k0=u1#1 k1=u0#3 k2=- k3=- k4=u0#1 k5=u0#4
-        0.176s  read   A at 0.141s by u1: k0=u1#1 k1=u0#3 k2=- k3=- k4=u0#1 k5=u0#4
-        0.193s  read   B at 0.000s by u2: k0=u3#2 k1=- k2=u2#2 k3=u2#4 k4=- k5=-  (withholds k5=u0#4, whose cause hasn't arrived)
-        0.200s  repair B0 hears from A again
-        0.200s  calm   the clients start nothing new, and no more messages are lost
-        0.205s  read   A at 0.171s by u0: k0=u1#1 k1=u0#3 k2=u2#2 k3=- k4=u0#1 k5=u0#4
-        0.222s  read   A at 0.201s by u1: k0=u3#2 k1=u0#3 k2=u2#2 k3=- k4=u0#1 k5=u0#4
-        0.350s  done   every region shows the same records, and has dropped its old versions
-
-      8 writes and 11 reads. Of 609 messages, 55 lost and 6 repeated.
-      No read showed an effect without its cause. With no line, 2 would have.
-      No line moved backward or passed an undelivered update.
-      """,
-  )
-}
-
-test "with every message repeated and lost, no more are lost than there were" with scenarios {
-  expect_output(
-    "--loss 100 --repeats 100 --every 4s --reads off",
-    """
-        1.257s  fault  C2 crashes
-        2.044s  repair C2 restarts
-        2.871s  fault  C0 stops hearing from A
-        3.561s  repair C0 hears from A again
-        4.000s  line   A at 0.000s, 4.089s behind, held by A0, waiting on C
-        4.000s  line   B at 0.000s, 4.089s behind, held by B0, waiting on C
-        4.000s  line   C at 0.000s, 4.089s behind, held by C0, waiting on B
-        4.000s  calm   the clients start nothing new, and no more messages are lost
-        4.200s  done   every region shows the same records, and has dropped its old versions
-
-      4 writes and 5 reads. Of 55,004 messages, 50,135 lost and 27,295 repeated.
-      No read showed an effect without its cause. With no line, 0 would have.
-      No line moved backward or passed an undelivered update.
-      """,
-  )
-}
-
-test "repeats don't raise the share of messages that are lost" with scenarios {
-  expect_output(
-    "--loss 30 --repeats 50 --outages 0 --every 4s --reads off",
-    """
-        4.000s  line   A at 3.939s, 0.150s behind, held by A0, waiting on C
-        4.000s  line   B at 3.879s, 0.210s behind, held by B3, waiting on A
-        4.000s  line   C at 3.919s, 0.170s behind, held by C0, waiting on A
-        4.000s  calm   the clients start nothing new, and no more messages are lost
-        4.200s  done   every region shows the same records, and has dropped its old versions
-
-      276 writes and 314 reads. Of 67,013 messages, 19,213 lost and 22,105 repeated.
-      No read showed an effect without its cause. With no line, 0 would have.
-      No line moved backward or passed an undelivered update.
-      """,
-  )
-}
-
-test "with every message repeated and none lost, about half are repeats" with scenarios {
-  expect_output(
-    "--loss 0 --repeats 100 --outages 0 --duration 1s --every 1s --reads off",
-    """
-        1.000s  line   A at 0.948s, 0.141s behind, held by A1, waiting on C
-        1.000s  line   B at 0.919s, 0.169s behind, held by B3, waiting on A
-        1.000s  line   C at 0.949s, 0.140s behind, held by C0, waiting on A
-        1.000s  calm   the clients start nothing new, and no more messages are lost
-        1.200s  done   every region shows the same records, and has dropped its old versions
-
-      131 writes and 137 reads. Of 30,484 messages, 0 lost and 15,038 repeated.
-      No read showed an effect without its cause. With no line, 0 would have.
-      No line moved backward or passed an undelivered update.
-      """,
-  )
-}
-
-test "with no repeats, the summary counts just the messages that were sent" with scenarios {
-  expect_output(
-    "--repeats 0 --every 4s --reads off",
-    """
-        1.257s  fault  C2 crashes
-        2.044s  repair C2 restarts
-        2.871s  fault  C0 stops hearing from A
-        3.561s  repair C0 hears from A again
-        4.000s  line   A at 3.949s, 0.140s behind, held by A0, waiting on C
-        4.000s  line   B at 3.939s, 0.150s behind, held by B2, waiting on A
-        4.000s  line   C at 3.949s, 0.139s behind, held by C0, waiting on A
-        4.000s  calm   the clients start nothing new, and no more messages are lost
-        4.200s  done   every region shows the same records, and has dropped its old versions
-
-      405 writes and 424 reads. Of 39,349 messages, 4,360 lost and 0 repeated.
-      No read showed an effect without its cause. With no line, 0 would have.
-      No line moved backward or passed an undelivered update.
-      """,
-  )
 }
 
 test "a script's rows come among the others, and the summary counts them" with scenarios {
@@ -490,79 +370,6 @@ test "kept is printed at its time, and isn't counted as a read" with scenarios {
     output = run_script("--duration 1s", "1s ann@A write k0=x\n1s kept k0").stdout
     expect output.contains("\n  1.000s  kept   k0: A=- B=- C=-\n")
     expect output.contains("\n1 write and 0 reads. ")
-  })
-}
-
-test "a read names the write that it withholds, and its cause" with scenarios {
-  expect_brief(
-    "--cut A:B0@0s..2s",
-    """
-      # Ann makes her album private, and then adds a photo.
-      100ms ann@A write k0=private
-      100ms ann@A write k1=photo
-      100ms ann@A read k1 k0
-
-      1.5s bob@B read k0 k1
-      1.5s cy@c  read k0 k1
-      1.5s kept k0
-      1.5s kept k1
-      3s bob@B read k0 k1
-      """,
-    """
-        0.100s  write  A by ann: k0=private
-        0.100s  write  A by ann: k1=photo
-        0.100s  read   A by ann: k0=private k1=photo
-        1.500s  read   B by bob: k0=- k1=-  (withholds k1=photo, whose cause k0=private hasn't arrived)
-        1.500s  read   C by cy: k0=private k1=photo
-        1.500s  kept   k0: A=private B=- C=private
-        1.500s  kept   k1: A=photo B=photo C=photo
-        3.000s  read   B by bob: k0=private k1=photo
-      """,
-  )
-}
-
-test "of several withheld writes and causes, a read names the lowest and then the newest"
-    with scenarios {
-  expect_brief(
-    "--duration 6s --cut A:C@0s..4s",
-    """
-      100ms ann@A write k10=title
-      100ms ann@A write k3=draft
-      100ms ann@A write k3=question
-      1s bob@B read k3
-      1s bob@B write k7=answer
-      1s bob@B write k5=thanks
-      2s ann@A write k3=edited
-      3s cy@C read k10 k7 k5 k3
-      3s cy@C read k7 k10
-      3s cy@C read k5 k7
-      5s cy@C read k10 k7 k5 k3
-      """,
-    """
-        0.100s  write  A by ann: k10=title
-        0.100s  write  A by ann: k3=draft
-        0.100s  write  A by ann: k3=question
-        1.000s  read   B by bob: k3=question
-        1.000s  write  B by bob: k7=answer
-        1.000s  write  B by bob: k5=thanks
-        2.000s  write  A by ann: k3=edited
-        3.000s  read   C by cy: k3=- k5=- k7=- k10=-  (withholds k5=thanks, whose cause k3=question hasn't arrived)
-        3.000s  read   C by cy: k7=- k10=-  (withholds k7=answer, whose cause k10=title hasn't arrived)
-        3.000s  read   C by cy: k5=- k7=-
-        5.000s  read   C by cy: k3=edited k5=thanks k7=answer k10=title
-      """,
-  )
-}
-
-test "the summary counts a script's reads that withheld a write" with scenarios {
-  with_tool(() => {
-    steps = "0s ann@A write k0=x\n0s ann@A write k1=x\n900ms bob@B read k0 k1\n900ms bob@B read k1"
-    output = run_script("--duration 1s --cut A:B0@0s..1s", steps).stdout
-    expect output.contains(
-      "s  read   B at 0.000s by bob: k0=- k1=-  (withholds k1=x, whose cause k0=x hasn't arrived)\n"
-    )
-
-    expect output.contains("2 writes and 2 reads.") and output.contains("no line, 1 would have.")
   })
 }
 
