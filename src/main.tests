@@ -2,7 +2,7 @@
 // the helpers here.
 import server/scenarios { CommandResult, run_command, write_file }
 import /src/layout { Place }
-import /src/simulator/simulation { cut_for_good }
+import /src/simulator/simulation { begin_for_good }
 
 pub fn with_tool(scene: fn()) { scenarios.run(main, autostart: false, scene) }
 
@@ -145,7 +145,7 @@ test "a script is refused with an option for drawn clients, even at its default"
 fn main_that_breaks_a_rule() -> u8 {
   options = Options { duration: 200ms, regions: 2, shards: 1, crash: [], cut: [], outages: 0 }
   var run = Simulation.new(options.plan() catch _ { panic("the options are valid") })
-  cut_for_good(edit run)
+  begin_for_good(edit run, :cut(0, Place { region: 1, shard: 0 }))
   run_to_end(run, :off)
 }
 

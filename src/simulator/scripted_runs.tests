@@ -1,16 +1,105 @@
-// Draws scripts and faults, and checks each row against the script and a plain list of
-// dependencies.
+// Runs scripts through the simulation: first some that are written by hand, and then drawn ones.
 import random
 import /src/audit/history { Dependency }
-import /src/layout { Layout }
+import /src/layout { Layout, Place }
 import /src/store { Record }
 import /src/versions { Key, Region, Version }
 import ./entries { FinishedStep, Read, Withheld }
 import ./names { region_name }
 import ./network { Conditions, Percent }
-import ./outages { Outage, parse_cut, random_outages }
-import ./script { Script, StepId, parse_script }
-import ./simulation { Plan, Simulation }
+import ./outages { Outage, parse_crash, parse_cut, random_outages }
+import ./script { Script, StepId, parse_script, plain_value }
+import ./simulation {
+  Plan, Simulation, Totals, begin_for_good, is_settled_now, quiet, run_until, start_task_now,
+}
+
+fn scripted(file: Str, plan: Plan = quiet) -> Plan {
+  Plan { ..plan, clients: :scripted(parse_script(file, plan.layout, plan.duration)) }
+}
+
+data Row { at: Duration, step: FinishedStep }
+
+// The steps in the order that they finish.
+fn rows_of(plan: Plan) -> List<Row> {
+  var simulation = Simulation.new(plan), rows = List<Row>()
+  loop {
+    entry = simulation.next_entry()
+    if entry is :settled { return rows }
+    if entry is :step(step) { rows.push(Row { at: simulation.now, step }) }
+  }
+}
+
+test "a step waits for its time and for its own client, and for nobody else" {
+  file = "200ms ann@A write k1=x\n200ms ann@A write k0=y\n300ms al@A read k0\n900ms ann@A read k0"
+  rows =
+    rows_of(scripted(file, Plan { ..quiet, outages: parse_crash("A1@0s..600ms", quiet.layout) }))
+  expect rows.map(row => row.step.id) == [2, 0, 1, 3]
+  expect 300ms < rows[0].at < 310ms and 600ms < rows[1].at < 630ms
+  expect rows[2].at - rows[1].at <= 4ms and 900ms < rows[3].at < 910ms
+}
+
+test "a read is run by the shard of the first record that it lists" {
+  plan = Plan { ..quiet, conditions: Conditions { ..quiet.conditions, delay: 0s } }
+  first = each(0, 1)
+  var simulation = Simulation.new(scripted("0s ann@B read k{first} k{1 - first}", plan))
+  start_task_now(edit simulation, 0)
+  expect simulation.audited.cluster.in_flight[0] is :request(to, _) and to.shard == first
+}
+
+test "steps still run when they've waited far past the duration, and each is counted" {
+  var simulation = Simulation.new(scripted("1s ann@A write k0=x\n1s ann@A read k0\n".repeat(1000)))
+
+  while simulation.next_entry() is not :settled {}
+  expect simulation.totals == Totals { writes: 1000, reads: 1000 }
+  expect simulation.now > 7s
+}
+
+test "a run hasn't settled between a client's steps" {
+  var simulation = Simulation.new(scripted("1s ann@A read k0"))
+  expect simulation.audited.has_settled() and not is_settled_now(edit simulation)
+}
+
+test "a script whose step can't finish fails" {
+  var simulation = Simulation.new(scripted("1s ann@B read k1"))
+  begin_for_good(edit simulation, :crash(Place { region: 1, shard: 1 }))
+  expect run_until(edit simulation, 10s) fails :never_settled
+}
+
+test "the same value may be written again, by any client" {
+  file = "0s ann@A write k0=x\n0s ann@A write k0=x\n0s bob@B write k0=x\n1s cy@C read k0"
+  :read(read) = rows_of(scripted(file))[3].step.answer else panic("it's a read")
+  expect read.reading.records[0].version is some(version) and plain_value(version) == "x"
+}
+
+test "a read is held until its simulated time, however far off the clocks are" (seed: Int) {
+  plan = Plan { ..quiet, seed, conditions: Conditions { ..quiet.conditions, skew: 1h } }
+  [row] = rows_of(scripted("100ms ann@A read k0 k1 until 600ms", plan)) else panic("there's one")
+  expect 600ms < row.at <= 608ms
+}
+
+test "a held read that starts after its until goes ahead at once" {
+  rows = rows_of(scripted("0s ann@A read k0 until 500ms\n0s ann@A read k0 until 100ms"))
+  expect 500ms < rows[0].at < rows[1].at <= 516ms
+}
+
+// Work that grows with the square of this is far beyond a test's limits.
+const large_read = 50_000
+
+test "one read of many records costs little" {
+  var writes = "", read = "0s a@A read"
+  for key in 0..large_read {
+    writes += "0s a@A write k{key}=x\n"
+    read += " k{key}"
+  }
+
+  plan = Plan { ..quiet, layout: Layout { regions: 1, shards: 2 } }
+  :read(last) =
+    rows_of(scripted(writes + read, plan))[large_read].step.answer else panic("it's a read")
+  expect last.reading.records.count(record => record.version is not none) == large_read
+}
+
+// The rest draw scripts and faults, and check each row against the script and a plain list of
+// dependencies.
 
 // The file, and for each of its lines, the region that its client is in afterwards.
 data Drawn { file: Text = "", regions: List<Region> = [] }

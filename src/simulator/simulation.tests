@@ -3,15 +3,16 @@ import /src/versions { Region }
 import ./entries { FinishedStep }
 import ./network { Percent }
 import ./outages { parse_crash, parse_cut, random_outages }
-import ./script { parse_script, plain_value }
 import ./status { Status }
 import ./workload { Workload, think_time }
+
+const b1 = Place { region: 1, shard: 1 }
 
 fn drawn(clients_per_region: Size) -> Clients {
   :drawn(Workload { clients_per_region, keys: 4, keys_per_read: 3 })
 }
 
-const quiet = Plan {
+pub const quiet = Plan {
   seed: 1,
   layout: Layout { regions: 3, shards: 2 },
   clients: drawn(2),
@@ -29,8 +30,12 @@ fn entries_of(plan: Plan) -> List<Entry> {
 }
 
 // Stops at the first entry that's at or after this time.
-fn Simulation.run_until(edit self, time: Duration) {
-  while @now < time { _ = @next_entry() }
+pub fn run_until(edit simulation: Simulation, time: Duration) {
+  while simulation.now < time { _ = simulation.next_entry() }
+}
+
+fn Simulation.run_to(edit self, entry: Entry) {
+  while @next_entry() != entry { expect @now <= @plan.duration }
 }
 
 fn statuses_of(plan: Plan) -> List<List<Status>> {
@@ -59,6 +64,29 @@ test "the same plan gives the same run, and another seed doesn't" {
   expect entries_of(quiet) == entries_of(quiet)
   expect entries_of(quiet) != entries_of(Plan { ..quiet, seed: 2 })
 }
+
+test "the seed changes both the network and the clients" {
+  skewed = Plan { ..quiet, conditions: Conditions { ..quiet.conditions, skew: 1s } }
+  var first = Simulation.new(skewed), second = Simulation.new(Plan { ..skewed, seed: 2 })
+  expect first.network.clock_at(b1, 0s) != second.network.clock_at(b1, 0s)
+  expect think_time(edit first.rng) != think_time(edit second.rng)
+}
+
+test "once it's calm, nothing more is lost or started, and the totals have every operation" {
+  var simulation =
+    Simulation.new(Plan { ..quiet, conditions: Conditions { ..quiet.conditions, loss: 30 } })
+
+  simulation.run_to(:calm)
+  lost = simulation.totals.lost
+  started = simulation.audited.cluster.clients.sum(client => client.serial)
+  while simulation.next_entry() is not :settled {}
+
+  totals = simulation.totals
+  expect lost > 0 and totals.lost == lost
+  expect totals.writes > 0 and totals.reads > 0 and totals.writes + totals.reads == started
+}
+
+// The next tests are about lines: when they move, who is blamed, and how far behind they are.
 
 test "heartbeats keep the line moving with no clients at all, however skewed the clocks" {
   conditions = Conditions { ..quiet.conditions, skew: each(0s, 1h) }
@@ -174,6 +202,16 @@ test "whatever a restart does to the clocks, heartbeats get every line moving ag
   for region in 0..regions { expect statuses[1][region].line > statuses[0][region].line }
 }
 
+test "a line lags by about the delay between regions" {
+  delay = each(50ms, 200ms)
+  plan = Plan { ..quiet, conditions: Conditions { ..quiet.conditions, delay } }
+
+  // A link takes from 40% to 180% of the delay, and the news then waits for a few heartbeats.
+  for status in statuses_of(plan)[1] {
+    expect delay * 2 / 5 <= status.lag * 1us <= delay * 9 / 5 + quiet.heartbeat * 4
+  }
+}
+
 test "a line is as far behind as the latest clock, or as long as it has stood still" (
   seed: Int,
   regions: Few,
@@ -202,45 +240,12 @@ test "a line is as far behind as the latest clock, or as long as it has stood st
   }
 }
 
-test "overlapping outages are told as one" {
-  faults =
-    parse_cut("C:B1@100ms..500ms", quiet.layout) + parse_cut("C:B1@300ms..700ms", quiet.layout)
-  entries = entries_of(Plan { ..quiet, outages: faults })
-  expect entries.count(entry => entry is :began(_) | :ended(_)) == 2
-}
-
-// For the summary's tests.
-pub fn with_one_sent(totals: Totals) -> Simulation {
-  var simulation = Simulation { ..Simulation.new(quiet), totals }
-  simulation.audited.start(0, :read([0]))
-  simulation
-}
-
-// A run that has just stopped losing messages. With no delay, hardly any are still on their way.
-pub fn calmed_run(loss: Percent, repeats: Percent, outage_count: Size) -> Simulation {
-  var rng = random.new(quiet.seed)
-  var simulation = Simulation.new(Plan {
-    ..quiet,
-    conditions: Conditions { delay: 0s, skew: 0s, loss, repeats },
-    outages: random_outages(outage_count, quiet.layout, quiet.duration, edit rng),
-  })
-
-  simulation.run_to(:calm)
-  simulation
-}
-
 // The next tests check that the faults which a run reports really happen to its cluster.
-
-const b1 = Place { region: 1, shard: 1 }
-
-fn Simulation.run_to(edit self, entry: Entry) {
-  while @next_entry() != entry { expect @now <= @plan.duration }
-}
 
 test "a crash wipes the shard's memory, and it then does nothing until it restarts" {
   var simulation =
     Simulation.new(Plan { ..quiet, outages: parse_crash("B1@500ms..900ms", quiet.layout) })
-  simulation.run_until(400ms)
+  run_until(edit simulation, 400ms)
   expect simulation.audited.cluster.shards[b1].reports.by_shard.all(report => report is not none)
 
   simulation.run_to(:began(:crash(b1)))
@@ -255,6 +260,13 @@ test "a crash wipes the shard's memory, and it then does nothing until it restar
 
   simulation.run_to(:calm)
   expect simulation.audited.cluster.shards[b1].line > crashed.line
+}
+
+test "overlapping outages are told as one" {
+  faults =
+    parse_cut("C:B1@100ms..500ms", quiet.layout) + parse_cut("C:B1@300ms..700ms", quiet.layout)
+  entries = entries_of(Plan { ..quiet, outages: faults })
+  expect entries.count(entry => entry is :began(_) | :ended(_)) == 2
 }
 
 test "a tick and a request each go by the shard's own skewed clock" {
@@ -310,36 +322,7 @@ test "a repeat comes later than the first arrival" {
   expect simulation.agenda.unordered().any(next => next.event == :arrive_again(0) and next.at > 0s)
 }
 
-test "the seed changes both the network and the clients" {
-  skewed = Plan { ..quiet, conditions: Conditions { ..quiet.conditions, skew: 1s } }
-  var first = Simulation.new(skewed), second = Simulation.new(Plan { ..skewed, seed: 2 })
-  expect first.network.clock_at(b1, 0s) != second.network.clock_at(b1, 0s)
-  expect think_time(edit first.rng) != think_time(edit second.rng)
-}
-
-test "a line lags by about the delay between regions" {
-  delay = each(50ms, 200ms)
-  plan = Plan { ..quiet, conditions: Conditions { ..quiet.conditions, delay } }
-
-  // A link takes from 40% to 180% of the delay, and the news then waits for a few heartbeats.
-  for status in statuses_of(plan)[1] {
-    expect delay * 2 / 5 <= status.lag * 1us <= delay * 9 / 5 + quiet.heartbeat * 4
-  }
-}
-
-test "once it's calm, nothing more is lost or started, and the totals have every operation" {
-  var simulation =
-    Simulation.new(Plan { ..quiet, conditions: Conditions { ..quiet.conditions, loss: 30 } })
-
-  simulation.run_to(:calm)
-  lost = simulation.totals.lost
-  started = simulation.audited.cluster.clients.sum(client => client.serial)
-  while simulation.next_entry() is not :settled {}
-
-  totals = simulation.totals
-  expect lost > 0 and totals.lost == lost
-  expect totals.writes > 0 and totals.reads > 0 and totals.writes + totals.reads == started
-}
+// These runs fail.
 
 test "a run fails at whichever step the audit finds a fault" {
   var simulation = Simulation.new(Plan { ..quiet, clients: drawn(1) })
@@ -355,101 +338,42 @@ test "a run fails at whichever step the audit finds a fault" {
   expect simulation.next_entry() fails :line_moved_back
 }
 
-// No plan can have such a fault, which keeps the regions from ever agreeing.
-pub fn cut_for_good(edit simulation: Simulation) {
-  simulation.network.begin(:cut(0, Place { region: 1, shard: 0 }))
-}
-
 test "a run whose regions can't agree fails, a few seconds after the faults should have stopped" {
   var simulation = Simulation.new(quiet)
-  cut_for_good(edit simulation)
-  expect simulation.run_until(10s) fails :never_settled
+  begin_for_good(edit simulation, :cut(0, Place { region: 1, shard: 0 }))
+  expect run_until(edit simulation, 10s) fails :never_settled
   expect simulation.now > 2s
 }
 
-// The rest run scripts.
+// The rest are for other modules' tests, which can't reach inside a Simulation.
 
-fn scripted(file: Str, plan: Plan = quiet) -> Plan {
-  Plan { ..plan, clients: :scripted(parse_script(file, plan.layout, plan.duration)) }
+// A run with these totals, which has sent just one message.
+pub fn with_one_sent(totals: Totals) -> Simulation {
+  var simulation = Simulation { ..Simulation.new(quiet), totals }
+  simulation.audited.start(0, :read([0]))
+  simulation
 }
 
-data Row { at: Duration, step: FinishedStep }
+// A run that has just stopped losing messages. With no delay, hardly any are still on their way.
+pub fn calmed_run(loss: Percent, repeats: Percent, outage_count: Size) -> Simulation {
+  var rng = random.new(quiet.seed)
+  var simulation = Simulation.new(Plan {
+    ..quiet,
+    conditions: Conditions { delay: 0s, skew: 0s, loss, repeats },
+    outages: random_outages(outage_count, quiet.layout, quiet.duration, edit rng),
+  })
 
-// The steps in the order that they finish.
-fn rows_of(plan: Plan) -> List<Row> {
-  var simulation = Simulation.new(plan), rows = List<Row>()
-  loop {
-    entry = simulation.next_entry()
-    if entry is :settled { return rows }
-    if entry is :step(step) { rows.push(Row { at: simulation.now, step }) }
-  }
+  simulation.run_to(:calm)
+  simulation
 }
 
-test "a step waits for its time and for its own client, and for nobody else" {
-  file = "200ms ann@A write k1=x\n200ms ann@A write k0=y\n300ms al@A read k0\n900ms ann@A read k0"
-  rows =
-    rows_of(scripted(file, Plan { ..quiet, outages: parse_crash("A1@0s..600ms", quiet.layout) }))
-  expect rows.map(row => row.step.id) == [2, 0, 1, 3]
-  expect 300ms < rows[0].at < 310ms and 600ms < rows[1].at < 630ms
-  expect rows[2].at - rows[1].at <= 4ms and 900ms < rows[3].at < 910ms
+// No plan can have a fault that never ends.
+pub fn begin_for_good(edit simulation: Simulation, fault: Fault) { simulation.network.begin(fault) }
+
+pub fn start_task_now(edit simulation: Simulation, client: ClientId) {
+  simulation.start_task(client)
 }
 
-test "a read is run by the shard of the first record that it lists" {
-  plan = Plan { ..quiet, conditions: Conditions { ..quiet.conditions, delay: 0s } }
-  first = each(0, 1)
-  var simulation = Simulation.new(scripted("0s ann@B read k{first} k{1 - first}", plan))
-  simulation.start_task(0)
-  expect simulation.audited.cluster.in_flight[0] is :request(to, _) and to.shard == first
-}
-
-test "steps still run when they've waited far past the duration, and each is counted" {
-  var simulation = Simulation.new(scripted("1s ann@A write k0=x\n1s ann@A read k0\n".repeat(1000)))
-
-  while simulation.next_entry() is not :settled {}
-  expect simulation.totals == Totals { writes: 1000, reads: 1000 }
-  expect simulation.now > 7s
-}
-
-test "a run hasn't settled between a client's steps" {
-  var simulation = Simulation.new(scripted("1s ann@A read k0"))
-  expect simulation.audited.has_settled() and simulation.check_settled() is none
-}
-
-test "a script whose step can't finish fails" {
-  var simulation = Simulation.new(scripted("1s ann@B read k1"))
-  simulation.network.begin(:crash(b1))
-  expect simulation.run_until(10s) fails :never_settled
-}
-
-test "the same value may be written again, by any client" {
-  file = "0s ann@A write k0=x\n0s ann@A write k0=x\n0s bob@B write k0=x\n1s cy@C read k0"
-  :read(read) = rows_of(scripted(file))[3].step.answer else panic("it's a read")
-  expect read.reading.records[0].version is some(version) and plain_value(version) == "x"
-}
-
-test "a read is held until its simulated time, however far off the clocks are" (seed: Int) {
-  plan = Plan { ..quiet, seed, conditions: Conditions { ..quiet.conditions, skew: 1h } }
-  [row] = rows_of(scripted("100ms ann@A read k0 k1 until 600ms", plan)) else panic("there's one")
-  expect 600ms < row.at <= 608ms
-}
-
-test "a held read that starts after its until goes ahead at once" {
-  rows = rows_of(scripted("0s ann@A read k0 until 500ms\n0s ann@A read k0 until 100ms"))
-  expect 500ms < rows[0].at < rows[1].at <= 516ms
-}
-
-// Work that grows with the square of this is far beyond a test's limits.
-const large_read = 50_000
-
-test "one read of many records costs little" {
-  var writes = "", read = "0s a@A read"
-  for key in 0..large_read {
-    writes += "0s a@A write k{key}=x\n"
-    read += " k{key}"
-  }
-
-  plan = Plan { ..quiet, layout: Layout { regions: 1, shards: 2 } }
-  :read(last) =
-    rows_of(scripted(writes + read, plan))[large_read].step.answer else panic("it's a read")
-  expect last.reading.records.count(record => record.version is not none) == large_read
+pub fn is_settled_now(edit simulation: Simulation) -> Bool {
+  simulation.check_settled() is not none
 }
