@@ -1,16 +1,14 @@
-fn written(region: Region, time: Int, needs_line: Int) -> Version {
-  Version { key: 0, value: "x", region, time, needs_line }
-}
+import ./versions { written }
 
 test "a region needs its line to reach the other regions' writes, but not its own" {
   var footprint = Footprint.new()
   expect footprint.needed_in(each(0, 1)) == Snapshot {}
 
-  footprint.add(written(1, 50, needs_line: 10))
+  footprint.add(written(region: 1, time: 50, needs_line: 10))
   expect footprint.needed_in(1) == Snapshot { local: 50, line: 10 }
   expect footprint.needed_in(0) == Snapshot { local: 50, line: 50 }
 
-  footprint.add(written(0, 30, needs_line: 0))
+  footprint.add(written(region: 0, time: 30, needs_line: 0))
   expect footprint.needed_in(1) == Snapshot { local: 50, line: 30 }
 }
 
@@ -22,7 +20,10 @@ test "a snapshot includes what's needed just if it shows every version" (
   drawn: List<Drawn>,
   region: Small,
 ) {
-  versions = drawn.map(it => written(it.region, it.needs_line + it.later_by + 1, it.needs_line))
+  versions = drawn.map(it => {
+    written(region: it.region, time: it.needs_line + it.later_by + 1, needs_line: it.needs_line)
+  })
+
   var footprint = Footprint.new()
   for version in versions { footprint.add(version) }
 

@@ -1,14 +1,11 @@
 import random
-
-fn written_at(time: Time) -> Version {
-  Version { key: 0, value: "x", region: 0, time, needs_line: 0 }
-}
+import ./versions { written }
 
 fn outbox_with(times: [Time]) -> Outbox {
   require every i in 1..times.size { times[i - 1] < times[i] }
 
   var outbox = Outbox.new([1, 2])
-  for time in times { outbox.add(written_at(time)) }
+  for time in times { outbox.add(written(time: time)) }
   outbox
 }
 
@@ -56,12 +53,12 @@ test "repeated and reordered batches deliver each write once" {
 
 test "a batch that would leave a gap waits until its own region fills that gap" {
   var inbox = Inbox.new(3)
-  expect inbox.accept(0, batch_of(31, 50, [written_at(40)])).is_empty()
-  expect inbox.accept(0, batch_of(10, 30, [written_at(20)])).is_empty()
+  expect inbox.accept(0, batch_of(31, 50, [written(time: 40)])).is_empty()
+  expect inbox.accept(0, batch_of(10, 30, [written(time: 20)])).is_empty()
   expect inbox.accept(2, batch_of(0, 35, [])).is_empty()
   expect inbox.heard[0] == 0
 
-  expect times_of(inbox.accept(0, batch_of(0, 10, [written_at(5)]))) == [5, 20]
+  expect times_of(inbox.accept(0, batch_of(0, 10, [written(time: 5)]))) == [5, 20]
   expect inbox.heard == [30, 0, 35]
 }
 
@@ -90,7 +87,7 @@ test "with no acknowledgments, the oldest and newest are always sent, and the re
 
 test "with no other region to send them to, writes don't pile up" {
   var outbox = Outbox.new([])
-  outbox.add(written_at(10))
+  outbox.add(written(time: 10))
   expect outbox.pending.is_empty()
 }
 
@@ -124,7 +121,7 @@ fn Link.send(edit self, message: InFlight) {
 // The writes are stamped 1, 2, 3 and so on, and must come out of the inbox just that way.
 fn Link.beat(edit self, carries_batches: Bool, carries_acknowledgments: Bool) {
   @now += 1
-  for _ in 0..@load { @outbox.add(written_at(@outbox.latest + 1)) }
+  for _ in 0..@load { @outbox.add(written(time: @outbox.latest + 1)) }
   for batch in @outbox.batches_for(1, @outbox.latest) {
     expect batch.updates.size <= 500
     if carries_batches { @send(:batch(batch)) }
@@ -180,7 +177,7 @@ const long_backlog = 1_000_000
 test "an acknowledgment costs little, however long the backlog for another region" {
   var outbox = Outbox.new([1, 2])
   for time in 1..=long_backlog {
-    outbox.add(written_at(time))
+    outbox.add(written(time: time))
     outbox.acknowledge(1, time)
   }
 

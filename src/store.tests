@@ -1,6 +1,4 @@
-fn written(value: Str, region: Region, time: Int) -> Version {
-  Version { key: 7, value, region, time, needs_line: 0 }
-}
+import ./versions { written }
 
 fn Store.value_at(self, local: Int, line: Int) -> Text {
   record = @read(7, Snapshot { local, line }) else return "refused"
@@ -9,9 +7,9 @@ fn Store.value_at(self, local: Int, line: Int) -> Text {
 
 fn three_versions() -> Store {
   var store = Store.new(0)
-  store.add(written("newest", 1, 30))
-  store.add(written("oldest", 0, 10))
-  store.add(written("middle", 0, 20))
+  store.add(written(key: 7, value: "newest", region: 1, time: 30))
+  store.add(written(key: 7, value: "oldest", region: 0, time: 10))
+  store.add(written(key: 7, value: "middle", region: 0, time: 20))
   store
 }
 
@@ -117,7 +115,7 @@ test "a heartbeat, a write or a read costs little, however many versions an outa
 
   // The line is stuck, while region 2's writes go on arriving.
   for time in 1..=long_outage {
-    store.add(Version { ..written("prompt", 2, time), key: time % keys })
+    store.add(written(key: time % keys, value: "prompt", region: 2, time: time))
     store.collect_garbage(Snapshot { local: time, line: 0 })
     expect store.read(time % keys, Snapshot { local: time, line: 0 })?.version is none
   }
@@ -126,7 +124,7 @@ test "a heartbeat, a write or a read costs little, however many versions an outa
 
   // Region 1's backlog arrives, and the line follows it.
   for time in 1..=long_outage {
-    store.add(Version { ..written("late", 1, time), key: time % keys })
+    store.add(written(key: time % keys, value: "late", region: 1, time: time))
     store.collect_garbage(Snapshot { local: long_outage, line: time })
     expect store.read(time % keys, store.horizon)?.version?.time == time
   }

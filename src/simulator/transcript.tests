@@ -1,7 +1,7 @@
 import /src/layout { Place }
 import /src/messages { Reading }
 import /src/store { Record }
-import /src/versions { Snapshot, Version }
+import /src/versions { Snapshot, written }
 import ./entries { FinishedStep }
 import ./network { Percent }
 import ./script { stored_value }
@@ -9,14 +9,10 @@ import ./simulation { Totals, calmed_run, with_one_sent }
 
 const b1 = Place { region: 1, shard: 1 }
 
-fn written(key: Int, value: Str) -> Version {
-  Version { key, value, region: 0, time: 1, needs_line: 0 }
-}
-
 fn read_in(region: Region, withheld: Withheld? = none) -> Entry {
   records: List<Record> = [
     Record { key: 5, version: none },
-    Record { key: 2, version: written(2, "u0#1") },
+    Record { key: 2, version: written(key: 2, value: "u0#1") },
   ]
   reading = Reading { snapshot: Snapshot { local: 1_200_000, line: 1_050_999 }, records }
   :read(Read { by: "u3", region, reading, withheld, began_again: false })
@@ -25,7 +21,7 @@ fn read_in(region: Region, withheld: Withheld? = none) -> Entry {
 test "a read lists its records by key, and says what it withheld" {
   var transcript = Transcript.new(:all)
   expect transcript.lines(1.25s, read_in(1)) == ["  1.250s  read   B at 1.050s by u3: k2=u0#1 k5=-"]
-  expect transcript.lines(1.25s, read_in(1, Withheld { write: written(5, "u0#4") }))[0]
+  expect transcript.lines(1.25s, read_in(1, Withheld { write: written(key: 5, value: "u0#4") }))[0]
     .ends_with("k5=-  (withholds k5=u0#4, whose cause hasn't arrived)")
 }
 
@@ -99,7 +95,7 @@ test "a sample starts afresh after each status" {
     read_in(0),
     read_in(0),
     read_in(1),
-    read_in(0, Withheld { write: written(5, "x") }),
+    read_in(0, Withheld { write: written(key: 5, value: "x") }),
     :statuses([]),
     read_in(0),
   ]
@@ -112,7 +108,7 @@ fn write_step(id: StepId) -> Entry {
   :step(FinishedStep {
     id,
     time: id * 1s,
-    answer: :wrote("ann", written(id, stored_value("x", id))),
+    answer: :wrote("ann", written(key: id, value: stored_value("x", id))),
   })
 }
 
