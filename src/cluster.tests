@@ -1,3 +1,4 @@
+import ./flush { flush }
 import ./replication { max_batch_size }
 import ./versions { Key }
 
@@ -5,33 +6,23 @@ import ./versions { Key }
 const album = 0
 const photo = 1
 
-// Delivers all that's in flight, and all that follows from it, but loses what `is_lost` picks.
-fn Cluster.flush(edit self, now: Time, is_lost: fn(Envelope) -> Bool) -> List<Finished> {
-  var finished = List<Finished>()
-  while @in_flight.keys().min() is some(id) {
-    if not is_lost(@in_flight[id]) and @deliver(id, now) is some(done) { finished.push(done) }
-    @discard(id)
-  }
-
-  finished
-}
-
 // Three rounds are enough for a heartbeat, a report of it, and the line that follows.
 fn Cluster.gossip(edit self, now: Time, is_lost: fn(Envelope) -> Bool) {
   for round in 0..3 {
     for place in @layout.places() { @tick(place, now + round) }
-    _ = @flush(now + round, is_lost)
+    _ = flush(edit self, now + round, is_lost)
   }
 }
 
 fn Cluster.write(edit self, client: ClientId, key: Key, value: Str) {
   @start(client, :write(key, value))
-  expect @flush(0, _ => false).size == 1
+  expect flush(edit self, 0, _ => false).size == 1
 }
 
 fn Cluster.read_both(edit self, client: ClientId) -> Text {
   @start(client, :read([album, photo]))
-  [Finished { outcome: :read(reading), .. }] = @flush(0, _ => false) else panic("no answer")
+  [Finished { outcome: :read(reading), .. }] =
+    flush(edit self, 0, _ => false) else panic("no answer")
   reading.records
     .sorted_by(record => record.key)
     .map(record => record.version?.value else "-")
@@ -93,7 +84,7 @@ fn Cluster.lets_in(edit self, client: ClientId) -> Bool {
   @send_request(client)
   region = @clients[client].region
   expect @in_flight.all((_, envelope) => envelope is :request(to, _) and to.region == region)
-  @flush(0, _ => false).size == 1
+  flush(edit self, 0, _ => false).size == 1
 }
 
 test "a move waits until the new region shows what its client wrote or read" {

@@ -2,6 +2,7 @@
 // length of time, repeat it much later, and set any clock to anything.
 import random
 import /src/cluster { forge, tamper }
+import /src/flush { flush }
 import /src/messages { Envelope, Reading, Reply }
 import /src/shard { force_horizon, force_line, force_version }
 import /src/store { Record }
@@ -56,10 +57,7 @@ fn Audited.run_calm_round(edit self) { @run_round(_ => false) }
 fn Audited.run_round(edit self, is_lost: fn(Envelope) -> Bool) {
   for client in 0..@cluster.clients.size { @send_request(client) }
   for place in @cluster.layout.places() { @tick(place, 0) }
-  while @cluster.in_flight.keys().min() is some(id) {
-    if not is_lost(@cluster.in_flight[id]) { _ = @deliver(id, 0) }
-    @discard(id)
-  }
+  _ = flush(edit self, 0, is_lost)
 }
 
 type Few = Int where 1 <= it <= 3

@@ -1,4 +1,5 @@
 import random
+import /src/flush { flush }
 import /src/layout { Layout }
 
 const b0 = Place { region: 1, shard: 0 }
@@ -8,13 +9,7 @@ const b1 = Place { region: 1, shard: 1 }
 fn gossip(edit cluster: Cluster, now: Time, is_cut: fn(Place, Place) -> Bool) {
   for _ in 0..3 {
     for place in cluster.layout.places() { cluster.tick(place, now) }
-    while cluster.in_flight.keys().min() is some(id) {
-      if cluster.in_flight[id] is :message(from, to, _) and not is_cut(from, to) {
-        _ = cluster.deliver(id, now)
-      }
-
-      cluster.discard(id)
-    }
+    _ = flush(edit cluster, now, sent => sent is :message(from, to, _) and is_cut(from, to))
   }
 }
 
