@@ -1,19 +1,7 @@
 #!/bin/sh
 # A region that hears from the other catches up and keeps up. slow/catching_up.sh has longer runs.
 set -eu
-
-# From the time in $1, in seconds, B must have $2 rows, and each must be under 5s behind.
-expect_caught_up() {
-  from=$1 rows=$2
-  shift 2
-  "$PROGRAM" --regions 2 --shards 1 --clients 30 --reads off "$@" > out
-  awk -v from="$from" -v rows="$rows" -v run="$*" '
-    $2 == "line" && $3 == "B" && $1 + 0 >= from {
-      seen++
-      if ($6 + 0 >= 5) { print run ": " $0; late++ }
-    }
-    END { exit late > 0 || seen != rows }' out
-}
+. "$(dirname "$0")/helpers.sh"
 
 # A crash, over a slow link.
 expect_caught_up 330 2 --delay 2s --crash B0@1s..5m --duration 6m --every 30s

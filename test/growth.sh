@@ -1,19 +1,12 @@
 #!/bin/sh
-# A run's work grows in step with the length of an outage. This counts the built program's
-# instructions, which come to the same however busy the machine is.
+# A run's work, counted in instructions, grows in step with the length of an outage.
 set -eu
-
-if ! command -v valgrind > /dev/null; then
-  echo "valgrind isn't installed" > "$SKIP_FILE"
-  exit 0
-fi
+. "$(dirname "$0")/helpers.sh"
+skip_without_valgrind
 
 # The instructions in a run of so many seconds, whose last option is an outage from 1s to the end.
 instructions() {
-  counts=$(mktemp ./counts.XXXXXX)
-  valgrind --tool=cachegrind --cache-sim=no --cachegrind-out-file="$counts" --log-file=/dev/null \
-    "$PROGRAM" --reads off --duration "$1s" $2@1s.."$1s" > /dev/null || exit 1
-  sed -n 's/^summary: //p' "$counts"
+  count_instructions /dev/null --reads off --duration "$1s" $2@1s.."$1s"
 }
 
 expect_about_twice() {

@@ -2,11 +2,8 @@
 # One large read costs about as much as the same records in reads of 100, whatever it meets. Like
 # growth.sh, this counts the built program's instructions.
 set -eu
-
-if ! command -v valgrind > /dev/null; then
-  echo "valgrind isn't installed" > "$SKIP_FILE"
-  exit 0
-fi
+. "$(dirname "$0")/helpers.sh"
+skip_without_valgrind
 
 # A writes $1 records, and B then reads them $2 at a time, with $3 at the end of each read. The rest
 # are options. Al writes the lower half and Ann the upper.
@@ -27,9 +24,7 @@ instructions() {
   function key(i) { return i < records / 2 ? 2 * i : records + i }' > steps.txt
 
   shift 3
-  valgrind --tool=cachegrind --cache-sim=no --cachegrind-out-file=counts --log-file=/dev/null \
-    "$PROGRAM" --script steps.txt --brief --regions 2 --shards 2 --duration 45s "$@" > out || exit 1
-  sed -n 's/^summary: //p' counts
+  count_instructions out --script steps.txt --brief --regions 2 --shards 2 --duration 45s "$@"
 }
 
 status=0
