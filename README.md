@@ -1,19 +1,30 @@
 # stableline
 
-The rules for a store whose regions are split into shards, and a command that simulates it. Each
-region accepts writes at once, but reveals other regions' writes only up to a *stable line*, so a
-read across shards never shows an effect without its cause.
+Stableline simulates a store that's spread over several regions, each of which splits its records
+across shards. It's for people who design or study such stores, and want to see what readers get
+when messages are lost, clocks are skewed and shards crash.
+
+Each region accepts writes at once, but reveals other regions' writes only up to a *stable line*, so
+a read across shards never shows an effect without its cause. The command prints the reads, and the
+shard that holds each region's line back.
 
 ## Running it
 
-    stet build       # writes tmp/main
-    tmp/main         # three regions, with losses, skewed clocks, a crash and a cut link
+The first command builds the program as tmp/main. The second simulates three regions with losses,
+skewed clocks, a crash and a cut link. Its clients are *drawn*, which means that they read and write
+at random, though the same options and seed always give the same run. The third lists the options.
+
+    stet build
+    tmp/main
     tmp/main --help
+
+You can also choose the faults. These two runs crash a shard, and cut a link:
+
     tmp/main --crash B1@1s..2s --skew 2s --loss 30 --reads all
     tmp/main --regions 2 --shards 2 --clients 8 --keys 4 --read-size 2 \
       --duration 1s --cut A:B1@100ms..900ms
 
-The last of those prints these lines, among others:
+The second prints these lines, among others:
 
       0.100s  fault  B1 stops hearing from A
       0.500s  line   A at 0.420s, 0.156s behind, held by A0, waiting on B
@@ -30,14 +41,7 @@ is from the latest clock in any region, or how long it has stood still if that's
 cause. The summary at the end counts each repeat as one more message.
 
 A client sees its own write at once. The region's other clients see it within a heartbeat or so,
-once the shards' clocks and lines have caught up with each other, whoever holds a read open. But
-while one of the region's shards is down, a write has no set time in which to reach them: it can
-take the whole outage, even for a record on a running shard.
-
-It exits with 0, with 1 if the run broke a rule, or with 2 for a wrong option or script. If it can't
-write its output, it exits with 101, or with 141 for a closed pipe. A run's size has no limit, and
-one that's too large for memory is stopped with exit code 102, unless the operating system kills it
-first.
+once the shards' clocks and lines have caught up with each other, whoever holds a read open.
 
 ## Running your own scenario
 
@@ -75,12 +79,8 @@ A record is `k` and up to nine digits.
   even if that takes it past `--duration`.
 - A read is run by the shard of the first record that it lists.
 - `until` holds a read open. It takes its snapshot as usual, but fetches no record before that time.
-  If the shard that runs it crashes, it begins again once that shard is back, and its row ends with
-  `(began again)`.
-- A held read shows no later write, with one limit. Writes wait for no other shard, and a shard only
-  learns of the snapshot's time from the next report that it gets from the read's shard. So a write
-  that it accepts just after the snapshot, or just after it restarts, may still show. That lasts for
-  about a heartbeat, or longer if reports are lost.
+  It shows no later write, within the limit given below. If the shard that runs it crashes, it
+  begins again once that shard is back, and its row ends with `(began again)`.
 - `kept` lists the record's versions that each region stores, oldest first, revealed or not, even on
   a shard that's down.
 - `2s ann@A move B` sends Ann to region B, and prints `move   A to B by ann`. Her later steps are
@@ -101,6 +101,32 @@ first wrong line, with that line's number. Steps must be in order of time, every
 `--duration`, and `until` must be later than its step's. A read lists at least one record, and none
 twice. A step names the region that the earlier lines left its client in, and a move names one other
 region to go to.
+
+## Exit codes
+
+The command exits with 0, with 1 if the run broke a rule, or with 2 for a wrong option or script. If
+it can't write its output, it exits with 101, or with 141 for a closed pipe. If it runs out of
+memory, it exits with 102, unless the operating system kills it first.
+
+## Limits
+
+- A run's size has no limit but memory. The audit remembers every write, with a count for each
+  client, so memory grows with both. Two simulated hours at the default size take about 35 s and
+  220 MB. Each client has such counts too, so a script with 5,000 clients needs 200 MB or more, and
+  one with 20,000 needs 3 GB.
+- A run's time grows with the square of its clients. `--clients` 100, 200 and 400 took 0.3, 1.1 and
+  4.7 s.
+- With a slow heartbeat, loss stalls reads. `--heartbeat 1s --duration 60s --outages 0` finishes 955
+  reads, against 8,145 with `--loss 0`.
+- A line can fall behind a shard that takes too many writes. NOTES.md gives that limit on load.
+- While one of a region's shards is down, a write has no set time in which to reach the region's
+  other clients. It can take the whole outage, even for a record on a running shard.
+- A held read can show a write that came just after its snapshot. Writes wait for no other shard,
+  and a shard only learns of the snapshot's time from the next report that it gets from the read's
+  shard. So a write that it accepts just after the snapshot, or just after it restarts, may still
+  show. That lasts for about a heartbeat, or longer if reports are lost.
+- CR alone doesn't end a script's line. A script with such line endings that begins with a comment
+  runs no step, and exits with 0.
 
 ## How it works
 
@@ -123,8 +149,10 @@ region to go to.
   through them all. An outage that's twice as long takes about twice the time to simulate.
 
 Start with src/shard.stet and src/client.stet, which hold the nodes' rules and do no I/O.
-src/cluster.stet joins them, src/invariants/ has the proof, src/audit/ the run-time checks, and
-src/simulator/ the network, scripts and the output. NOTES.md lists the rules and the choices made.
+src/cluster.stet joins them. It and src/guarantees.stet state the main rules, and src/invariants/
+proves them. src/audit/ has the run-time checks, and src/simulator/ has the network, scripts and the
+output. Each module's tests are beside it, and src/end_to_end/ has the whole command's, by subject.
+The scripts in test/ and slow/ run the built program. NOTES.md lists the rules and the choices made.
 
 ## What's proved
 
@@ -152,43 +180,40 @@ that no message is altered. They don't rule out a panic, which would end the run
 - Once the shards that hold a record in two regions have lines past every write to it, they show
   the same version, which is the newest.
 
-These rules allow a stale answer. That reports are sent and arrive is only tested, and so is how
-soon a client sees another client's write, even in the same region.
+These rules allow a stale answer. They tell what a write may depend on from its timestamps, and the
+three proofs that end src/versions.stet check that definition. A cause of a cause is a cause too, a
+write is newer than its causes, and a snapshot that shows a write also shows its causes.
 
-Four more rules are proved only in part:
+Four more rules are proved only in part. The last section says which parts are only tested.
 
 - **A held read keeps its snapshot.** It's proved that the shard which runs it gives it the newest
   snapshot, and keeps to that one until it crashes or the client goes on to another operation. It
   neither fetches nor answers while the read is on hold. That the answer which the client gets is
-  from that snapshot is checked on each run. Releasing the read at its `until` is only tested.
+  from that snapshot is checked on each run.
 - **A move waits only for the writes that its client has seen.** The client asks its new region for
   a line. It's proved that a shard there answers if its own line has got that far, and not
-  otherwise, and that asking never pushes the shard's line forward. That the client asks for no
-  more than it needs is only tested, and so is that a move finishes.
+  otherwise, and that asking never pushes the shard's line forward.
 - **`waiting on X` names the region that the holder has heard least from.** It's proved that a shard
   works out that region rightly, taking the last in a tie, and that a late report never replaces a
-  newer one. Choosing the shard and the report for the row is only tested.
+  newer one.
 - **A run that breaks a rule doesn't pass.** It's proved that the command exits with 1 if one of the
   checks below fails, and prints its summary only once the audit has found that the regions agree.
-  `--brief` prints no summary, and that it runs to the end is only tested.
 
 ## What's checked on each run
 
-The audit traces dependencies and deliveries itself, and stops the run if:
+An audit traces dependencies and deliveries itself, and stops the run if any of these happens:
 
-- a read misses a cause, or something that its client had seen, or shows a remote write above the
-  line
-- a reply doesn't match its request, or has a write that nobody made, or that was applied twice or
-  stamped before its cause
-- a client is answered by a region other than the one that it began in or last moved to
-- a line moves backward or passes an undelivered update, as of a shard's next tick, request or crash
-- an open read is refused its version
-- a held read is answered before its release, or from another snapshot when its shard hasn't crashed
-- the regions don't come to agree after the faults stop
-
-It remembers every write, with a count for each client, so memory grows with both: two simulated
-hours at the default size take about 35 s and 220 MB. Each client has such counts too, so a script
-with 5,000 clients needs 200 MB or more, and one with 20,000 needs 3 GB.
+- A read misses a cause, or something that its client had seen, or shows a remote write above the
+  line.
+- A reply doesn't match its request, or has a write that nobody made, or that was applied twice or
+  stamped before its cause.
+- A client is answered by a region other than the one that it began in or last moved to.
+- A line moves backward or passes an undelivered update, as of a shard's next tick, request or
+  crash.
+- An open read is refused its version.
+- A held read is answered before its release, or from another snapshot when its shard hasn't
+  crashed.
+- The regions don't come to agree after the faults stop.
 
 ## What's only tested
 
@@ -197,6 +222,16 @@ versions do get dropped and the regions catch up is tested, under random faults 
 adversary that picks every step. So is that a read stays open until it finishes or its shard
 crashes, and that it has no records beyond one for each key. That old versions are dropped as soon
 as they can be is tested against a plain list.
+
+That reports are sent and arrive is only tested, and so is how soon a client sees another client's
+write, even in the same region.
+
+These parts of the four partly proved rules are only tested:
+
+- A held read is released at its `until`.
+- A client that moves asks for no later a line than it needs, and its move finishes.
+- A line's row names the right shard, and goes by the right report to say why it holds the line back.
+- A run with `--brief`, which prints no summary, goes on to the end.
 
 That a receiver catches up and keeps up is tested on drawn links, at NOTES.md's limits on load, with
 and without acknowledgments. slow/catching_up.sh runs outages of up to an hour, and is run by hand.
@@ -214,7 +249,6 @@ in its client's order, never before its time, and in the region that its line na
 the cause that a row names are compared with a plain list of dependencies, and with how far the
 cause's shard has really heard.
 
-The simulated network, the options and the output are only tested too. That includes naming the
-shard that holds a region back, choosing the report that says why, how far behind a line is, that
-the crashes, skews, losses and repeats which a run reports really happen to its cluster, and that
-the summary never has more messages lost than there were.
+The simulated network, the options and the output are only tested too. That includes how far behind
+a line is, that the crashes, skews, losses and repeats which a run reports really happen to its
+cluster, and that the summary never has more messages lost than there were.

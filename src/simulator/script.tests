@@ -47,6 +47,10 @@ test "blank lines, comments and extra spaces change nothing" {
 
 test "a script may have no steps" { expect parsed(each("", "\n", "# nothing")).steps.is_empty() }
 
+test "CR alone doesn't end a line, so it doesn't end a comment" {
+  expect parsed("# Ann reads.\r1s ann@A read k0\r").steps.is_empty()
+}
+
 test "bytes that aren't UTF-8 are only wrong in a step" {
   expect parsed(concat(["# caf", [0xe9], "\n1s ann@A read k0"])).steps.size == 1
   expect parsed(concat(["\n1s ann@A write k0=caf", [0xe9]])) fails WrongLine {
