@@ -230,7 +230,7 @@ These parts of the four partly proved rules are only tested:
 
 - A held read is released at its `until`.
 - A client that moves asks for no later a line than it needs, and its move finishes.
-- A line's row names the right shard, and goes by the right report to say why it holds the line back.
+- A row names the shard that holds its region back, and goes by the right report to say why.
 - A run with `--brief`, which prints no summary, goes on to the end.
 
 That a receiver catches up and keeps up is tested on drawn links, at NOTES.md's limits on load, with

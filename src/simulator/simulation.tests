@@ -1,6 +1,5 @@
 import /src/audit/audited { force_line_at }
 import /src/versions { Region }
-import ./entries { FinishedStep }
 import ./network { Percent }
 import ./outages { parse_crash, parse_cut, random_outages }
 import ./status { Status }
